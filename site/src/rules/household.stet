@@ -29,8 +29,6 @@ pub type Appliances = List<Appliance> where it.size <= max_appliances
 pub data Household { key id: Int, name: Text, days: Days = 30, appliances: Appliances = [] }
 
 pub fn Appliance.energy(self, days: Days) -> Energy {
-  claim result == if @is_on { @watts * @count * @hours.units * days } else { 0 }
-
   if @is_on { @watts * @count * @hours.units * days } else { 0 }
 }
 

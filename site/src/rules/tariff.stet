@@ -1,4 +1,5 @@
 // A tariff, and the bill that it gives for a month's units. All sums of money are whole paise.
+import ./tariff_spec { energy_due, fixed_due, usage_due }
 
 pub type Paise = Int
 pub type Units = Int where 0 <= it
@@ -88,13 +89,20 @@ pub fn Tariff.band_for(self, units: Units) -> Band? {
 }
 
 fn Tariff.energy_charge(self, units: Units) -> Paise {
+  claim result == energy_due(self, units)
+
   var charge = 0, priced = 0
-  for step in @steps {
+  for at, step in @steps {
+    invariant priced == if at == 0 { 0 } else { min(units, @steps[at - 1].up_to) }
+    invariant charge == energy_due(self, priced)
+
     reached = min(units, step.up_to)
+    proof tariff_spec.one_rate_in_a_step(self, at, priced, reached)
     charge += (reached - priced) * step.rate.units
     priced = reached
   }
 
+  proof tariff_spec.one_rate_in_a_step(self, @steps.size, priced, units)
   charge + (units - priced) * @top_rate.units
 }
 
@@ -105,6 +113,10 @@ pub fn Tariff.full_bill(self, units: Units) -> Bill {
 }
 
 pub fn Tariff.bill(self, units: Units) -> Bill {
+  claim result.units == units and result.energy == energy_due(self, units)
+  claim result.energy + result.surcharge - result.subsidy == usage_due(self, units)
+  claim result.fixed == fixed_due(self, units)
+
   full = @full_bill(units)
   band = @band_for(units) else return full
   Bill {
