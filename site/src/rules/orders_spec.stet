@@ -172,6 +172,41 @@ proof fn groups_cover_later_orders(
   }
 }
 
+// No appliance is paid for running, and one that uses nothing adds nothing.
+pub proof fn added_is_never_negative(tariff: Tariff, own: Int, running: Int, waiting: [Int]) {
+  require own >= 0
+  claim added_in_all_orders(tariff, own, running, waiting) >= 0
+  claim if own == 0 { added_in_all_orders(tariff, own, running, waiting) == 0 }
+
+  groups_cover_all_orders(tariff, own, running, waiting)
+  more_weighs_more(tariff, running, running + own, waiting, 0, 0)
+}
+
+proof fn more_weighs_more(
+  tariff: Tariff,
+  less: Int,
+  more: Int,
+  all: [Int],
+  before: Int,
+  after: Int,
+) {
+  require less <= more
+  claim weighed(tariff, less, all, before, after) <= weighed(tariff, more, all, before, after)
+
+  if all.size == 0 {
+    tariff_spec.using_less_never_costs_more(
+      tariff,
+      less.ceil_div(energy_per_unit),
+      more.ceil_div(energy_per_unit),
+    )
+    prove cost_of(tariff, less) <= cost_of(tariff, more)
+  } else {
+    spec rest = all[..all.size - 1]
+    more_weighs_more(tariff, less + all[rest.size], more + all[rest.size], rest, before + 1, after)
+    more_weighs_more(tariff, less, more, rest, before, after + 1)
+  }
+}
+
 // The totals of the first `count` appliances, each taken with all of the others.
 pub spec fn added_by_each(tariff: Tariff, all: [Int], count: Int) -> Int {
   if not (0 < count <= all.size) { return 0 }

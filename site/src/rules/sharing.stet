@@ -1,0 +1,81 @@
+// A household's bill, with each appliance's fair share of it and the saving from switching it off.
+import ./household { Appliance, Energy, Household }
+import ./orders { added_over_orders, order_count }
+import ./orders_spec { added_by_each, added_in_all_orders, cost_of, factorial }
+import ./tariff { Bill, Paise, Tariff }
+import ./tariff_spec { total_due }
+
+pub data Line { appliance: Appliance, share: Paise, saving: Paise }
+
+pub type Statement { pub readonly bill: Bill, pub readonly lines: List<Line> }
+  // The shares and the fixed charges add up to the bill, to the paisa.
+  claim @lines.sum(line => line.share) + @bill.fixed
+    == @bill.energy + @bill.surcharge - @bill.subsidy + @bill.fixed
+
+pub fn Statement.new(tariff: Tariff, home: Household) -> Statement {
+  claim result.bill == tariff.bill(home.units())
+  claim result.lines.size == home.appliances.size
+  claim every at, line in result.lines {
+    line.appliance == home.appliances[at]
+      and is_fair(tariff, home.energies(), at, line.share)
+      and line.saving == saving(tariff, home, at)
+  }
+
+  shares = fair_shares(tariff, home.energies())
+  var lines = List<Line>()
+  for at, appliance in home.appliances {
+    lines.push(Line { appliance, share: shares[at], saving: saving(tariff, home, at) })
+  }
+
+  Statement { bill: tariff.bill(home.units()), lines }
+}
+
+// A share is less than a paisa from the appliance's added cost, averaged over every order. It's
+// never negative, and it's nothing for an appliance that uses nothing.
+spec fn is_fair(tariff: Tariff, energies: [Int], at: Int, share: Int) -> Bool {
+  require 0 <= at < energies.size
+
+  orders = factorial(energies.size)
+  added = added_in_all_orders(tariff, energies[at], 0, energies.without(at))
+  (share - 1) * orders < added < (share + 1) * orders
+    and share >= 0
+    and if energies[at] == 0 { share == 0 }
+}
+
+// Each share is rounded down, and the part of a paisa that's left is carried to the next.
+fn fair_shares(tariff: Tariff, energies: [Energy]) -> List<Paise> {
+  claim result.size == energies.size and result.sum() == cost_of(tariff, energies.sum())
+  claim every at, share in result { is_fair(tariff, energies, at, share) }
+
+  orders = order_count(energies.size)
+  var shares = List<Paise>(), carried = 0
+  for at, own in energies {
+    invariant 0 <= carried < orders
+    invariant shares.sum() * orders + carried == added_by_each(tariff, energies, at)
+    invariant shares.size == at and every i, share in shares { is_fair(tariff, energies, i, share) }
+
+    others = energies[..at] + energies[at + 1..]
+    proof orders_spec.added_is_never_negative(tariff, own, 0, others)
+    due = carried + added_over_orders(tariff, own, others)
+    shares.push(due / orders)
+    carried = due % orders
+  }
+
+  proof orders_spec.averages_add_up(tariff, energies)
+  shares
+}
+
+// The bill is worked out afresh without the appliance, so a saving includes any subsidy or waiver
+// that comes back.
+fn saving(tariff: Tariff, home: Household, position: Size) -> Paise {
+  require position < home.appliances.size
+  spec left = home.energy() - home.appliances[position].energy(home.days)
+  claim result
+    == total_due(tariff, home.units()) - total_due(tariff, left.ceil_div(household.energy_per_unit))
+  claim 0 <= result <= total_due(tariff, home.units())
+
+  units_without = home.without(position).units()
+  proof tariff_spec.using_less_never_costs_more(tariff, units_without, home.units())
+  proof tariff_spec.is_never_negative(tariff, units_without)
+  tariff.bill(home.units()).total() - tariff.bill(units_without).total()
+}
