@@ -1,0 +1,84 @@
+// How many hours a day the cooling can run before the home goes over a limit.
+import ./household { Appliance, Days, Energy, Hours, Household, metered }
+import ./tariff { Boundary, Paise, Tariff, Units }
+
+// Hours are suggested in quarters, which someone can set on a timer.
+pub const quarters_a_day = 96
+
+pub type Quarters = Int where 0 <= it <= quarters_a_day
+
+// The appliances whose hours are being chosen. The rest of the home stays as it is.
+pub type Machines = all_cooling | only(id: Int)
+
+pub fn Machines.include(self, appliance: Appliance) -> Bool {
+  match self {
+    :all_cooling => appliance.is_cooling
+    :only(id) => appliance.id == id
+  }
+}
+
+pub fn in_hours(quarters: Quarters) -> Hours { household.Time.units(quarters * 25) }
+
+fn Machines.set(self, appliance: Appliance, hours: Hours) -> Appliance {
+  if @include(appliance) { Appliance { ..appliance, hours, is_on: true } } else { appliance }
+}
+
+// The home with each of these machines switched on for this long. Taking a suggestion calls this.
+pub fn with_hours(home: Household, machines: Machines, hours: Hours) -> Household {
+  claim result.days == home.days and result.appliances.size == home.appliances.size
+  claim every at, was in home.appliances {
+    result.appliances[at]
+      == if machines.include(was) { Appliance { ..was, hours, is_on: true } } else { was }
+  }
+
+  claim result.units() == units_at(home, machines, hours)
+
+  Household { ..home, appliances: home.appliances.map(appliance => machines.set(appliance, hours)) }
+}
+
+pub fn units_at(home: Household, machines: Machines, hours: Hours) -> Units {
+  metered(home.appliances.sum(appliance => machines.set(appliance, hours).energy(home.days)))
+}
+
+// The longest time that keeps the home within the limit, or none if the rest of the home is over it
+// already.
+pub fn most_hours(home: Household, machines: Machines, limit: Units) -> Hours? {
+  // Neither the suggestion nor any shorter time takes the home over.
+  claim if result is some(most) {
+    every hours: Hours {
+      if hours <= most { units_at(home, machines, hours) <= limit }
+    }
+  }
+
+  // It isn't timid either: a quarter of an hour more would be too much.
+  claim if result is some(most) {
+    every hours: Hours {
+      if hours.units >= most.units + 25 { units_at(home, machines, hours) > limit }
+    }
+  }
+
+  claim (result is none) == (units_at(home, machines, 0) > limit)
+
+  prove every shorter: Hours {
+    every longer: Hours {
+      if shorter <= longer {
+        units_at(home, machines, shorter) <= units_at(home, machines, longer)
+      }
+    }
+  } by {
+    if shorter <= longer { longer_uses_more(home, machines, shorter, longer) }
+  }
+
+  for quarters in reverse 0..quarters_a_day + 1 {
+    invariant quarters > quarters_a_day or units_at(home, machines, in_hours(quarters)) > limit
+
+    if units_at(home, machines, in_hours(quarters)) <= limit { return in_hours(quarters) }
+  }
+
+  none
+}
+
+proof fn longer_uses_more(home: Household, machines: Machines, shorter: Hours, longer: Hours) {
+  require shorter <= longer
+  claim units_at(home, machines, shorter) <= units_at(home, machines, longer)
+}

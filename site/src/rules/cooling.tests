@@ -1,0 +1,38 @@
+// Each hour a day of the first machine is 36 units a month, and of the second 30. The fridge
+// uses 72.
+fn home() -> Household {
+  Household {
+    id: 1,
+    name: "Flat 1",
+    appliances: [
+      Appliance { id: 1, name: "Bedroom", watts: 1200, hours: 6, is_cooling: true },
+      Appliance { id: 2, name: "Hall", watts: 1000, hours: 2, is_cooling: true },
+      Appliance { id: 3, name: "Fridge", watts: 100, hours: 24 },
+    ],
+  }
+}
+
+test "hours are rounded down to a quarter" {
+  expect most_hours(home(), :only(1), 400) == some(7.25)      // 268 / 36 is 7.44.
+  expect most_hours(home(), :all_cooling, 400) == some(4.75)  // 328 / 66 is 4.97.
+}
+
+test "landing exactly on the cutoff is within it" {
+  expect most_hours(home(), :only(1), 384) == some(7)
+  expect most_hours(home(), :only(1), 383) == some(6.75)
+}
+
+test "there may be room for all day, for no time, or not even for that" {
+  expect most_hours(home(), :only(1), 2000) == some(24)
+  expect most_hours(home(), :only(1), 132) == some(0)
+  expect most_hours(home(), :only(1), 131) is none
+}
+
+test "a longer month leaves fewer hours" {
+  expect most_hours(Household { ..home(), days: 31 }, :only(1), 400) == some(7)
+}
+
+test "a machine that's switched off is planned as if it were on" {
+  expect most_hours(home().without(0), :only(1), 400) == some(7.25)
+  expect with_hours(home().without(0), :only(1), 7.25).units() == 393
+}
