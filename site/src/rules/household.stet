@@ -1,4 +1,5 @@
 // A household's appliances, and the units that they use in a month.
+import ./kinds { Kind }
 import ./tariff { Units }
 
 // Sharing a bill takes twice as long for each appliance, and this many can follow a slider.
@@ -16,6 +17,7 @@ pub type Days = Int where 28 <= it <= 31
 
 pub data Appliance {
   key id: Int,
+  kind: Kind = :other,
   name: Text,
   watts: Watts,
   count: Count = 1,
@@ -55,5 +57,17 @@ pub fn Household.without(self, position: Size) -> Household {
 
   var changed = self
   changed.appliances[position].is_on = false
+  changed
+}
+
+// Replaces the appliance that has this id, or else adds it if there's room.
+pub fn Household.with_appliance(self, appliance: Appliance) -> Household {
+  var changed = self
+  if @appliances.find_where(other => other.id == appliance.id) is some(at) {
+    changed.appliances[at] = appliance
+  } else if not @is_full() {
+    changed.appliances.push(appliance)
+  }
+
   changed
 }

@@ -1,4 +1,5 @@
 // A tariff, and the bill that it gives for a month's units. All sums of money are whole paise.
+import json { Json }
 import ./tariff_spec { energy_due, fixed_due, usage_due }
 
 pub type Paise = Int
@@ -29,6 +30,8 @@ pub type Tariff {
   claim every i in 1..@steps.size { @steps[i - 1].up_to < @steps[i].up_to }
   claim every i in 1..@bands.size { @bands[i - 1].cutoff < @bands[i].cutoff }
   claim every i in 1..@bands.size { @bands[i].is_no_better_than(@bands[i - 1]) }
+
+pub Tariff is Json
 
 // Each case has the position of the step or band that's at fault.
 pub type Problem = step_out_of_order(Int) | cutoff_out_of_order(Int) | subsidy_grows(Int)

@@ -1,0 +1,22 @@
+// The page's state. The workbook is saved in the browser, and every figure is derived from it.
+import storage
+import ./rules/household { Appliance, Hours, Household }
+import ./rules/sharing { Statement }
+import ./rules/workbook { Workbook }
+
+live store = storage.slot("workbook", workbook.example())
+
+pub live tariff = @store.value.tariff
+pub live home = @store.value.household(1)
+pub live statement = Statement(@tariff, @home)
+pub live bill = @statement.bill
+
+fn save_home(changed: Household) { @store.change(book => book.put_household(changed)) }
+
+pub fn set_hours(appliance: Appliance, hours: Hours) {
+  put_appliance(Appliance { ..appliance, hours, is_on: true })
+}
+
+pub fn switch(appliance: Appliance, is_on: Bool) { put_appliance(Appliance { ..appliance, is_on }) }
+
+pub fn put_appliance(appliance: Appliance) { save_home(@home.with_appliance(appliance)) }

@@ -1,0 +1,24 @@
+ul { margin: 0; padding: 0; list-style: none; outline: none }
+
+.appliance {
+  display: grid;
+  grid-template-columns: auto minmax(0, 1fr) 4.6rem;
+  gap: 0.15rem 0.75rem;
+  align-items: center;
+  padding-block: 0.6rem;
+  border-top: 1px solid var(--border);
+}
+
+.tile { grid-row: span 2 }
+.name { display: flex; gap: 0.5rem; align-items: baseline; min-width: 0; text-align: start }
+.name b { overflow: hidden; font-weight: 600; text-overflow: ellipsis; white-space: nowrap }
+.name small { flex: none; color: var(--muted-foreground) }
+[role="switch"] { justify-self: end }
+[type="range"] { width: 100%; accent-color: var(--tone) }
+
+.hours { display: flex; gap: 0.3rem; align-items: center; color: var(--muted-foreground); font-weight: 400 }
+.hours input { width: 100%; min-height: 1.9rem; padding: 0 0.4rem; text-align: end }
+.hours input:invalid { border-color: var(--destructive) }
+
+.off .tile, .off [type="range"] { opacity: 0.4 }
+.off .name b { color: var(--muted-foreground); text-decoration: line-through }
