@@ -37,6 +37,12 @@ section.card { display: grid; grid-template-columns: minmax(0, 1fr); gap: 1rem; 
 :root { --tone: var(--plain); --tone-soft: var(--plain-soft) }
 .cooling { --tone: var(--cool); --tone-soft: var(--cool-soft) }
 
+/* A bill is green, amber or red by how much of the subsidy is left. */
+[data-tone="most"] { --zone: light-dark(#1c7f4c, #5fcf92) }
+[data-tone="some_left"] { --zone: light-dark(#a86400, #f0b04a) }
+[data-tone="lost"] { --zone: light-dark(#c2362b, #ff8573) }
+[data-tone="never_offered"] { --zone: var(--cool) }
+
 .tile {
   display: inline-grid;
   flex: none;

@@ -1,6 +1,6 @@
 // Money, units and hours as the page writes them.
 import ./rules/household { Energy, Hours, energy_per_unit }
-import ./rules/tariff { Paise, Percent }
+import ./rules/tariff { Band, Paise, Percent }
 
 // Groups digits in the Indian way, as in 12,34,567.
 pub fn grouped(number: Int) -> Text {
@@ -53,6 +53,14 @@ pub fn trimmed(hundredths: Int) -> Text {
 }
 
 pub fn percent(value: Percent) -> Text { "{trimmed(value.units)}%" }
+
+pub fn band_terms(band: Band) -> Text {
+  if band.percent == 100 and band.cap is none and band.waives_fixed { return "Free" }
+  var terms = "{percent(band.percent)} off"
+  if band.cap is some(cap) { terms.add(", at most {rupees(cap.units)}") }
+  if band.waives_fixed { terms.add(", no fixed charges") }
+  terms
+}
 
 expect grouped(999) == "999" and grouped(1000) == "1,000" and grouped(10_203_004) == "1,02,03,004"
 expect exact_rupees(5) == "₹0.05" and exact_rupees(-80_000) == "−₹800.00"

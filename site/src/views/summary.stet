@@ -2,6 +2,7 @@
 import ../desk
 import ../rules/advice { jump_after, next_cutoff, passed_cutoff }
 import ../words
+import ./chart { Chart }
 import ./receipt { Receipt }
 
 pub view Summary() {
@@ -17,6 +18,7 @@ pub view Summary() {
       </div>
       <Receipt/>
     </header>
+    <Chart/>
   </section>
 }
 

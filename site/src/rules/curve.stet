@@ -1,0 +1,76 @@
+// The bill against consumption, as points and scales for the chart to draw.
+import ./tariff { Band, Paise, Tariff, Units }
+
+// A curve has about this many points, which is one for every two or three pixels.
+const samples = 300
+
+// How much subsidy a home gets, which decides its color wherever it's drawn.
+pub type Tone = most | some_left | lost | never_offered
+
+pub data Point { units: Units, total: Paise, unsubsidised: Paise }
+
+// A stretch of the curve that has no jump in it. It runs from one cutoff to the next.
+pub data Zone { from: Units, to: Units, band: Band?, tone: Tone, points: List<Point> }
+
+// An axis runs from 0 to `end`, with a label at each multiple of `tick`.
+pub data Axis { end: Int, tick: Int }
+
+pub data Curve { across: Axis, up: Axis, zones: List<Zone> }
+
+pub fn tone_at(tariff: Tariff, units: Units) -> Tone {
+  match tariff.bands.find_where(band => units <= band.cutoff) {
+    some(0) => :most
+    some(_) => :some_left
+    none => if tariff.bands.is_empty() { :never_offered } else { :lost }
+  }
+}
+
+// The shortest axis that reaches this far in up to six round steps.
+pub fn Axis.reaching(value: Int) -> Axis {
+  var power = 1
+  loop {
+    for tick in [power, 2 * power, 5 * power] {
+      if value <= 6 * tick {
+        return Axis { end: max(1, value.ceil_div(tick)) * tick, tick }
+      }
+    }
+
+    power *= 10
+  }
+}
+
+pub fn Axis.ticks(self) -> List<Int> { List.filled_by(@end / @tick + 1, i => i * @tick) }
+
+pub fn Axis.percent(self, value: Int) -> F64 { 100.0 * F64(value) / F64(@end) }
+
+// The chart shows the home and every cutoff, with some room after both.
+pub fn units_axis(tariff: Tariff, units: Units) -> Axis {
+  last_cutoff = tariff.bands.last()?.cutoff else 0
+  Axis.reaching(max(max(units + units / 10, last_cutoff * 3 / 2), 100))
+}
+
+pub fn Curve.new(tariff: Tariff, across: Axis) -> Curve {
+  var zones = List<Zone>(), from = 0
+  for band in tariff.bands {
+    zones.push(zone(tariff, across, from, band.cutoff))
+    from = band.cutoff + 1
+  }
+
+  zones.push(zone(tariff, across, from, max(from, across.end)))
+  Curve { across, up: Axis.reaching(max(tariff.full_bill(across.end).total(), 100_00)), zones }
+}
+
+fn zone(tariff: Tariff, across: Axis, from: Units, to: Units) -> Zone {
+  var places: List<Units> = [from, to]
+  for units in from + 1..to by across.end.ceil_div(samples) { places.push(units) }
+  for step in tariff.steps {
+    if from < step.up_to < to { places.push(step.up_to) }
+  }
+
+  points = places.sorted().map(units => point_at(tariff, units))
+  Zone { from, to, band: tariff.band_for(to), tone: tone_at(tariff, to), points }
+}
+
+fn point_at(tariff: Tariff, units: Units) -> Point {
+  Point { units, total: tariff.bill(units).total(), unsubsidised: tariff.full_bill(units).total() }
+}

@@ -1,0 +1,80 @@
+figure { margin: 0; font-size: 0.8125rem }
+
+.plot {
+  position: relative;
+  height: 17rem;
+  margin: 0.5rem 0.75rem 1.75rem 3.5rem;
+  cursor: crosshair;
+  touch-action: pan-y;
+  user-select: none;
+}
+
+svg { position: absolute; inset: 0; width: 100%; height: 100%; overflow: visible }
+polyline { fill: none; stroke: var(--zone); stroke-linecap: round; stroke-linejoin: round; vector-effect: non-scaling-stroke }
+polyline.bill { stroke-width: 3.5 }
+polyline.jump { stroke-width: 2; stroke-dasharray: 1 5 }
+polyline.full { stroke: var(--muted-foreground); stroke-width: 1.25; stroke-dasharray: 5 5 }
+.subsidy { fill: var(--zone); opacity: 0.13 }
+
+.zone {
+  position: absolute;
+  inset-block: 0;
+  display: grid;
+  align-content: start;
+  overflow: hidden;
+  color: var(--zone);
+  line-height: 1.3;
+  background: color-mix(in srgb, var(--zone) 6%, transparent);
+  container-type: inline-size;
+}
+
+.zone + .zone { border-left: 1px solid color-mix(in srgb, var(--zone) 40%, transparent) }
+.zone > * { padding-inline: 0.5rem }
+.zone b { padding-top: 0.4rem }
+
+@container (max-width: 4.5rem) {
+  .zone > * { display: none }
+}
+
+.level { position: absolute; inset-inline: 0; border-top: 1px solid color-mix(in srgb, var(--foreground) 8%, transparent) }
+.level span { position: absolute; right: calc(100% + 0.5rem); translate: 0 -50% }
+.tick { position: absolute; top: calc(100% + 0.4rem); translate: -50% }
+.level span, .tick, figcaption { color: var(--muted-foreground); font-variant-numeric: tabular-nums }
+
+.marker {
+  position: absolute;
+  width: 1rem;
+  height: 1rem;
+  border: 3px solid var(--card);
+  border-radius: 50%;
+  background: var(--zone);
+  box-shadow: 0 0 0 2px var(--zone);
+  translate: -50% 50%;
+  pointer-events: none;
+}
+
+.probe { width: 0.75rem; height: 0.75rem; border-width: 2px; box-shadow: none }
+
+.label {
+  position: absolute;
+  right: 100%;
+  bottom: calc(100% + 0.4rem);
+  display: grid;
+  padding: 0.3rem 0.6rem;
+  border-radius: 0.5rem;
+  color: var(--background);
+  background: var(--foreground);
+  line-height: 1.25;
+  white-space: nowrap;
+}
+
+.label small { color: inherit; font-size: 0.75rem; opacity: 0.8 }
+.label b { font-size: 0.95rem }
+.near-start .label { right: auto; left: 100% }
+.near-top .label { top: calc(100% + 0.4rem); bottom: auto }
+
+figcaption { display: flex; flex-wrap: wrap; gap: 0 1rem }
+.end { margin-inline-start: auto }
+.key::before { content: ""; display: inline-block; width: 1.25rem; margin-inline-end: 0.4rem; vertical-align: middle }
+.key.bill::before { border-top: 3px solid var(--foreground) }
+.key.full::before { border-top: 1.5px dashed }
