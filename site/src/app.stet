@@ -1,5 +1,6 @@
 // A calculator that shares an electricity bill among a home's appliances.
 import ./views/appliances { Appliances }
+import ./views/planner { Planner }
 import ./views/summary { Summary }
 
 view Page() {
@@ -11,6 +12,6 @@ view Page() {
       </p>
     </hgroup>
     <div class="inputs"><Appliances/></div>
-    <div class="results"><Summary/></div>
+    <div class="results"><Summary/><Planner/></div>
   </main>
 }

@@ -1,5 +1,6 @@
 // The page's state. The workbook is saved in the browser, and every figure is derived from it.
 import storage
+import ./rules/cooling { Machines, with_hours }
 import ./rules/household { Appliance, Hours, Household }
 import ./rules/sharing { Statement }
 import ./rules/workbook { Workbook }
@@ -20,3 +21,7 @@ pub fn set_hours(appliance: Appliance, hours: Hours) {
 pub fn switch(appliance: Appliance, is_on: Bool) { put_appliance(Appliance { ..appliance, is_on }) }
 
 pub fn put_appliance(appliance: Appliance) { save_home(@home.with_appliance(appliance)) }
+
+pub fn set_cooling(machines: Machines, hours: Hours) {
+  save_home(with_hours(@home, machines, hours))
+}

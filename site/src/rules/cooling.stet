@@ -1,6 +1,6 @@
 // How many hours a day the cooling can run before the home goes over a limit.
-import ./household { Appliance, Days, Energy, Hours, Household, metered }
-import ./tariff { Boundary, Paise, Tariff, Units }
+import ./household { Appliance, Hours, Household, metered }
+import ./tariff { Units }
 
 // Hours are suggested in quarters, which someone can set on a timer.
 pub const quarters_a_day = 96
@@ -81,4 +81,12 @@ pub fn most_hours(home: Household, machines: Machines, limit: Units) -> Hours? {
 proof fn longer_uses_more(home: Household, machines: Machines, shorter: Hours, longer: Hours) {
   require shorter <= longer
   claim units_at(home, machines, shorter) <= units_at(home, machines, longer)
+}
+
+// The one setting at which these machines would use what they do now, or just under it.
+pub fn average_hours(home: Household, machines: Machines) -> Hours {
+  chosen = home.appliances.filter(appliance => machines.include(appliance))
+  watts = chosen.sum(appliance => appliance.watts * appliance.count)
+  if watts == 0 { return 0 }
+  household.Time.units(chosen.sum(appliance => appliance.energy(home.days)) / (watts * home.days))
 }

@@ -1,0 +1,159 @@
+// The daily hours of cooling that keep the home within each cutoff.
+import ../desk
+import ../rules/advice { Advice, Limit, Suggestion, advise, limits, next_cutoff }
+import ../rules/cooling { Machines, average_hours, in_hours, quarters_a_day, units_at, with_hours }
+import ../rules/curve { tone_at }
+import ../rules/household { Appliance }
+import ../words
+
+pub view Planner() {
+  var picked = Machines.all_cooling
+
+  live coolers = desk.home.appliances.filter(appliance => appliance.is_cooling)
+
+  // The machine that was picked may since have been removed, or may no longer count as cooling.
+  live machines = if @coolers.size > 1 and @coolers.any(it => @picked.include(it)) {
+    @picked
+  } else {
+    Machines.all_cooling
+  }
+
+  live watched = limits(desk.tariff, desk.bill.units)
+
+  <section class="card cooling" id="cooling" aria-labelledby="cooling-title">
+    <h2 id="cooling-title">"How many hours of cooling?"</h2>
+    if @coolers.is_empty() {
+      <p class="note">
+        "Add an air conditioner or a cooler, and this will show how long it can run."
+      </p>
+    } else {
+      if @coolers.size > 1 {
+        <Picker coolers={@coolers} chosen={@machines} on.pick={@picked = value}/>
+      }
+      <p class="subject">{subject(@coolers.filter(it => @machines.include(it)))}</p>
+      if @watched.is_empty() {
+        <p class="note">"There's no cutoff or price step ahead, so every hour costs the same."</p>
+      }
+      <ul>
+        for at, limit in @watched key at {
+          <Choice advice={advise(desk.tariff, desk.home, @machines, limit)} machines={@machines}/>
+        }
+      </ul>
+      <Dial machines={@machines}/>
+    }
+  </section>
+}
+
+fn subject(chosen: [Appliance]) -> Text {
+  machine_count = chosen.sum(appliance => appliance.count)
+
+  if machine_count == 1 {
+    "The longest that “{chosen[0].name}” can run, with everything else as it is."
+  } else {
+    "The longest that each of these {machine_count} machines can run, with everything else as it is."
+  }
+}
+
+view Picker(coolers: [Appliance], chosen: Machines, on.pick: Machines) {
+  <div class="segmented" role="group" aria-label="Which cooling to plan">
+    <button aria-pressed={chosen == :all_cooling} on.click={on.pick(:all_cooling)}>
+      "All together"
+    </button>
+    for cooler in coolers {
+      <button aria-pressed={chosen == :only(cooler.id)} on.click={on.pick(:only(cooler.id))}>
+        "Only {cooler.name}"
+      </button>
+    }
+  </div>
+}
+
+fn standing(limit: Limit, units: Int, next: Int?) -> Str {
+  if limit.kind == :price_step { return "Next price step" }
+  if limit.units < units { return "Passed" }
+  if next == some(limit.units) { "Next jump" } else { "Later jump" }
+}
+
+view Choice(advice: Advice, machines: Machines) {
+  limit = advice.limit
+
+  <li class="choice" data-tone={tone_at(desk.tariff, limit.units).name}>
+    <h3>
+      "Within {words.units(limit.units)} "
+      <small>{standing(limit, desk.bill.units, next_cutoff(desk.tariff, desk.bill.units))}</small>
+    </h3>
+    if advice.suggestion is some(suggestion) {
+      <Suggested suggestion={suggestion} limit={limit} machines={machines}/>
+    } else {
+      <p class="hours"><strong class="muted">"Out of reach"</strong></p>
+      <p class="outcome">
+        "The rest of the home uses {words.units(units_at(desk.home, machines, 0))}."
+      </p>
+    }
+  </li>
+}
+
+view Suggested(suggestion: Suggestion, limit: Limit, machines: Machines) {
+  live is_taken = with_hours(desk.home, machines, suggestion.hours) == desk.home
+  live change = suggestion.bill.total() - desk.bill.total()
+
+  <p class="hours"><strong>{words.duration(suggestion.hours)}</strong> " a day"</p>
+  <p class="outcome">
+    "{words.rupees(suggestion.bill.total())} for {words.units(suggestion.bill.units)}"
+    if @change < 0 {
+      ", " <b class="success">"{words.rupees(-@change)} less"</b> " than now"
+    }
+    if @change > 0 { ", {words.rupees(@change)} more than now" }
+  </p>
+  <button
+    class="small"
+    aria-label="Use the hours for {words.units(limit.units)}"
+    aria-disabled={@is_taken}
+    on.click={desk.set_cooling(machines, suggestion.hours)}
+  >
+    if @is_taken { "In use" } else { "Use these hours" }
+  </button>
+}
+
+// A slider, under a bar for the bill at each quarter of an hour.
+view Dial(machines: Machines) {
+  live now = average_hours(desk.home, machines)
+  live bills = List.filled_by(
+    quarters_a_day + 1,
+    at => desk.tariff.bill(units_at(desk.home, machines, in_hours(at))),
+  )
+  live tallest = max(@bills[quarters_a_day].total(), 1)
+  live is_even = desk.home.appliances.all(
+    it => not machines.include(it) or (if it.is_on { it.hours } else { 0 }) == @now
+  )
+
+  <div class="dial">
+    <p>
+      <span class="note">"The bill at every setting. Slide to try one."</span>
+      <b class="now">
+        "Now {words.duration(@now)} a day" if not @is_even { " on average" }
+      </b>
+    </p>
+    <div class="bars" aria-hidden="true">
+      for at, bill in @bills key at {
+        <i
+          data-tone={tone_at(desk.tariff, bill.units).name}
+          class.beyond={in_hours(at) > @now}
+          style.height="{100.0 * F64(bill.total()) / F64(@tallest)}%"
+        ></i>
+      }
+    </div>
+    <input
+      type="range"
+      min="0"
+      max="24"
+      step="0.25"
+      aria-label="Hours of cooling"
+      aria-valuetext="{words.duration(@now)} a day"
+      value={@now}
+      on.input={desk.set_cooling(machines, value)}
+    />
+    <div class="scale" aria-hidden="true">
+      for hour in 0..=24 by 4 { <span>"{hour} h"</span> }
+    </div>
+  </div>
+}

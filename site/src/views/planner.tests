@@ -1,0 +1,50 @@
+import test_tabs { css, open_tab }
+
+with test_tabs
+
+// Apart from its air conditioner the example uses 176.1 units, and each daily hour of that adds 36.
+test "there's a suggestion for each cutoff, and for the price step ahead" {
+  tab = open_tab("/")
+  expect tab.texts(css(".choice h3"))
+    == ["Within 200 units Passed", "Within 400 units Passed", "Within 800 units Next price step"]
+  expect tab.texts(css(".choice .hours")) == ["30 min a day", "6 h a day", "17 h 15 min a day"]
+  expect tab.texts(css(".outcome")) == [
+    "₹0 for 195 units, ₹2,345.05 less than now",
+    "₹1,259.05 for 393 units, ₹1,086 less than now",
+    "₹5,463.10 for 798 units, ₹3,118.05 more than now",
+  ]
+}
+
+test "taking a suggestion gives the bill that it promised, and a quarter hour more doesn't" {
+  tab = open_tab("/")
+  tab.click("Use the hours for 400 units")
+  expect tab.texts(css(".total")) == ["₹1,259.05 for 393 units"]
+  expect tab.value("Hours a day of Air conditioner") == "6.00"
+  expect tab.texts(css(".choice h3")) == ["Within 200 units Passed", "Within 400 units Next jump"]
+  expect tab.texts(css(".choice button")) == ["Use these hours", "In use"]
+
+  tab.type("Hours of cooling", "6.25")
+  expect tab.texts(css(".total")) == ["₹2,116.90 for 402 units"]
+  expect tab.texts(css(".now")) == ["Now 6 h 15 min a day"]
+}
+
+test "a cutoff that the rest of the home has passed gets no hours" {
+  tab = open_tab("/")
+  tab.type("Slide the hours of Water pump", "3")
+  expect tab.texts(css(".choice .hours")) == ["Out of reach", "4 h 45 min a day", "16 h a day"]
+  expect tab.texts(css(".outcome"))[0] == "The rest of the home uses 222 units."
+  expect tab.count("Use the hours for 200 units") == 0
+}
+
+test "the bars change color where the suggestions end" {
+  tab = open_tab("/")
+  expect tab.count(css(".bars [data-tone=most]")) == 3
+  expect tab.count(css(".bars [data-tone=some_left]")) == 22
+  expect tab.count(css(".bars [data-tone=lost]")) == 72
+  expect tab.count(css(".bars i:not(.beyond)")) == 29
+
+  // No cooling is free, 6 hours cost ₹1,259.05, and all day costs ₹7,673.10.
+  for (bar, height) in [(1, "height: 0"), (25, "height: 16.408"), (97, "height: 100")] {
+    expect (tab.attribute(css(".bars i:nth-child({bar})"), "style") else "").contains(height)
+  }
+}
