@@ -1,6 +1,8 @@
 // A calculator that shares an electricity bill among a home's appliances.
+import widgets/tooltips
 import ./views/appliances { Appliances }
 import ./views/planner { Planner }
+import ./views/shares { Shares }
 import ./views/summary { Summary }
 
 view Page() {
@@ -12,6 +14,7 @@ view Page() {
       </p>
     </hgroup>
     <div class="inputs"><Appliances/></div>
-    <div class="results"><Summary/><Planner/></div>
+    <div class="results"><Summary/><Planner/><Shares/></div>
+    <tooltips.Tooltips/>
   </main>
 }
