@@ -15,12 +15,22 @@ pub live bill = @statement.bill
 fn save_home(changed: Household) { @store.change(book => book.put_household(changed)) }
 
 pub fn set_hours(appliance: Appliance, hours: Hours) {
-  put_appliance(Appliance { ..appliance, hours, is_on: true })
+  change_appliance(Appliance { ..appliance, hours, is_on: true })
 }
 
-pub fn switch(appliance: Appliance, is_on: Bool) { put_appliance(Appliance { ..appliance, is_on }) }
+pub fn switch(appliance: Appliance, is_on: Bool) {
+  change_appliance(Appliance { ..appliance, is_on })
+}
 
-pub fn put_appliance(appliance: Appliance) { save_home(@home.with_appliance(appliance)) }
+pub fn change_appliance(appliance: Appliance) { save_home(@home.with_changed(appliance)) }
+
+// Returns false if the home has no room for it.
+pub fn add_appliance(appliance: Appliance) -> Bool {
+  save_home(@home.with_added(appliance) else return false)
+  true
+}
+
+pub fn remove_appliance(id: Int) { save_home(@home.with_removed(id)) }
 
 pub fn set_cooling(machines: Machines, hours: Hours) {
   save_home(with_hours(@home, machines, hours))

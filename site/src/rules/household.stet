@@ -13,12 +13,13 @@ pub type Time = Decimal(2)
 pub type Hours = Time where 0 <= it <= 24, "Enter from 0 to 24 hours."
 pub type Watts = Int where 1 <= it <= 10_000, "Enter whole watts, from 1 to 10,000."
 pub type Count = Int where 1 <= it <= 20, "Enter a whole number from 1 to 20."
+pub type Name = Text where not it.is_blank(), "Enter a name."
 pub type Days = Int where 28 <= it <= 31
 
 pub data Appliance {
   key id: Int,
   kind: Kind = :other,
-  name: Text,
+  name: Name,
   watts: Watts,
   count: Count = 1,
   hours: Hours,
@@ -28,7 +29,7 @@ pub data Appliance {
 
 pub type Appliances = List<Appliance> where it.size <= max_appliances
 
-pub data Household { key id: Int, name: Text, days: Days = 30, appliances: Appliances = [] }
+pub data Household { key id: Int, name: Name, days: Days = 30, appliances: Appliances = [] }
 
 pub fn Appliance.energy(self, days: Days) -> Energy {
   if @is_on { @watts * @count * @hours.units * days } else { 0 }
@@ -60,14 +61,32 @@ pub fn Household.without(self, position: Size) -> Household {
   changed
 }
 
-// Replaces the appliance that has this id, or else adds it if there's room.
-pub fn Household.with_appliance(self, appliance: Appliance) -> Household {
-  var changed = self
-  if @appliances.find_where(other => other.id == appliance.id) is some(at) {
-    changed.appliances[at] = appliance
-  } else if not @is_full() {
-    changed.appliances.push(appliance)
+// Replaces the appliance that has this id, if the home still has it.
+pub fn Household.with_changed(self, appliance: Appliance) -> Household {
+  Household {
+    ..self,
+    appliances: @appliances.map(was => if was.id == appliance.id { appliance } else { was }),
+  }
+}
+
+// Adds the appliance under an id of its own, or returns none if there's no room.
+pub fn Household.with_added(self, appliance: Appliance) -> Household? {
+  if @is_full() { return none }
+  id = (@appliances.map(other => other.id).max() else 0) + 1
+  Household { ..self, appliances: @appliances + [Appliance { ..appliance, id }] }
+}
+
+pub fn Household.with_removed(self, id: Int) -> Household {
+  Household { ..self, appliances: @appliances.filter(appliance => appliance.id != id) }
+}
+
+// Numbers a name if it's taken, so that a second fridge is offered as "Fridge 2".
+pub fn unused_name(wanted: Str, taken: [Text]) -> Text {
+  var name: Text = wanted, number = 1
+  while taken.has(name) {
+    number += 1
+    name = "{wanted} {number}"
   }
 
-  changed
+  name
 }

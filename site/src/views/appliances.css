@@ -13,6 +13,9 @@ ul { margin: 0; padding: 0; list-style: none; outline: none }
 .name { display: flex; gap: 0.5rem; align-items: baseline; min-width: 0; text-align: start }
 .name b { overflow: hidden; font-weight: 600; text-overflow: ellipsis; white-space: nowrap }
 .name small { flex: none; color: var(--muted-foreground) }
+.name :global(svg) { flex: none; align-self: center; width: 0.8rem; height: 0.8rem; color: var(--muted-foreground) }
+.name:hover b { text-decoration: underline }
+ul:empty { display: none }
 [role="switch"] { justify-self: end }
 [type="range"] { width: 100%; accent-color: var(--tone) }
 

@@ -1,19 +1,48 @@
 // The household's appliances, each with a switch and its daily hours.
+import icons { Icon }
 import ../desk
-import ../rules/household { Appliance }
+import ../rules/household { Appliance, max_appliances }
 import ../words
+import ./appliance_form { AddDialog, EditDialog }
 import ./kind_icon { KindIcon }
 
+type OpenForm = neither | adding | editing(id: Int)
+
 pub view Appliances() {
+  var form_open = OpenForm.neither
+
   <section class="card" id="appliances" aria-labelledby="appliances-title">
-    <h2 id="appliances-title">"Appliances and their hours"</h2>
+    <hgroup>
+      <h2 id="appliances-title">"Appliances"</h2>
+      <p>"Set the hours that each runs in a day."</p>
+    </hgroup>
     <ul tabindex="-1">
-      for appliance in desk.home.appliances { <ApplianceRow appliance={appliance}/> }
+      for appliance in desk.home.appliances {
+        <ApplianceRow appliance={appliance} on.open={@form_open = :editing(appliance.id)}/>
+      }
     </ul>
+    if desk.home.appliances.is_empty() {
+      <p class="empty">"Nothing here yet. Start with the cooling, the fridge and the fans."</p>
+    }
+    <button disabled={desk.home.is_full()} on.click={@form_open = :adding}>
+      <Icon name={icons.plus}/> "Add an appliance"
+    </button>
+    if desk.home.is_full() {
+      <p class="note">
+        "A bill can be shared among {max_appliances} appliances. Put the small ones together as one."
+      </p>
+    }
+    match @form_open {
+      :neither => {}
+      :adding => <AddDialog on.close={@form_open = :neither}/>
+      :editing(id) => if desk.home.appliances.first_where(it => it.id == id) is some(appliance) {
+        <EditDialog appliance={appliance} on.close={@form_open = :neither}/>
+      }
+    }
   </section>
 }
 
-view ApplianceRow(appliance: Appliance) {
+view ApplianceRow(appliance: Appliance, on.open) {
   live rating = if appliance.count == 1 {
     "{words.grouped(appliance.watts)} W"
   } else {
@@ -22,7 +51,9 @@ view ApplianceRow(appliance: Appliance) {
 
   <li class="appliance" class.cooling={appliance.is_cooling} class.off={not appliance.is_on}>
     <span class="tile"><KindIcon kind={appliance.kind}/></span>
-    <span class="name"><b>{appliance.name}</b><small>{@rating}</small></span>
+    <button class="plain name" aria-label="Edit {appliance.name}" on.click={on.open()}>
+      <b>{appliance.name}</b><small>{@rating}</small><Icon name={icons.pencil}/>
+    </button>
     <input
       type="checkbox"
       role="switch"
