@@ -3,6 +3,7 @@ import storage
 import ./rules/cooling { Machines, with_hours }
 import ./rules/household { Appliance, Hours, Household }
 import ./rules/sharing { Statement }
+import ./rules/tariff { Tariff }
 import ./rules/workbook { Workbook }
 
 live store = storage.slot("workbook", workbook.example())
@@ -13,6 +14,8 @@ pub live statement = Statement(@tariff, @home)
 pub live bill = @statement.bill
 
 fn save_home(changed: Household) { @store.change(book => book.put_household(changed)) }
+
+pub fn set_tariff(entered: Tariff) { @store.change(book => book.tariff = entered) }
 
 pub fn set_hours(appliance: Appliance, hours: Hours) {
   change_appliance(Appliance { ..appliance, hours, is_on: true })

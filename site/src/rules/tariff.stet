@@ -33,7 +33,7 @@ pub type Tariff {
 
 pub Tariff is Json
 
-// Each case has the position of the step or band that's at fault.
+// Each case has the last unit of the step or band that's at fault.
 pub type Problem = step_out_of_order(Int) | cutoff_out_of_order(Int) | subsidy_grows(Int)
 
 pub fn Tariff.new(
@@ -44,12 +44,12 @@ pub fn Tariff.new(
   take bands: List<Band>,
 ) -> Tariff {
   for i in 1..steps.size {
-    if steps[i].up_to <= steps[i - 1].up_to { fail Problem.step_out_of_order(i) }
+    if steps[i].up_to <= steps[i - 1].up_to { fail Problem.step_out_of_order(steps[i].up_to) }
   }
 
   for i in 1..bands.size {
-    if bands[i].cutoff <= bands[i - 1].cutoff { fail Problem.cutoff_out_of_order(i) }
-    if not bands[i].is_no_better_than(bands[i - 1]) { fail Problem.subsidy_grows(i) }
+    if bands[i].cutoff <= bands[i - 1].cutoff { fail Problem.cutoff_out_of_order(bands[i].cutoff) }
+    if not bands[i].is_no_better_than(bands[i - 1]) { fail Problem.subsidy_grows(bands[i].cutoff) }
   }
 
   Tariff { steps, top_rate, surcharge, fixed, bands }

@@ -44,7 +44,7 @@ test "a tariff whose rows are out of order, or whose subsidy grows, is refused" 
   step = Step { up_to: 200, rate: 3 }
   band = Band { cutoff: 200, percent: 50, cap: none, waives_fixed: false }
   better = Band { ..band, cutoff: 400, percent: 60 }
-  expect Tariff([step, step], 8, 0, 0, []) fails Problem.step_out_of_order(1)
-  expect Tariff([], 8, 0, 0, [band, band]) fails Problem.cutoff_out_of_order(1)
-  expect Tariff([], 8, 0, 0, [band, better]) fails Problem.subsidy_grows(1)
+  expect Tariff([step, step], 8, 0, 0, []) fails Problem.step_out_of_order(200)
+  expect Tariff([], 8, 0, 0, [band, band]) fails Problem.cutoff_out_of_order(200)
+  expect Tariff([], 8, 0, 0, [band, better]) fails Problem.subsidy_grows(400)
 }

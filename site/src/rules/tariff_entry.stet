@@ -1,0 +1,33 @@
+// A tariff as it's typed into a form, where the rows may be in any order.
+import ./tariff { Amount, Band, Fraction, Problem, Rate, Step, Tariff }
+
+pub data StepRow { key id: Int, step: Step }
+pub data BandRow { key id: Int, band: Band }
+
+pub data TariffEntry {
+  steps: List<StepRow>,
+  top_rate: Rate,
+  surcharge: Fraction,
+  fixed: Amount,
+  bands: List<BandRow>,
+}
+
+pub fn TariffEntry.of(given: Tariff) -> TariffEntry {
+  TariffEntry {
+    steps: List.filled_by(given.steps.size, id => StepRow { id, step: given.steps[id] }),
+    top_rate: given.top_rate,
+    surcharge: given.surcharge,
+    fixed: given.fixed,
+    bands: List.filled_by(given.bands.size, id => BandRow { id, band: given.bands[id] }),
+  }
+}
+
+pub fn TariffEntry.finish(self) -> Tariff fails Problem {
+  steps = @steps.map(row => row.step).sorted_by(step => step.up_to)
+  bands = @bands.map(row => row.band).sorted_by(band => band.cutoff)
+  Tariff(steps, @top_rate, @surcharge, @fixed, bands)
+}
+
+test "opening the form and saving it changes nothing" (given: Tariff) {
+  expect TariffEntry.of(given).finish() == given
+}
