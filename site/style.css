@@ -62,6 +62,6 @@ section.card { display: grid; grid-template-columns: minmax(0, 1fr); gap: 1rem; 
 
   /* In one column, the bill comes before the entries and the explanations after them. */
   .inputs, .results { display: contents }
-  main > hgroup { order: -2 }
+  main > hgroup, #toolbar { order: -2 }
   #summary, #cooling { order: -1 }
 }

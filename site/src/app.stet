@@ -1,10 +1,12 @@
 // A calculator that shares an electricity bill among a home's appliances.
 import widgets/tooltips
+import ./desk
 import ./views/appliances { Appliances }
 import ./views/planner { Planner }
 import ./views/shares { Shares }
 import ./views/summary { Summary }
 import ./views/tariff_card { TariffCard }
+import ./views/toolbar { Toolbar }
 
 view Page() {
   <main>
@@ -14,8 +16,9 @@ view Page() {
         "A little more use can double a Delhi electricity bill, because one unit past a cutoff takes the subsidy away. See which appliance did it, and how much cooling a home can afford."
       </p>
     </hgroup>
-    <div class="inputs"><Appliances/><TariffCard/></div>
-    <div class="results"><Summary/><Planner/><Shares/></div>
+    <Toolbar/>
+    <div class="inputs" key={desk.home.id}><Appliances/><TariffCard/></div>
+    <div class="results" key={desk.home.id}><Summary/><Planner/><Shares/></div>
     <tooltips.Tooltips/>
   </main>
 }

@@ -1,7 +1,7 @@
 // All that a volunteer has entered: one tariff, and the households that are billed under it.
 import json { Json }
 import ./examples
-import ./household { Appliance, Household }
+import ./household { Household }
 import ./tariff { Tariff, delhi }
 
 pub type Households = List<Household> where it.size >= 1
@@ -23,5 +23,17 @@ pub fn Workbook.put_household(edit self, take home: Household) {
     @households[at] = home
   } else {
     @households.push(home)
+  }
+}
+
+pub fn Workbook.unused_id(self) -> Int { (@households.map(home => home.id).max() else 0) + 1 }
+
+// There's always a household to show, so removing the last one leaves an empty one.
+pub fn Workbook.remove_household(edit self, id: Int) {
+  kept = @households.filter(home => home.id != id)
+  @households = if kept.is_empty() {
+    [Household { id: @unused_id(), name: "My home" }]
+  } else {
+    kept
   }
 }

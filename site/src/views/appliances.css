@@ -25,3 +25,6 @@ ul:empty { display: none }
 
 .off .tile, .off [type="range"] { opacity: 0.4 }
 .off .name b { color: var(--muted-foreground); text-decoration: line-through }
+
+.days { display: flex; gap: 1rem; align-items: center; justify-content: space-between }
+.days select { width: 4.6rem }

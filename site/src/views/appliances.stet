@@ -24,6 +24,12 @@ pub view Appliances() {
     if desk.home.appliances.is_empty() {
       <p class="empty">"Nothing here yet. Start with the cooling, the fridge and the fans."</p>
     }
+    <label class="days">
+      "Days in the month"
+      <select value={desk.home.days} on.change={desk.set_days(value)}>
+        for days in 28..=31 { <option value={days}>{days}</option> }
+      </select>
+    </label>
     <button disabled={desk.home.is_full()} on.click={@form_open = :adding}>
       <Icon name={icons.plus}/> "Add an appliance"
     </button>

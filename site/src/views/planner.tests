@@ -48,3 +48,24 @@ test "the bars change color where the suggestions end" {
     expect (tab.attribute(css(".bars i:nth-child({bar})"), "style") else "").contains(height)
   }
 }
+
+// The rest of this home uses 160.2 units. Each daily hour adds 36 in the bedroom and 45 in the
+// hall.
+test "two machines can be planned together, or one at a time" {
+  tab = open_tab("/")
+  tab.type("Household", "Example: two ACs")
+  expect tab.texts(css(".now")) == ["Now 5 h 13 min a day on average"]
+  expect tab.texts(css(".choice .hours"))
+    == ["15 min a day", "2 h 45 min a day", "7 h 45 min a day"]
+
+  tab.click("Only Bedroom AC")
+  expect tab.texts(css(".choice .hours")) == ["Out of reach", "2 h 45 min a day", "14 h a day"]
+  tab.click("Use the hours for 400 units")
+  expect tab.value("Hours a day of Hall AC") == "3.00"
+  expect tab.texts(css(".total")) == ["₹1,270.75 for 395 units"]
+
+  // Once the chosen machine has gone, the one that's left is planned.
+  tab.click("Edit Bedroom AC")
+  tab.click("Remove")
+  expect tab.texts(css(".choice .hours")) == ["45 min a day", "5 h 15 min a day"]
+}

@@ -1,0 +1,78 @@
+// The bar that chooses a household, and keeps its bill in sight while the page scrolls.
+import editing { Draft }
+import icons { Icon }
+import widgets/dialog { Dialog }
+import widgets/menus { Menu, MenuItem }
+import ../desk
+import ../rules/curve { tone_at }
+import ../rules/household { Household, Name, unused_name }
+import ../words
+
+type Naming = new | copy_of_this | rename
+
+pub view Toolbar() {
+  var naming: Naming? = none
+
+  <div id="toolbar">
+    <select aria-label="Household" value={desk.home.id} on.change={desk.open_household(value)}>
+      for home in desk.households { <option value={home.id}>{home.name}</option> }
+    </select>
+    <button class="primary wide-only" on.click={@naming = :new}>
+      <Icon name={icons.plus}/> "New household"
+    </button>
+    <Menu aria-label="More for this household" class="ghost icon">
+      view label() { <Icon name={icons.ellipsis}/> }
+      <MenuItem on.click={@naming = :new}>"Start a new one"</MenuItem>
+      <MenuItem on.click={@naming = :copy_of_this}>"Make a copy"</MenuItem>
+      <MenuItem on.click={@naming = :rename}>"Rename"</MenuItem>
+      <MenuItem class="danger" on.click={desk.remove_household()}>"Remove this household"</MenuItem>
+    </Menu>
+    <output class="glance" data-tone={tone_at(desk.tariff, desk.bill.units).name}>
+      <b>{words.rupees(desk.bill.total())}</b> " " <small>{words.units(desk.bill.units)}</small>
+    </output>
+    if @naming is some(purpose) {
+      <NameDialog key={desk.home.id} purpose={purpose} on.close={@naming = none}/>
+    }
+  </div>
+}
+
+data NameEntry { name: Name }
+
+fn offered_name(purpose: Naming) -> Name {
+  taken = desk.households.map(home => home.name)
+  match purpose {
+    :new => unused_name("New household", taken)
+    :copy_of_this => unused_name(desk.home.name, taken)
+    :rename => desk.home.name
+  }
+}
+
+view NameDialog(purpose: Naming, on.close) {
+  var draft = Draft.of(NameEntry { name: offered_name(purpose) })
+
+  fn save(entry: NameEntry) {
+    name = entry.name.trim()
+    match purpose {
+      :new => desk.add_household(Household { id: 0, name })
+      :copy_of_this => desk.add_household(Household { ..desk.home, name })
+      :rename => desk.rename_household(name)
+    }
+
+    on.close()
+  }
+
+  <Dialog aria-labelledby="name-title" on.close={on.close()}>
+    <h2 id="name-title">"Name the household"</h2>
+    <form edits={edit @draft} key="name" on.submit={save(form)}>
+      <label>
+        "Name"
+        <input autofocus maxlength="60" value={edit @draft.name}/>
+      </label>
+      <p class="note">"A flat number will do. It stays in this browser."</p>
+      <footer>
+        <button type="button" on.click={on.close()}>"Cancel"</button>
+        <button class="primary">"Save"</button>
+      </footer>
+    </form>
+  </Dialog>
+}

@@ -1,0 +1,62 @@
+import test_tabs { BrowserTab, css, open_tab }
+
+with test_tabs
+
+fn pick(tab: BrowserTab, item: Str) {
+  tab.click("More for this household")
+  tab.click(item)
+}
+
+test "each household has its own appliances, and the open one is remembered" {
+  tab = open_tab("/")
+  tab.type("Household", "Example: desert cooler")
+  tab.reload()
+  expect tab.texts(css(".glance")) == ["₹569.25 210 units"]  // 84 + 50.4 + 50.4 + 14.4 + 10.8.
+  tab.type("Household", "Example: one AC")
+  expect tab.texts(css(".glance")) == ["₹2,345.05 429 units"]
+}
+
+test "a new household starts empty, and says what to do" {
+  tab = open_tab("/")
+  tab.click("New household")
+  tab.type("Name", " ")
+  tab.click("Save")
+  expect tab.is_visible("Enter a name.")
+  tab.type("Name", " Flat 9 ")
+  tab.click("Save")
+  expect tab.texts(css("#toolbar option")).last() == "Flat 9"
+  expect tab.texts(css(".glance")) == ["₹0 0 units"]
+  expect tab.has_text(css("#appliances"), "Nothing here yet.")
+  expect tab.has_text(css("#shares"), "Add an appliance to see its share.")
+}
+
+test "a copy can be changed without changing the original" {
+  tab = open_tab("/")
+  pick(tab, "Make a copy")
+  tab.click("Save")
+  tab.type("Days in the month", "31")
+  expect tab.texts(css(".glance")) == ["₹2,463.35 443 units"]
+  pick(tab, "Rename")
+  expect tab.value("Name") == "Example: one AC 2"
+  tab.type("Name", "July")
+  tab.click("Save")
+  expect tab.texts(css("#toolbar option")).last() == "July"
+  tab.type("Household", "Example: one AC")
+  expect tab.texts(css(".glance")) == ["₹2,345.05 429 units"]
+}
+
+test "removing every household leaves an empty one" {
+  tab = open_tab("/")
+  for _ in 0..3 { pick(tab, "Remove this household") }
+  expect tab.texts(css("#toolbar option")) == ["My home"]
+}
+
+test "two tabs can work on different households, and neither loses the other's change" {
+  (first, second) = (open_tab("/"), open_tab("/"))
+  second.type("Household", "Example: desert cooler")
+  first.type("Hours of cooling", "6")
+  second.type("Hours of cooling", "11")
+  first.reload()
+  expect first.texts(css(".glance")) == ["₹1,259.05 393 units"]
+  expect second.texts(css(".glance")) == ["₹0 192 units"]
+}
