@@ -24,7 +24,7 @@ main {
   padding: 1.5rem 1.5rem 3rem;
 }
 
-main > hgroup { grid-column: 1 / -1 }
+main > hgroup, main > .alert { grid-column: 1 / -1 }
 main > hgroup p { max-width: 46rem; font-size: 1rem }
 h1 { font-size: clamp(1.9rem, 4vw, 2.6rem); line-height: 1.1; letter-spacing: -0.015em }
 h2 { font-size: 1.3rem; line-height: 1.2 }
@@ -62,6 +62,6 @@ section.card { display: grid; grid-template-columns: minmax(0, 1fr); gap: 1rem; 
 
   /* In one column, the bill comes before the entries and the explanations after them. */
   .inputs, .results { display: contents }
-  main > hgroup, #toolbar { order: -2 }
+  main > hgroup, #toolbar, main > .alert { order: -2 }
   #summary, #cooling { order: -1 }
 }

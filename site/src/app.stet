@@ -17,6 +17,11 @@ view Page() {
       </p>
     </hgroup>
     <Toolbar/>
+    if desk.is_unreadable {
+      <p class="alert warning" role="alert">
+        "What was saved in this browser couldn't be read, so these are the examples."
+      </p>
+    }
     <div class="inputs" key={desk.home.id}><Appliances/><TariffCard/></div>
     <div class="results" key={desk.home.id}><Summary/><Planner/><Shares/></div>
     <tooltips.Tooltips/>

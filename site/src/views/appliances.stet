@@ -65,7 +65,7 @@ view ApplianceRow(appliance: Appliance, on.open) {
       role="switch"
       aria-label="{appliance.name} is on"
       checked={appliance.is_on}
-      on.change={desk.switch(appliance, checked)}
+      on.change={desk.change_appliance(Appliance { ..appliance, is_on: checked })}
     />
     <input
       type="range"
@@ -75,14 +75,15 @@ view ApplianceRow(appliance: Appliance, on.open) {
       aria-label="Slide the hours of {appliance.name}"
       aria-valuetext="{words.duration(appliance.hours)} a day"
       value={appliance.hours}
-      on.input={desk.set_hours(appliance, value)}
+      on.input={desk.slide_hours(:only(appliance.id), value)}
+      on.change={desk.end_slide()}
     />
     <label class="hours">
       <input
         inputmode="decimal"
         aria-label="Hours a day of {appliance.name}"
         value={appliance.hours}
-        on.change={desk.set_hours(appliance, value)}
+        on.change={desk.set_hours(:only(appliance.id), value)}
       />
       "h"
     </label>

@@ -108,7 +108,7 @@ view Suggested(suggestion: Suggestion, limit: Limit, machines: Machines) {
     class="small"
     aria-label="Use the hours for {words.units(limit.units)}"
     aria-disabled={@is_taken}
-    on.click={desk.set_cooling(machines, suggestion.hours)}
+    on.click={desk.set_hours(machines, suggestion.hours)}
   >
     if @is_taken { "In use" } else { "Use these hours" }
   </button>
@@ -150,7 +150,8 @@ view Dial(machines: Machines) {
       aria-label="Hours of cooling"
       aria-valuetext="{words.duration(@now)} a day"
       value={@now}
-      on.input={desk.set_cooling(machines, value)}
+      on.input={desk.slide_hours(machines, value)}
+      on.change={desk.end_slide()}
     />
     <div class="scale" aria-hidden="true">
       for hour in 0..=24 by 4 { <span>"{hour} h"</span> }

@@ -27,6 +27,24 @@ pub view Toolbar() {
       <MenuItem on.click={@naming = :rename}>"Rename"</MenuItem>
       <MenuItem class="danger" on.click={desk.remove_household()}>"Remove this household"</MenuItem>
     </Menu>
+    <button
+      class="ghost icon"
+      aria-label="Undo"
+      data-tip="Undo"
+      disabled={not desk.can_undo}
+      on.click={desk.undo_step()}
+    >
+      <Icon name={icons.undo_2}/>
+    </button>
+    <button
+      class="ghost icon"
+      aria-label="Redo"
+      data-tip="Redo"
+      disabled={not desk.can_redo}
+      on.click={desk.redo_step()}
+    >
+      <Icon name={icons.redo_2}/>
+    </button>
     <output class="glance" data-tone={tone_at(desk.tariff, desk.bill.units).name}>
       <b>{words.rupees(desk.bill.total())}</b> " " <small>{words.units(desk.bill.units)}</small>
     </output>
