@@ -2,6 +2,7 @@
 import widgets/tooltips
 import ./desk
 import ./views/appliances { Appliances }
+import ./views/meter_check { MeterCheck }
 import ./views/planner { Planner }
 import ./views/shares { Shares }
 import ./views/summary { Summary }
@@ -22,7 +23,7 @@ view Page() {
         "What was saved in this browser couldn't be read, so these are the examples."
       </p>
     }
-    <div class="inputs" key={desk.home.id}><Appliances/><TariffCard/></div>
+    <div class="inputs" key={desk.home.id}><Appliances/><MeterCheck/><TariffCard/></div>
     <div class="results" key={desk.home.id}><Summary/><Planner/><Shares/></div>
     <tooltips.Tooltips/>
   </main>

@@ -1,0 +1,23 @@
+// Squares a list of appliances with the meter. Hours that are suggested from too short a list would
+// be too many for the real home.
+import ./household { Appliance, Household, Name, energy_per_unit, metered }
+
+pub type Reading = Int where 0 <= it <= 6000, "Enter whole units, up to 6,000."
+
+// A steady load that makes up the units which the appliances don't explain, if there are any.
+pub fn missing_load(home: Household, reading: Reading, take name: Name) -> Appliance? {
+  claim (result is none) == (reading <= home.units())
+  claim if result is some(load) { metered(home.energy() + load.energy(home.days)) == reading }
+
+  if reading <= home.units() { return none }
+
+  // One watt for a whole month is less than a unit, so whole watts can reach any reading.
+  one_watt = Appliance { id: 0, name, watts: 1, hours: 24 }
+  missing = reading * energy_per_unit - home.energy()
+  Appliance { ..one_watt, watts: missing / one_watt.energy(home.days) }
+}
+
+test "an empty home can be brought to the largest reading, in the shortest month" {
+  load = missing_load(Household { id: 1, name: "Flat 1", days: 28 }, 6000, "Everything else")
+  expect load?.watts == some(8928)
+}

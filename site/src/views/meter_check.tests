@@ -1,0 +1,23 @@
+import test_tabs { css, open_tab }
+
+with test_tabs
+
+test "units that the list leaves out can be added, and then leave less room for cooling" {
+  tab = open_tab("/")
+  tab.type("Units on the printed bill", "470")
+  expect tab.texts(css(".verdict"))
+    == ["This tariff charges ₹2,691.50 for that. The appliances leave out 41 units."]
+  tab.click("Add them as “Everything else”")
+  expect tab.texts(css(".total")) == ["₹2,691.50 for 470 units"]
+  expect tab.has_text(css(".verdict"), "The appliances match it.")
+  expect tab.count(css("#meter button")) == 0
+  expect tab.texts(css(".choice .hours"))[1] == "5 h a day"
+}
+
+test "a list that's over the reading is pointed out, and the reading stays with its household" {
+  tab = open_tab("/")
+  tab.type("Units on the printed bill", "400")
+  expect tab.has_text(css(".verdict"), "₹1,300 for that. The appliances come to 29 units more.")
+  tab.type("Household", "Example: two ACs")
+  expect tab.value("Units on the printed bill") == "" and tab.count(css(".verdict")) == 0
+}
