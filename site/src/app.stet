@@ -8,6 +8,7 @@ import ./views/shares { Shares }
 import ./views/summary { Summary }
 import ./views/tariff_card { TariffCard }
 import ./views/toolbar { Toolbar }
+import ./views/why_fair { WhyFair }
 
 view Page() {
   <main>
@@ -24,7 +25,7 @@ view Page() {
       </p>
     }
     <div class="inputs" key={desk.home.id}><Appliances/><MeterCheck/><TariffCard/></div>
-    <div class="results" key={desk.home.id}><Summary/><Planner/><Shares/></div>
+    <div class="results" key={desk.home.id}><Summary/><Planner/><Shares/><WhyFair/></div>
     <tooltips.Tooltips/>
   </main>
 }
