@@ -1,5 +1,7 @@
 // The dialogs that add an appliance and change one.
+import calls
 import editing { Draft }
+import form_state
 import widgets/dialog { AlertDialog }
 import ../desk
 import ../rules/household { Appliance, unused_name }
@@ -72,7 +74,10 @@ pub view EditDialog(appliance: Appliance, on.close) {
 view ApplianceForm(appliance: Appliance, children: view(), on.save: Appliance, on.cancel) {
   var draft = Draft.of(appliance)
 
-  fn save(entered: Appliance) { on.save(Appliance { ..entered, name: entered.name.trim() }) }
+  fn save(change: calls.Edit<Appliance>) {
+    entered = form_state.typed(change)
+    on.save(Appliance { ..entered, name: entered.name.trim() })
+  }
 
   <form edits={edit @draft} key={appliance.id} on.submit={save(form)}>
     <label>"Name" <input autofocus maxlength="40" value={edit @draft.name}/></label>

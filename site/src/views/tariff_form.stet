@@ -1,5 +1,7 @@
 // The dialog in which a volunteer copies a tariff from a bill.
+import calls
 import editing { Draft }
+import form_state
 import icons { Icon }
 import widgets/dialog { AlertDialog }
 import ../desk
@@ -18,8 +20,8 @@ view TariffForm(saved: TariffEntry, on.close) {
   var draft = Draft.of(saved)
   var problem: Problem? = none
 
-  fn save(entry: TariffEntry) {
-    desk.set_tariff(entry.finish()) catch refusal {
+  fn save(change: calls.Edit<TariffEntry>) {
+    desk.set_tariff(form_state.typed(change).finish()) catch refusal {
       @problem = refusal
       return
     }

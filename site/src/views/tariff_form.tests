@@ -86,3 +86,14 @@ test "a flat tariff with no subsidy has no jump, and the example can be brought 
   tab.click("Save")
   expect tab.texts(css(".total")) == ["₹2,345.05 for 429 units"]
 }
+
+test "a change from another tab is pointed out, and kept beside this form's" {
+  (tab, other) = (open_form(), open_form())
+  tab.type("Surcharges and tax, %", "0")
+  other.type("Fixed charges a month, ₹", "100")
+  other.click("Save")
+  tab.click("Save")
+  expect tab.count(css("dialog")) == 1
+  tab.click("Save")
+  expect tab.texts(css(".receipt dd")) == ["₹1,688.50", "₹0.00", "₹0.00", "₹100.00"]
+}

@@ -1,5 +1,7 @@
 // The bar that chooses a household, and keeps its bill in sight while the page scrolls.
+import calls
 import editing { Draft }
+import form_state
 import icons { Icon }
 import widgets/dialog { Dialog }
 import widgets/menus { Menu, MenuItem }
@@ -68,8 +70,8 @@ fn offered_name(purpose: Naming) -> Name {
 view NameDialog(purpose: Naming, on.close) {
   var draft = Draft.of(NameEntry { name: offered_name(purpose) })
 
-  fn save(entry: NameEntry) {
-    name = entry.name.trim()
+  fn save(change: calls.Edit<NameEntry>) {
+    name = form_state.typed(change).name.trim()
     match purpose {
       :new => desk.add_household(Household { id: 0, name })
       :copy_of_this => desk.add_household(Household { ..desk.home, name })
