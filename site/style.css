@@ -12,6 +12,7 @@
   --plain-soft: light-dark(#f1ebdf, #322e28);
 }
 
+html { scroll-padding-top: 4rem }
 body { background: var(--paper) }
 
 main {
@@ -24,14 +25,18 @@ main {
   padding: 1.5rem 1.5rem 3rem;
 }
 
-main > hgroup, main > .alert { grid-column: 1 / -1 }
+main > hgroup, main > .alert, #why-fair { grid-column: 1 / -1 }
 main > hgroup p { max-width: 46rem; font-size: 1rem }
 h1 { font-size: clamp(1.9rem, 4vw, 2.6rem); line-height: 1.1; letter-spacing: -0.015em }
 h2 { font-size: 1.3rem; line-height: 1.2 }
 
 .inputs, .results { display: grid; grid-template-columns: minmax(0, 1fr); gap: 1.25rem }
 section.card { display: grid; grid-template-columns: minmax(0, 1fr); gap: 1rem; padding: 1.25rem }
+section.card > *, .card p, form .note { margin-block: 0 }
 .note { color: var(--muted-foreground); font-size: 0.875rem }
+
+/* A message goes under its row of fields, and doesn't take a field's place. */
+.field-error { order: 1; grid-column: 1 / -1 }
 
 /* Cooling is blue wherever it appears, and everything else is the color of sand. */
 :root { --tone: var(--plain); --tone-soft: var(--plain-soft) }
@@ -60,8 +65,9 @@ section.card { display: grid; grid-template-columns: minmax(0, 1fr); gap: 1rem; 
   main { grid-template-columns: minmax(0, 1fr); gap: 1rem; padding: 1rem 0.75rem 2rem }
   section.card { padding: 1rem }
 
-  /* In one column, the bill comes before the entries and the explanations after them. */
+  /* In one column, the bill comes first, and the things that are set once come late. */
   .inputs, .results { display: contents }
   main > hgroup, #toolbar, main > .alert { order: -2 }
-  #summary, #cooling { order: -1 }
+  #summary { order: -1 }
+  #meter, #tariff, #why-fair { order: 1 }
 }

@@ -25,7 +25,8 @@ view Page() {
       </p>
     }
     <div class="inputs" key={desk.home.id}><Appliances/><MeterCheck/><TariffCard/></div>
-    <div class="results" key={desk.home.id}><Summary/><Planner/><Shares/><WhyFair/></div>
+    <div class="results" key={desk.home.id}><Summary/><Planner/><Shares/></div>
+    <WhyFair key={desk.home.id}/>
     <tooltips.Tooltips/>
   </main>
 }

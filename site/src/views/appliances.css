@@ -10,14 +10,15 @@ ul { margin: 0; padding: 0; list-style: none; outline: none }
 }
 
 .tile { grid-row: span 2 }
-.name { display: flex; gap: 0.5rem; align-items: baseline; min-width: 0; text-align: start }
+.name { display: flex; gap: 0.5rem; align-items: baseline; justify-content: start; min-width: 0; text-align: start }
 .name b { overflow: hidden; font-weight: 600; text-overflow: ellipsis; white-space: nowrap }
 .name small { flex: none; color: var(--muted-foreground) }
 .name :global(svg) { flex: none; align-self: center; width: 0.8rem; height: 0.8rem; color: var(--muted-foreground) }
 .name:hover b { text-decoration: underline }
 ul:empty { display: none }
 [role="switch"] { justify-self: end }
-[type="range"] { width: 100%; accent-color: var(--tone) }
+[type="range"] { width: 100% }
+.empty { padding-block: 1.5rem }
 
 .hours { display: flex; gap: 0.3rem; align-items: center; color: var(--muted-foreground); font-weight: 400 }
 .hours input { width: 100%; min-height: 1.9rem; padding: 0 0.4rem; text-align: end }

@@ -1,5 +1,5 @@
-.subject { margin-top: -0.5rem; color: var(--muted-foreground) }
-.segmented { flex-wrap: wrap; justify-self: start; max-width: 100%; margin-bottom: 0.25rem }
+.subject { color: var(--muted-foreground) }
+.segmented { flex-wrap: wrap; justify-self: start; max-width: 100% }
 
 ul {
   display: grid;
@@ -27,7 +27,8 @@ h3 small { color: var(--muted-foreground); font-weight: 400 }
 .hours { color: var(--muted-foreground) }
 .hours strong { color: var(--foreground); font-size: 1.75rem; letter-spacing: -0.02em }
 .hours .muted { color: inherit; font-size: 1.35rem; line-height: 1.9 }
-.outcome { margin-bottom: 0.35rem }
+.outcome { padding-bottom: 0.35rem }
+.outcome .change { display: block }
 .choice button { align-self: start; margin-top: auto }
 
 .dial { --thumb: 0.5rem; display: grid }
@@ -36,6 +37,12 @@ h3 small { color: var(--muted-foreground); font-weight: 400 }
 .bars { display: flex; align-items: end; height: 5.5rem; margin-inline: calc(var(--thumb) - 0.5%) }
 .bars i { flex: 1; min-height: 3px; margin-inline: 0.1%; border-radius: 2px 2px 0 0; background: var(--zone) }
 .bars .beyond { opacity: 0.28 }
-.dial input { width: 100%; accent-color: var(--cool) }
+.dial input { width: 100% }
 .scale { display: flex; justify-content: space-between; margin-inline: var(--thumb); color: var(--muted-foreground); font-size: 0.8125rem }
 .scale span { display: flex; justify-content: center; width: 0; white-space: nowrap }
+
+/* Where the choices wrap, their number changes as the slider moves, so they go under it. */
+@media (max-width: 75rem) {
+  ul { order: 1 }
+  .choice { min-height: 0 }
+}

@@ -100,9 +100,11 @@ view Suggested(suggestion: Suggestion, limit: Limit, machines: Machines) {
   <p class="outcome">
     "{words.rupees(suggestion.bill.total())} for {words.units(suggestion.bill.units)}"
     if @change < 0 {
-      ", " <b class="success">"{words.rupees(-@change)} less"</b> " than now"
+      ", " <b class="change success">"{words.rupees(-@change)} less than now"</b>
     }
-    if @change > 0 { ", {words.rupees(@change)} more than now" }
+    if @change > 0 {
+      ", " <span class="change">"{words.rupees(@change)} more than now"</span>
+    }
   </p>
   <button
     class="small"

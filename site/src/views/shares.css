@@ -19,7 +19,14 @@
 
 .reckoning { display: grid; grid-template-columns: repeat(3, 1fr); margin: 0; padding: 0.75rem 0; border-radius: var(--radius); background: var(--paper); text-align: center }
 .reckoning div { position: relative }
-.reckoning dt { color: var(--muted-foreground); font-weight: 400 }
+.reckoning dt { color: var(--muted-foreground); font-size: clamp(0.72rem, 3vw, 0.8125rem); font-weight: 400 }
 .reckoning dd { margin: 0; font-size: clamp(0.95rem, 3.5vw, 1.25rem); font-weight: 600; font-variant-numeric: tabular-nums }
 .reckoning div + div::before { content: "+"; position: absolute; top: 50%; left: 0; color: var(--muted-foreground); font-size: 1.4rem; translate: -50% -50% }
 .reckoning div:last-child::before { content: "=" }
+
+@media (max-width: 40rem) {
+  .track, .name .tile { display: none }
+  .figure { min-width: 0 }
+  .name { overflow-wrap: break-word }
+  #shares :global(:is(td, th)) { min-width: 0; padding-inline: 0.2rem; font-size: 0.8125rem }
+}

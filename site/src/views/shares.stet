@@ -38,10 +38,10 @@ live rows = desk.statement.lines.map(line => row_for(line, desk.home.days))
 
 pub view Shares() {
   live columns = [
-    column("name", "Appliance", cell_class: "card-top"),
+    column("name", "Appliance", cell_class: "wrap"),
     column("energy", "Units"),
     column("share", "Fair share"),
-    column("saving", "Saving if switched off"),
+    column("saving", "Saving"),
   ]
   live table = data_table.table(@rows, row => "{row.id}", @columns, default_sort: "-share")
 
@@ -58,6 +58,7 @@ pub view Shares() {
     <data_table.Table
       table={@table}
       label="Shares and savings"
+      cards={false}
       empty="Add an appliance to see its share."
     >
       view cell(row, field) { <Cell row={row} field={field}/> }

@@ -13,3 +13,7 @@ header > div { flex: 999 1 20rem }
 
 /* The sentence changes as a slider moves, and mustn't push the chart up and down. */
 .standing { min-height: 2lh }
+
+@media (max-width: 40rem) {
+  .standing { min-height: 4lh }
+}

@@ -14,3 +14,8 @@ input:not([type="checkbox"]) { width: 100% }
 .step:first-child .icon, .band .icon { margin-top: 1.6rem }
 
 .charges { display: grid; grid-template-columns: repeat(auto-fit, minmax(10.5rem, 1fr)); gap: 0.6rem; align-items: start }
+
+/* The form is taller than most windows, so its buttons and any refusal stay in sight. */
+.wide { padding-bottom: 0; scroll-padding-bottom: 6rem }
+footer { position: sticky; bottom: 0; margin-bottom: 0; padding-block: 0.75rem; background: var(--popover) }
+footer .alert { flex-basis: 100% }

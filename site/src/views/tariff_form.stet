@@ -56,10 +56,10 @@ view TariffForm(saved: TariffEntry, on.close) {
       </p>
       <BandFields bands={edit @draft.bands}/>
     </fieldset>
-    if @problem is some(refusal) {
-      <p class="alert danger" role="alert">{explain(refusal)}</p>
-    }
     <footer>
+      if @problem is some(refusal) {
+        <p class="alert danger" role="alert">{explain(refusal)}</p>
+      }
       <button
         type="button"
         class="ghost"
