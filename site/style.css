@@ -25,8 +25,10 @@ main {
   padding: 1.5rem 1.5rem 3rem;
 }
 
-main > hgroup, main > .alert, #why-fair { grid-column: 1 / -1 }
-main > hgroup p { max-width: 46rem; font-size: 1rem }
+main > header, main > .alert, #why-fair { grid-column: 1 / -1 }
+main > header { display: flex; flex-wrap: wrap; gap: 1rem 2rem; align-items: center; margin: 0 }
+main > header hgroup { flex: 1 1 34rem }
+main > header p { max-width: 36rem; font-size: 1rem }
 h1 { font-size: clamp(1.9rem, 4vw, 2.6rem); line-height: 1.1; letter-spacing: -0.015em }
 h2 { font-size: 1.3rem; line-height: 1.2 }
 
@@ -67,7 +69,7 @@ section.card > *, .card p, form .note { margin-block: 0 }
 
   /* In one column, the bill comes first, and the things that are set once come late. */
   .inputs, .results { display: contents }
-  main > hgroup, #toolbar, main > .alert { order: -2 }
+  main > header, #toolbar, main > .alert { order: -2 }
   #summary { order: -1 }
   #meter, #tariff, #why-fair { order: 1 }
 }

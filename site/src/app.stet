@@ -1,6 +1,7 @@
 // A calculator that shares an electricity bill among a home's appliances.
 import widgets/tooltips
 import ./desk
+import ./views/answer { Answer }
 import ./views/appliances { Appliances }
 import ./views/meter_check { MeterCheck }
 import ./views/planner { Planner }
@@ -12,12 +13,15 @@ import ./views/why_fair { WhyFair }
 
 view Page() {
   <main>
-    <hgroup>
-      <h1>"What the air conditioner costs"</h1>
-      <p>
-        "A little more use can double a Delhi electricity bill, because one unit past a cutoff takes the subsidy away. See which appliance did it, and how much cooling a home can afford."
-      </p>
-    </hgroup>
+    <header>
+      <hgroup>
+        <h1>"What the air conditioner costs"</h1>
+        <p>
+          "A little more use can double a Delhi bill, because the subsidy vanishes at a cutoff. See what each appliance costs, and how long the cooling can run."
+        </p>
+      </hgroup>
+      <Answer/>
+    </header>
     <Toolbar/>
     if desk.is_unreadable {
       <p class="alert warning" role="alert">

@@ -1,0 +1,26 @@
+import test_tabs { css, open_tab }
+
+with test_tabs
+
+test "the answer is for the cutoff just passed, until there's one ahead" {
+  tab = open_tab("/")
+  expect tab.texts(css(".answer dd")) == ["₹1,097.52", "₹2,345.05", "6 h a day"]
+  expect tab.texts(css(".answer dt")).last() == "To be within 400 units"
+  tab.type("Hours of cooling", "0.25")
+  expect tab.texts(css(".answer dd")) == ["₹0", "₹0", "30 min a day"]
+  expect tab.texts(css(".answer dt")).last() == "To be within 200 units"
+}
+
+test "two machines' shares are added, but their joint saving is a fresh bill" {
+  tab = open_tab("/")
+  tab.type("Household", "Example: two ACs")
+  expect tab.texts(css(".share .figure"))[..2] == ["₹1,808.09", "₹837.50"]
+  expect tab.texts(css(".saving .figure"))[..2] == ["₹2,834.00", "₹1,140.75"]
+  expect tab.texts(css(".answer dd")) == ["₹2,645.59", "₹3,654.80", "2 h 45 min a day"]
+}
+
+test "no hours are offered if the rest of the home is over the cutoff" {
+  tab = open_tab("/")
+  tab.type("Slide the hours of Water pump", "12")
+  expect tab.texts(css(".answer dd")).last() == "Cut more than cooling"
+}
