@@ -73,3 +73,21 @@ section.card > *, .card p, form .note { margin-block: 0 }
   #summary { order: -1 }
   #meter, #tariff, #why-fair { order: 1 }
 }
+
+@media screen {
+  .print-only { display: none }
+}
+
+/* On paper the page is a handout for the resident, with the figures and none of the controls. */
+@media print {
+  body { background: none; print-color-adjust: exact }
+  main { grid-template-columns: minmax(0, 1fr); gap: 0.75rem; padding: 0 }
+  main > header { gap: 0.5rem }
+  section.card { gap: 0.5rem; align-content: start; padding: 0.75rem; break-inside: avoid }
+  .results { display: contents }
+  .inputs { display: grid; grid-template-columns: 1fr 1fr; order: 1; gap: 0.75rem; break-inside: avoid }
+
+  #toolbar, #meter, #why-fair, .screen-only, input, label, .segmented, .card > button, button.small {
+    display: none !important;
+  }
+}

@@ -16,7 +16,8 @@ view Page() {
     <header>
       <hgroup>
         <h1>"What the air conditioner costs"</h1>
-        <p>
+        <p class="print-only">"{desk.home.name} · a month of {desk.home.days} days"</p>
+        <p class="screen-only">
           "A little more use can double a Delhi bill, because the subsidy vanishes at a cutoff. See what each appliance costs, and how long the cooling can run."
         </p>
       </hgroup>

@@ -52,3 +52,14 @@ test "the page and its widest form fit a small phone" {
   tab.click("Edit the tariff")
   expect not tab.overflows_horizontally(css("dialog"))
 }
+
+test "a handout names the household and its hours, and has no controls" {
+  tab = open_tab("/")
+  tab.click("Iron is on")
+  tab.set_printing(true)
+  expect tab.is_visible("Example: one AC · a month of 30 days")
+  expect tab.texts(css(".daily")) == ["7 h", "10 h", "24 h", "1 h", "6 h", "4 h", "30 min", "Off"]
+  expect not tab.is_visible("Hours of cooling") and not tab.is_visible("Undo")
+  tab.set_printing(false)
+  expect tab.is_visible("Hours of cooling") and tab.is_visible("Undo")
+}

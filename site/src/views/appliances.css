@@ -29,3 +29,8 @@ ul:empty { display: none }
 
 .days { display: flex; gap: 1rem; align-items: center; justify-content: space-between }
 .days select { width: 4.6rem }
+
+@media print {
+  .appliance { grid-template-columns: minmax(0, 1fr) auto; padding-block: 0.2rem }
+  .tile, .name :global(svg) { display: none }
+}

@@ -14,7 +14,7 @@ pub view Appliances() {
   <section class="card" id="appliances" aria-labelledby="appliances-title">
     <hgroup>
       <h2 id="appliances-title">"Appliances"</h2>
-      <p>"Set the hours that each runs in a day."</p>
+      <p class="screen-only">"Set the hours that each runs in a day."</p>
     </hgroup>
     <ul tabindex="-1">
       for appliance in desk.home.appliances {
@@ -78,6 +78,9 @@ view ApplianceRow(appliance: Appliance, on.open) {
       on.input={desk.slide_hours(:only(appliance.id), value)}
       on.change={desk.end_slide()}
     />
+    <span class="print-only daily">
+      if appliance.is_on { {words.duration(appliance.hours)} } else { "Off" }
+    </span>
     <label class="hours">
       <input
         inputmode="decimal"

@@ -78,3 +78,7 @@ figcaption { display: flex; flex-wrap: wrap; gap: 0 1rem }
 .key::before { content: ""; display: inline-block; width: 1.25rem; margin-inline-end: 0.4rem; vertical-align: middle }
 .key.bill::before { border-top: 3px solid var(--foreground) }
 .key.full::before { border-top: 1.5px dashed }
+
+@media print {
+  .plot { height: 16rem }
+}

@@ -46,3 +46,7 @@ h3 small { color: var(--muted-foreground); font-weight: 400 }
   ul { order: 1 }
   .choice { min-height: 0 }
 }
+
+@media print {
+  ul { grid-template-columns: repeat(auto-fit, minmax(11rem, 1fr)) }
+}

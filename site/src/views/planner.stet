@@ -128,7 +128,7 @@ view Dial(machines: Machines) {
     it => not machines.include(it) or (if it.is_on { it.hours } else { 0 }) == @now
   )
 
-  <div class="dial">
+  <div class="dial screen-only">
     <p>
       <span class="note">"The bill at every setting. Slide to try one."</span>
       <b class="now">

@@ -9,11 +9,13 @@ import ../desk
 import ../rules/curve { tone_at }
 import ../rules/household { Household, Name, unused_name }
 import ../words
+import ./tariff_form { TariffDialog }
 
 type Naming = new | copy_of_this | rename
 
 pub view Toolbar() {
   var naming: Naming? = none
+  var is_editing_tariff = false
 
   <div id="toolbar">
     <select aria-label="Household" value={desk.home.id} on.change={desk.open_household(value)}>
@@ -22,11 +24,15 @@ pub view Toolbar() {
     <button class="primary wide-only" on.click={@naming = :new}>
       <Icon name={icons.plus}/> "New household"
     </button>
+    <button class="wide-only" on.click={@is_editing_tariff = true}>
+      <Icon name={icons.receipt_indian_rupee}/> "Tariff"
+    </button>
     <Menu aria-label="More for this household" class="ghost icon">
       view label() { <Icon name={icons.ellipsis}/> }
       <MenuItem on.click={@naming = :new}>"Start a new one"</MenuItem>
       <MenuItem on.click={@naming = :copy_of_this}>"Make a copy"</MenuItem>
       <MenuItem on.click={@naming = :rename}>"Rename"</MenuItem>
+      <MenuItem on.click={print_handout()}>"Print a handout"</MenuItem>
       <MenuItem class="danger" on.click={desk.remove_household()}>"Remove this household"</MenuItem>
     </Menu>
     <button
@@ -50,10 +56,19 @@ pub view Toolbar() {
     <output class="glance" data-tone={tone_at(desk.tariff, desk.bill.units).name}>
       <b>{words.rupees(desk.bill.total())}</b> " " <small>{words.units(desk.bill.units)}</small>
     </output>
+    if @is_editing_tariff { <TariffDialog on.close={@is_editing_tariff = false}/> }
     if @naming is some(purpose) {
       <NameDialog key={desk.home.id} purpose={purpose} on.close={@naming = none}/>
     }
   </div>
+}
+
+// The menu has to have closed before the browser takes its picture of the page.
+action print_handout() {
+  skip if running
+
+  await next_draw()
+  Window.print()
 }
 
 data NameEntry { name: Name }

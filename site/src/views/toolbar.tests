@@ -60,3 +60,11 @@ test "two tabs can work on different households, and neither loses the other's c
   expect first.texts(css(".glance")) == ["₹1,259.05 393 units"]
   expect second.texts(css(".glance")) == ["₹0 192 units"]
 }
+
+test "the tariff can be edited from the top of the page" {
+  tab = open_tab("/")
+  tab.click(css("#toolbar button", text: "Tariff"))
+  tab.type("Fixed charges a month, ₹", "50")
+  tab.click("Save")
+  expect tab.texts(css(".glance")) == ["₹2,245.05 429 units"]
+}
