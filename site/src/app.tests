@@ -1,4 +1,8 @@
-import test_tabs { css, open_tab }
+import json
+import test_tabs { BrowserTab, css, open_tab }
+import ./rules/household { Appliance, Household }
+import ./rules/tariff { Band, Rupees, Step, Tariff }
+import ./rules/workbook { Workbook }
 
 with test_tabs
 
@@ -62,4 +66,59 @@ test "a handout names the household and its hours, and has no controls" {
   expect not tab.is_visible("Hours of cooling") and not tab.is_visible("Undo")
   tab.set_printing(false)
   expect tab.is_visible("Hours of cooling") and tab.is_visible("Undo")
+}
+
+fn open_with(given: Tariff, home: Household) -> BrowserTab {
+  tab = open_tab("/")
+  tab.store(:local, "workbook", json.encode(Workbook { tariff: given, households: [home] }))
+  tab.reload()
+  tab
+}
+
+fn paise_in(shown: Str) -> Int {
+  (Rupees.read(shown.replace("₹", "").replace(",", "")) else panic("not a sum of money")).units
+}
+
+test "the largest home on the dearest tariff is shared exactly in the browser too" {
+  var home = Household { id: 1, name: "Mill", days: 31 }
+  for id in 0..household.max_appliances {
+    home.appliances.push(Appliance { id, name: "Kiln {id}", watts: 10_000, count: 20, hours: 24 })
+  }
+
+  tab = open_with(Tariff([], 50, 100, 100_000, []), home)
+  expect tab.texts(css(".share .figure")) == List.filled(12, "₹1,48,80,000.00")
+  expect tab.texts(css(".reckoning dd")).last() == "₹17,86,60,000.00"
+}
+
+test "the shares on the page add up, and every suggestion on it holds" (
+  cutoff: tariff.Boundary,
+  percent: tariff.Fraction,
+  rate: tariff.Rate,
+  waives_fixed: Bool,
+  loads: [(household.Watts, household.Hours, Bool); 4],
+) {
+  set_time_limit(120s)
+  var home = Household { id: 1, name: "Flat 1", days: 31 }
+  for id, load in loads {
+    (watts, hours, is_cooling) = load
+    home.appliances.push(Appliance { id, name: "Load {id}", watts, hours, is_cooling })
+  }
+
+  band = Band { cutoff, percent, cap: none, waives_fixed }
+  tab = open_with(Tariff([Step { up_to: 200, rate }], 6.5, 13.33, 99.99, [band]), home)
+  shares = tab.texts(css(".share .figure")).sum(shown => paise_in(shown))
+  fixed = paise_in(tab.texts(css(".receipt dd"))[3])
+  expect shares + fixed == paise_in(tab.texts(css(".total strong"))[0])
+
+  if tab.count(css(".choice:first-child button")) == 1 {
+    tab.click(css(".choice:first-child button"))
+    units =
+      tab.texts(css(".glance small"))[0].cut(' ').0.replace(",", "").to_int() else panic("no units")
+    expect units <= cutoff
+  }
+}
+
+test "the page survives someone who presses things at random" {
+  set_time_limit(120s)
+  open_tab("/").run_random_steps(150)
 }

@@ -6,6 +6,7 @@ import ../words
 
 pub view Answer() {
   live lines = desk.statement.lines.filter(line => line.appliance.is_cooling)
+  live machine_count = @lines.sum(line => line.appliance.count)
   live without = desk.tariff.bill(units_at(desk.home, :all_cooling, 0))
 
   // A home that has no jump ahead of it is shown the way back under the last one.
@@ -30,7 +31,9 @@ pub view Answer() {
         <dt>"To be within {words.units(limit)}"</dt>
         <dd>
           if most_hours(desk.home, :all_cooling, limit) is some(hours) {
-            {words.duration(hours)} <small>" a day"</small>
+            {words.duration(hours)} <small>
+              if @machine_count > 1 { " a day each" } else { " a day" }
+            </small>
           } else {
             <small>"Cut more than cooling"</small>
           }

@@ -16,7 +16,7 @@ test "two machines' shares are added, but their joint saving is a fresh bill" {
   tab.type("Household", "Example: two ACs")
   expect tab.texts(css(".share .figure"))[..2] == ["₹1,808.09", "₹837.50"]
   expect tab.texts(css(".saving .figure"))[..2] == ["₹2,834.00", "₹1,140.75"]
-  expect tab.texts(css(".answer dd")) == ["₹2,645.59", "₹3,654.80", "2 h 45 min a day"]
+  expect tab.texts(css(".answer dd")) == ["₹2,645.59", "₹3,654.80", "2 h 45 min a day each"]
 }
 
 test "no hours are offered if the rest of the home is over the cutoff" {
