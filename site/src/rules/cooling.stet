@@ -70,6 +70,7 @@ pub fn most_hours(home: Household, machines: Machines, limit: Units) -> Hours? {
   }
 
   for quarters in reverse 0..quarters_a_day + 1 {
+    // The last time that was tried was too long, so the first one that fits is the longest.
     invariant quarters > quarters_a_day or units_at(home, machines, in_hours(quarters)) > limit
 
     if units_at(home, machines, in_hours(quarters)) <= limit { return in_hours(quarters) }

@@ -99,7 +99,6 @@ proof fn last_goes_either_side(
 
   if count > 0 {
     last_goes_either_side(tariff, running, all, before, after, is_running, count - 1)
-    prove all.without(count - 1)[..all.size - 2] == rest.without(count - 1)
   }
 }
 
@@ -119,7 +118,6 @@ proof fn split_by_first(tariff: Tariff, running: Int, all: [Int], before: Int, a
     split_by_first(tariff, running + all[rest.size], rest, before + 1, after)
     split_by_first(tariff, running, rest, before, after + 1)
     last_goes_either_side(tariff, running, all, before, after, true, rest.size)
-    prove all.without(rest.size) == rest
   }
 }
 
@@ -139,7 +137,6 @@ proof fn split_by_last(tariff: Tariff, running: Int, all: [Int], before: Int, af
     split_by_last(tariff, running + all[rest.size], rest, before + 1, after)
     split_by_last(tariff, running, rest, before, after + 1)
     last_goes_either_side(tariff, running, all, before, after, false, rest.size)
-    prove all.without(rest.size) == rest
   }
 }
 
@@ -199,7 +196,6 @@ proof fn more_weighs_more(
       less.ceil_div(energy_per_unit),
       more.ceil_div(energy_per_unit),
     )
-    prove cost_of(tariff, less) <= cost_of(tariff, more)
   } else {
     spec rest = all[..all.size - 1]
     more_weighs_more(tariff, less + all[rest.size], more + all[rest.size], rest, before + 1, after)

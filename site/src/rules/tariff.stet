@@ -96,7 +96,6 @@ fn Tariff.energy_charge(self, units: Units) -> Paise {
 
   var charge = 0, priced = 0
   for at, step in @steps {
-    invariant priced == if at == 0 { 0 } else { min(units, @steps[at - 1].up_to) }
     invariant charge == energy_due(self, priced)
 
     reached = min(units, step.up_to)

@@ -56,28 +56,10 @@ pub proof fn using_less_never_costs_more(tariff: Tariff, fewer: Int, more: Int) 
   claim usage_due(tariff, fewer) <= usage_due(tariff, more)
   claim fixed_due(tariff, fewer) <= fixed_due(tariff, more)
 
-  spec low = energy_due(tariff, fewer)
-  spec high = energy_due(tariff, more)
-  prove low <= high
-  prove with_surcharge(tariff, low) <= with_surcharge(tariff, high)
+  // The smaller home is in the same band as the larger, or in one that's at least as good.
   prove if band_at(tariff, more) is some(later) {
     band_at(tariff, fewer) is some(earlier) and later.is_no_better_than(earlier)
   }
-
-  subsidy_keeps_order(
-    band_at(tariff, fewer),
-    band_at(tariff, more),
-    with_surcharge(tariff, low),
-    with_surcharge(tariff, high),
-  )
-}
-
-proof fn subsidy_keeps_order(better: Band?, worse: Band?, low: Int, high: Int) {
-  require 0 <= low <= high
-  require if worse is some(later) { better is some(earlier) and later.is_no_better_than(earlier) }
-  claim after_subsidy(better, low) <= after_subsidy(worse, high)
-
-  prove after_subsidy(better, low) <= after_subsidy(worse, low)
 }
 
 // The step at `steps.size` is the one that has the top rate.
