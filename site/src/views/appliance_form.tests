@@ -78,3 +78,8 @@ test "the list stops at twelve, even if another tab fills it while the form is o
   expect tab.is_visible("This home's list is full.")
   expect tab.count(css(".appliance")) == 12
 }
+
+test "the list shows each appliance's watts, and how many there are" {
+  tab = open_tab("/")
+  expect tab.texts(css(".appliance .name small"))[..3] == ["1,200 W", "3 × 70 W", "70 W"]
+}

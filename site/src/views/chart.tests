@@ -51,3 +51,26 @@ test "the pointer reads the bill that's under it" {
   tab.point_at(css(".plot"), plot.width / 2.0, 50.0)
   expect tab.texts(css(".probe")) == ["300 units ₹832.50"]
 }
+
+// Where the middle of an element is on the plot, in whole percent from its bottom left corner.
+fn middle_of(tab: BrowserTab, selector: Str) -> Text {
+  (plot, box) = (tab.bounding_box(css(".plot")), tab.bounding_box(css(selector)))
+  right = (box.x + box.width / 2.0 - plot.x) / plot.width
+  up = (plot.y + plot.height - box.y - box.height / 2.0) / plot.height
+  "{(100.0 * right).to_fixed(0)},{(100.0 * up).to_fixed(0)}"
+}
+
+test "the zones and the axes' labels are where their numbers say" {
+  tab = open_tab("/")
+  expect middle_of(tab, ".zone[data-tone=most]") == "17,50"
+  expect middle_of(tab, ".zone[data-tone=some_left]") == "50,50"
+  expect middle_of(tab, ".zone[data-tone=lost]") == "83,50"
+  expect middle_of(tab, ".level:nth-of-type(4)") == "50,75"
+  expect middle_of(tab, ".tick:nth-of-type(5)").starts_with("67,")
+}
+
+test "the subsidy's shading goes out along the bill, and back along the full price" {
+  outline = open_tab("/").attribute(css("[data-tone=some_left] .subsidy"), "points") else ""
+  expect outline.starts_with("201,542.92 ") and outline.ends_with(" 201,935.85")
+  expect outline.contains(" 400,1300 400,2100 ")
+}

@@ -69,3 +69,24 @@ test "two machines can be planned together, or one at a time" {
   tab.click("Remove")
   expect tab.texts(css(".choice .hours")) == ["45 min a day", "5 h 15 min a day"]
 }
+
+test "the slider moves only the machines that are being planned" {
+  tab = open_tab("/")
+  tab.type("Household", "Example: two ACs")
+  tab.click("Only Hall AC")
+  expect tab.has_text(css(".subject"), "“Hall AC” can run")
+  tab.type("Hours of cooling", "1")
+  expect tab.texts(css(".total")) == ["₹2,894.30 for 494 units"]
+  tab.click("All together")
+  tab.type("Hours of cooling", "2")
+  expect tab.texts(css(".total")) == ["₹899.77 for 323 units"]
+}
+
+test "a row of several machines counts each of them" {
+  tab = open_tab("/")
+  tab.click("Edit Air conditioner")
+  tab.type("How many", "2")
+  tab.click("Save")
+  expect tab.has_text(css(".subject"), "each of these 2 machines")
+  expect tab.texts(css(".choice .hours"))[1] == "3 h a day"
+}
