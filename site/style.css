@@ -34,11 +34,12 @@ h2 { font-size: 1.3rem; line-height: 1.2 }
 
 .inputs, .results { display: grid; grid-template-columns: minmax(0, 1fr); gap: 1.25rem }
 section.card { display: grid; grid-template-columns: minmax(0, 1fr); gap: 1rem; padding: 1.25rem }
-section.card > *, .card p, form .note { margin-block: 0 }
+section.card > :not(dialog), .card p, form .note { margin-block: 0 }
 .note { color: var(--muted-foreground); font-size: 0.875rem }
 
 /* A message goes under its row of fields, and doesn't take a field's place. */
 .field-error { order: 1; grid-column: 1 / -1 }
+.card input:user-invalid { border-color: var(--destructive) }
 
 /* Cooling is blue wherever it appears, and everything else is the color of sand. */
 :root { --tone: var(--plain); --tone-soft: var(--plain-soft) }

@@ -48,11 +48,14 @@ test "hours that a day doesn't have are refused" {
   expect tab.texts(css(".total")) == ["₹2,302.80 for 424 units"]
 }
 
-test "the page and its widest form fit a small phone" {
+test "the page and its widest form fit any window, down to a small phone" {
   tab = open_tab("/")
-  tab.resize(360, 700)
-  expect not tab.overflows_horizontally(css("html"))
-  expect not tab.overflows_horizontally(css("#shares :has(> table)"))
+  for width in [1280, 1160, 1024, 740, 660, 360] {
+    tab.resize(width, 700)
+    expect not tab.overflows_horizontally(css("html"))
+    expect not tab.overflows_horizontally(css("#shares :has(> table)"))
+  }
+
   tab.click("Edit the tariff")
   expect not tab.overflows_horizontally(css("dialog"))
 }

@@ -2,7 +2,12 @@
 // be too many for the real home.
 import ./household { Appliance, Household, Name, energy_per_unit, metered }
 
-pub type Reading = Int where 0 <= it <= 6000, "Enter whole units, up to 6,000."
+// One appliance has to be able to make up a whole reading.
+pub const max_reading = 6000
+
+pub type Reading = Int where 0 <= it <= max_reading
+
+pub fn read(typed: Str) -> Reading? { Reading.of(try typed.trim().replace(",", "").to_int()) }
 
 // A steady load that makes up the units which the appliances don't explain, if there are any.
 pub fn missing_load(home: Household, reading: Reading, take name: Name) -> Appliance? {

@@ -21,8 +21,8 @@ ul:empty { display: none }
 .empty { padding-block: 1.5rem }
 
 .hours { display: flex; gap: 0.3rem; align-items: center; color: var(--muted-foreground); font-weight: 400 }
-.hours input { width: 100%; min-height: 1.9rem; padding: 0 0.4rem; text-align: end }
-.hours input:invalid { border-color: var(--destructive) }
+.hours input::-webkit-inner-spin-button { display: none }
+.hours input { appearance: textfield; width: 100%; min-height: 1.9rem; padding: 0 0.4rem; text-align: end }
 
 .off .tile, .off [type="range"] { opacity: 0.4 }
 .off .name b { color: var(--muted-foreground); text-decoration: line-through }

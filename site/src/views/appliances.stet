@@ -83,6 +83,10 @@ view ApplianceRow(appliance: Appliance, on.open) {
     </span>
     <label class="hours">
       <input
+        type="number"
+        min="0"
+        max="24"
+        step="0.01"
         inputmode="decimal"
         aria-label="Hours a day of {appliance.name}"
         value={appliance.hours}

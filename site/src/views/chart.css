@@ -32,6 +32,9 @@ polyline.full { stroke: var(--muted-foreground); stroke-width: 1.25; stroke-dash
 .zone > * { padding-inline: 0.5rem }
 .zone b { padding-top: 0.4rem }
 
+/* The curve ends high, so the last zone's words go in the empty corner under it. */
+.zone[data-tone="lost"] { align-content: end; padding-bottom: 0.4rem; text-align: end }
+
 @container (max-width: 4.5rem) {
   .zone > * { display: none }
 }
@@ -71,7 +74,6 @@ polyline.full { stroke: var(--muted-foreground); stroke-width: 1.25; stroke-dash
 .label small { color: inherit; font-size: 0.75rem; opacity: 0.8 }
 .label b { font-size: 0.95rem }
 .near-start .label { right: auto; left: 100% }
-.near-top .label { top: calc(100% + 0.4rem); bottom: auto }
 
 figcaption { display: flex; flex-wrap: wrap; gap: 0 1rem }
 .end { margin-inline-start: auto }

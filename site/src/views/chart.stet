@@ -121,7 +121,6 @@ view Marker(units: Units, is_home: Bool, is_labelled: Bool) {
     class.home={is_home}
     class.probe={not is_home}
     class.near-start={left < 30.0}
-    class.near-top={bottom > 65.0}
     data-tone={tone_at(desk.tariff, units).name}
     style.left="{left}%"
     style.bottom="{bottom}%"

@@ -5,15 +5,21 @@ import ../rules/meter { Reading, missing_load }
 import ../words
 
 pub view MeterCheck() {
-  var reading: Reading? = none
+  var typed = ""
 
   <section class="card" id="meter" aria-labelledby="meter-title">
     <hgroup>
       <h2 id="meter-title">"Check against the meter"</h2>
       <p>"The suggested hours are only as good as the list of appliances."</p>
     </hgroup>
-    <label>"Units on the printed bill" <input inputmode="numeric" value={edit @reading}/></label>
-    if @reading is some(units) { <Verdict reading={units}/> }
+    <label>"Units on the printed bill" <input inputmode="numeric" value={edit @typed}/></label>
+    if meter.read(@typed) is some(reading) {
+      <Verdict reading={reading}/>
+    } else if not @typed.is_blank() {
+      <p class="danger" role="alert">
+        "Enter whole units, up to {words.grouped(meter.max_reading)}."
+      </p>
+    }
   </section>
 }
 

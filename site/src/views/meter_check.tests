@@ -21,3 +21,14 @@ test "a list that's over the reading is pointed out, and the reading stays with 
   tab.type("Household", "Example: two ACs")
   expect tab.value("Units on the printed bill") == "" and tab.count(css(".verdict")) == 0
 }
+
+test "a reading that can't be used is explained" {
+  tab = open_tab("/")
+  for typed in ["6001", "-5", "4.5", "many"] {
+    tab.type("Units on the printed bill", typed)
+    expect tab.is_visible("Enter whole units, up to 6,000.")
+  }
+
+  tab.type("Units on the printed bill", " 1,200 ")
+  expect tab.has_text(css(".verdict"), "leave out 771 units")
+}

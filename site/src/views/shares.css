@@ -15,7 +15,7 @@
 .amount { display: inline-flex; gap: 0.5rem; align-items: center }
 .track { width: clamp(3rem, 8vw, 7rem); height: 0.5rem; overflow: hidden; border-radius: 1rem; background: var(--secondary) }
 .track i { display: block; height: 100%; background: currentColor }
-.figure { min-width: 4.75rem; color: var(--foreground); text-align: end }
+.figure { min-width: 5.25rem; color: var(--foreground); text-align: end }
 
 .reckoning { display: grid; grid-template-columns: repeat(3, 1fr); margin: 0; padding: 0.75rem 0; border-radius: var(--radius); background: var(--paper); text-align: center }
 .reckoning div { position: relative }
@@ -24,8 +24,13 @@
 .reckoning div + div::before { content: "+"; position: absolute; top: 50%; left: 0; color: var(--muted-foreground); font-size: 1.4rem; translate: -50% -50% }
 .reckoning div:last-child::before { content: "=" }
 
+/* The bars go wherever they would push a figure out of the card. */
+@media screen and ((width < 46rem) or (62rem < width < 72rem)) {
+  .track { display: none }
+}
+
 @media (max-width: 40rem) {
-  .track, .name .tile { display: none }
+  .name .tile { display: none }
   .figure { min-width: 0 }
   .name { overflow-wrap: break-word }
   #shares :global(:is(td, th)) { min-width: 0; padding-inline: 0.2rem; font-size: 0.8125rem }
