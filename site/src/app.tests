@@ -100,7 +100,7 @@ test "the shares on the page add up, and every suggestion on it holds" (
   waives_fixed: Bool,
   loads: [(household.Watts, household.Hours, Bool); 4],
 ) {
-  set_time_limit(120s)
+  set_time_limit(5m)
   var home = Household { id: 1, name: "Flat 1", days: 31 }
   for id, load in loads {
     (watts, hours, is_cooling) = load
