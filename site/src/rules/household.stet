@@ -1,4 +1,5 @@
 // A household's appliances, and the units that they use in a month.
+import ./household_spec { energies_used, energy_used, total_used, units_for, units_used }
 import ./kinds { Kind }
 import ./tariff { Units }
 
@@ -32,23 +33,36 @@ pub type Appliances = List<Appliance> where it.size <= max_appliances
 pub data Household { key id: Int, name: Name, days: Days = 30, appliances: Appliances = [] }
 
 pub fn Appliance.energy(self, days: Days) -> Energy {
+  claim result == energy_used(self, days)
+
   if @is_on { @watts * @count * @hours.units * days } else { 0 }
 }
 
 // A part of a unit counts as a whole one, since the meter may tick over within the month.
 pub fn metered(energy: Energy) -> Units {
+  claim result == units_for(energy)
   claim (result - 1) * energy_per_unit < energy <= result * energy_per_unit
 
   energy.ceil_div(energy_per_unit)
 }
 
 pub fn Household.energies(self) -> List<Energy> {
+  claim result == energies_used(self)
+
   @appliances.map(appliance => appliance.energy(@days))
 }
 
-pub fn Household.energy(self) -> Energy { @appliances.sum(appliance => appliance.energy(@days)) }
+pub fn Household.energy(self) -> Energy {
+  claim result == total_used(self)
 
-pub fn Household.units(self) -> Units { metered(@energy()) }
+  @appliances.sum(appliance => appliance.energy(@days))
+}
+
+pub fn Household.units(self) -> Units {
+  claim result == units_used(self)
+
+  metered(@energy())
+}
 
 pub fn Household.is_full(self) -> Bool { @appliances.size == max_appliances }
 

@@ -1,6 +1,7 @@
 // Squares a list of appliances with the meter. Hours that are suggested from too short a list would
 // be too many for the real home.
-import ./household { Appliance, Household, Name, energy_per_unit, metered }
+import ./household { Appliance, Household, Name, energy_per_unit }
+import ./household_spec { energy_used, total_used, units_for, units_used }
 
 // One appliance has to be able to make up a whole reading.
 pub const max_reading = 6000
@@ -11,8 +12,10 @@ pub fn read(typed: Str) -> Reading? { Reading.of(try typed.trim().replace(",", "
 
 // A steady load that makes up the units which the appliances don't explain, if there are any.
 pub fn missing_load(home: Household, reading: Reading, take name: Name) -> Appliance? {
-  claim (result is none) == (reading <= home.units())
-  claim if result is some(load) { metered(home.energy() + load.energy(home.days)) == reading }
+  claim (result is none) == (reading <= units_used(home))
+  claim if result is some(load) {
+    units_for(total_used(home) + energy_used(load, home.days)) == reading
+  }
 
   if reading <= home.units() { return none }
 

@@ -1,6 +1,6 @@
 // What "over every order" means, and the proof that orders.stet's shortcut gives the same total.
 // None of this runs.
-import ./household { energy_per_unit }
+import ./household_spec { units_for }
 import ./tariff { Tariff }
 import ./tariff_spec { usage_due }
 
@@ -13,7 +13,7 @@ pub spec fn factorial(n: Int) -> Int {
 pub spec fn cost_of(tariff: Tariff, energy: Int) -> Int {
   opaque
 
-  usage_due(tariff, energy.ceil_div(energy_per_unit))
+  usage_due(tariff, units_for(energy))
 }
 
 // This is the definition. Some appliances are running, and one whose energy is `own` has yet to be
@@ -191,11 +191,7 @@ proof fn more_weighs_more(
   claim weighed(tariff, less, all, before, after) <= weighed(tariff, more, all, before, after)
 
   if all.size == 0 {
-    tariff_spec.using_less_never_costs_more(
-      tariff,
-      less.ceil_div(energy_per_unit),
-      more.ceil_div(energy_per_unit),
-    )
+    tariff_spec.using_less_never_costs_more(tariff, units_for(less), units_for(more))
   } else {
     spec rest = all[..all.size - 1]
     more_weighs_more(tariff, less + all[rest.size], more + all[rest.size], rest, before + 1, after)

@@ -1,5 +1,6 @@
 // A household's bill, with each appliance's fair share of it and the saving from switching it off.
 import ./household { Appliance, Energy, Household }
+import ./household_spec { energies_used, energy_used, total_used, units_for, units_used }
 import ./orders { added_over_orders, order_count }
 import ./orders_spec { added_by_each, added_in_all_orders, cost_of, factorial }
 import ./tariff { Bill, Paise, Tariff }
@@ -14,11 +15,13 @@ pub type Statement { pub readonly bill: Bill, pub readonly lines: List<Line> }
 
 pub fn Statement.new(tariff: Tariff, home: Household) -> Statement {
   claim result.bill == tariff.bill(home.units())
+  claim result.bill.units == units_used(home)
   claim result.lines.size == home.appliances.size
   claim every at, line in result.lines {
     line.appliance == home.appliances[at]
-      and is_fair(tariff, home.energies(), at, line.share)
-      and line.saving == saving(tariff, home, at)
+      and is_fair(tariff, energies_used(home), at, line.share)
+      and line.saving == saving_due(tariff, home, line.appliance)
+      and 0 <= line.saving <= total_due(tariff, units_used(home))
   }
 
   shares = fair_shares(tariff, home.energies())
@@ -40,6 +43,12 @@ spec fn is_fair(tariff: Tariff, energies: [Int], at: Int, share: Int) -> Bool {
   (share - 1) * orders < added < (share + 1) * orders
     and share >= 0
     and if energies[at] == 0 { share == 0 }
+}
+
+// The whole bill, less the whole bill for what the home would use without this appliance.
+spec fn saving_due(tariff: Tariff, home: Household, appliance: Appliance) -> Int {
+  left = total_used(home) - energy_used(appliance, home.days)
+  total_due(tariff, units_used(home)) - total_due(tariff, units_for(left))
 }
 
 // Each share is rounded down, and the part of a paisa that's left is carried to the next.
@@ -69,10 +78,8 @@ fn fair_shares(tariff: Tariff, energies: [Energy]) -> List<Paise> {
 // that comes back.
 fn saving(tariff: Tariff, home: Household, position: Size) -> Paise {
   require position < home.appliances.size
-  spec left = home.energy() - home.appliances[position].energy(home.days)
-  claim result
-    == total_due(tariff, home.units()) - total_due(tariff, left.ceil_div(household.energy_per_unit))
-  claim 0 <= result <= total_due(tariff, home.units())
+  claim result == saving_due(tariff, home, home.appliances[position])
+  claim 0 <= result <= total_due(tariff, units_used(home))
 
   units_without = home.without(position).units()
   proof tariff_spec.using_less_never_costs_more(tariff, units_without, home.units())
