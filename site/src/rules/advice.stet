@@ -1,6 +1,8 @@
 // The limits that a home should watch, and the hours of cooling that keep it within each.
 import ./cooling { Machines, most_hours, units_at, with_hours }
+import ./cooling_spec { is_most_hours }
 import ./household { Hours, Household }
+import ./household_spec { units_used }
 import ./tariff { Bill, Paise, Tariff, Units }
 
 // The bill jumps after a subsidy's cutoff. After a price step it only gets steeper.
@@ -47,11 +49,11 @@ pub fn limits(tariff: Tariff, units: Units) -> List<Limit> {
 
 pub fn advise(tariff: Tariff, home: Household, machines: Machines, limit: Limit) -> Advice {
   claim result.limit == limit
-  claim result.suggestion?.hours == most_hours(home, machines, limit.units)
+  claim is_most_hours(home, machines, limit.units, result.suggestion?.hours)
 
   // A home that takes the suggestion is within the limit, and gets the bill that it was shown.
   claim if result.suggestion is some(taken) {
-    with_hours(home, machines, taken.hours).units() <= limit.units
+    units_used(with_hours(home, machines, taken.hours)) <= limit.units
       and taken.bill == tariff.bill(with_hours(home, machines, taken.hours).units())
   }
 

@@ -1,5 +1,7 @@
 // How many hours a day the cooling can run before the home goes over a limit.
+import ./cooling_spec { is_most_hours, is_planned, units_if_run }
 import ./household { Appliance, Hours, Household, metered }
+import ./household_spec { units_used }
 import ./tariff { Units }
 
 // Hours are suggested in quarters, which someone can set on a timer.
@@ -11,6 +13,8 @@ pub type Quarters = Int where 0 <= it <= quarters_a_day
 pub type Machines = all_cooling | only(id: Int)
 
 pub fn Machines.include(self, appliance: Appliance) -> Bool {
+  claim result == is_planned(self, appliance)
+
   match self {
     :all_cooling => appliance.is_cooling
     :only(id) => appliance.id == id
@@ -25,63 +29,49 @@ fn Machines.set(self, appliance: Appliance, hours: Hours) -> Appliance {
 
 // The home with each of these machines switched on for this long. Taking a suggestion calls this.
 pub fn with_hours(home: Household, machines: Machines, hours: Hours) -> Household {
-  claim result.days == home.days and result.appliances.size == home.appliances.size
+  claim result.id == home.id and result.name == home.name and result.days == home.days
+  claim result.appliances.size == home.appliances.size
   claim every at, was in home.appliances {
     result.appliances[at]
-      == if machines.include(was) { Appliance { ..was, hours, is_on: true } } else { was }
+      == if is_planned(machines, was) { Appliance { ..was, hours, is_on: true } } else { was }
   }
 
-  claim result.units() == units_at(home, machines, hours)
+  claim units_used(result) == units_if_run(home, machines, hours.units)
 
   Household { ..home, appliances: home.appliances.map(appliance => machines.set(appliance, hours)) }
 }
 
 pub fn units_at(home: Household, machines: Machines, hours: Hours) -> Units {
+  claim result == units_if_run(home, machines, hours.units)
+
   metered(home.appliances.sum(appliance => machines.set(appliance, hours).energy(home.days)))
 }
 
 // The longest time that keeps the home within the limit, or none if the rest of the home is over it
 // already.
 pub fn most_hours(home: Household, machines: Machines, limit: Units) -> Hours? {
-  // Neither the suggestion nor any shorter time takes the home over.
-  claim if result is some(most) {
-    every hours: Hours {
-      if hours <= most { units_at(home, machines, hours) <= limit }
-    }
-  }
+  claim is_most_hours(home, machines, limit, result)
 
-  // It isn't timid either: a quarter of an hour more would be too much.
-  claim if result is some(most) {
-    every hours: Hours {
-      if hours.units >= most.units + 25 { units_at(home, machines, hours) > limit }
-    }
-  }
-
-  claim (result is none) == (units_at(home, machines, 0) > limit)
-
-  prove every shorter: Hours {
-    every longer: Hours {
+  prove every shorter: Int {
+    every longer: Int {
       if shorter <= longer {
-        units_at(home, machines, shorter) <= units_at(home, machines, longer)
+        units_if_run(home, machines, shorter) <= units_if_run(home, machines, longer)
       }
     }
   } by {
-    if shorter <= longer { longer_uses_more(home, machines, shorter, longer) }
+    if shorter <= longer {
+      cooling_spec.longer_uses_more(home, machines, shorter, longer)
+    }
   }
 
   for quarters in reverse 0..quarters_a_day + 1 {
     // The last time that was tried was too long, so the first one that fits is the longest.
-    invariant quarters > quarters_a_day or units_at(home, machines, in_hours(quarters)) > limit
+    invariant quarters > quarters_a_day or units_if_run(home, machines, quarters * 25) > limit
 
     if units_at(home, machines, in_hours(quarters)) <= limit { return in_hours(quarters) }
   }
 
   none
-}
-
-proof fn longer_uses_more(home: Household, machines: Machines, shorter: Hours, longer: Hours) {
-  require shorter <= longer
-  claim units_at(home, machines, shorter) <= units_at(home, machines, longer)
 }
 
 // The one setting at which these machines would use what they do now, or just under it.

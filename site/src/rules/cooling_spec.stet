@@ -1,0 +1,36 @@
+// What a plan for the cooling means, said apart from the code that finds one. None of this runs.
+import ./cooling { Machines }
+import ./household { Appliance, Hours, Household }
+import ./household_spec { energy_if_run, energy_used, units_for }
+
+// A plan is for everything that's marked as cooling, even if it's off, or else for one appliance.
+pub spec fn is_planned(machines: Machines, appliance: Appliance) -> Bool {
+  (machines == :all_cooling and appliance.is_cooling) or machines == :only(appliance.id)
+}
+
+// The month's units if each planned machine ran for this long a day, and nothing else changed.
+pub spec fn units_if_run(home: Household, machines: Machines, daily_hundredths: Int) -> Int {
+  units_for(home.appliances.sum(appliance => if is_planned(machines, appliance) {
+    energy_if_run(appliance, daily_hundredths, home.days)
+  } else {
+    energy_used(appliance, home.days)
+  }))
+}
+
+// Whether this is the right answer to "how long can they run within the limit?"
+pub spec fn is_most_hours(home: Household, machines: Machines, limit: Int, answer: Hours?) -> Bool {
+  // There's no suggestion only when the rest of the home is over the limit already.
+  most = answer else return units_if_run(home, machines, 0) > limit
+
+  // It's a whole number of quarters, so that hours and minutes can say it exactly.
+  most.units % 25 == 0
+    // Neither the suggestion nor any shorter time takes the home over.
+    and (every time in 0..=most.units { units_if_run(home, machines, time) <= limit })
+    // It isn't timid either: a quarter of an hour more would be too much.
+    and (every time in most.units + 25..=24_00 { units_if_run(home, machines, time) > limit })
+}
+
+pub proof fn longer_uses_more(home: Household, machines: Machines, shorter: Int, longer: Int) {
+  require shorter <= longer
+  claim units_if_run(home, machines, shorter) <= units_if_run(home, machines, longer)
+}
