@@ -1,46 +1,83 @@
 // The limits that a home should watch, and the hours of cooling that keep it within each.
+import ./advice_spec { is_named_rightly, is_next_cutoff, is_passed_cutoff, jumps_after }
 import ./cooling { Machines, most_hours, units_at, with_hours }
 import ./cooling_spec { is_most_hours }
 import ./household { Hours, Household }
 import ./household_spec { units_used }
 import ./tariff { Bill, Paise, Tariff, Units }
+import ./tariff_spec { total_due }
 
 // The bill jumps after a subsidy's cutoff. After a price step it only gets steeper.
-pub type Kind = cutoff | price_step
+pub type Kind = passed | next_jump | later_jump | price_step
 pub data Limit { units: Units, kind: Kind }
 
-pub data Suggestion { hours: Hours, bill: Bill }
+// `change` is what taking it would add to the bill, so it's negative for a saving.
+pub data Suggestion { hours: Hours, bill: Bill, change: Paise }
 
 // There's no suggestion if the home would be over the limit with no cooling at all.
 pub data Advice { limit: Limit, suggestion: Suggestion? }
 
 // The first cutoff that the home hasn't passed.
 pub fn next_cutoff(tariff: Tariff, units: Units) -> Units? {
-  claim (result is none) == every band in tariff.bands { band.cutoff < units }
-  claim if result is some(next) {
-    next >= units
-      and (any band in tariff.bands { band.cutoff == next })
-      and every band in tariff.bands { band.cutoff < units or next <= band.cutoff }
+  claim is_next_cutoff(tariff, units, result)
+
+  // The units that a home is told it has to spare never hold a jump.
+  claim every later: Int {
+    if units <= later and jumps_after(tariff, later) { result is some(next) and next <= later }
   }
 
+  proof advice_spec.jumps_only_at_cutoffs(tariff)
   tariff.band_for(units)?.cutoff
 }
 
 // The cutoff that the home went over most recently.
 pub fn passed_cutoff(tariff: Tariff, units: Units) -> Units? {
+  claim is_passed_cutoff(tariff, units, result)
+
   tariff.bands.last_where(band => band.cutoff < units)?.cutoff
 }
 
 // How much the one unit after this limit adds to the bill.
 pub fn jump_after(tariff: Tariff, limit: Units) -> Paise {
+  claim result == total_due(tariff, limit + 1) - total_due(tariff, limit)
+  claim result >= 0
+
+  proof tariff_spec.using_less_never_costs_more(tariff, limit, limit + 1)
   tariff.bill(limit + 1).total() - tariff.bill(limit).total()
 }
 
 // Every cutoff, and for a home that's past them all, the next price step too.
 pub fn limits(tariff: Tariff, units: Units) -> List<Limit> {
-  var found = tariff.bands.map(band => Limit { units: band.cutoff, kind: :cutoff })
-  if next_cutoff(tariff, units) is none
-      and tariff.steps.first_where(step => units <= step.up_to) is some(step) {
+  claim every band in tariff.bands {
+    any limit in result { limit.units == band.cutoff }
+  }
+
+  claim every limit in result { is_named_rightly(tariff, units, limit) }
+  claim every i in 1..result.size { result[i - 1].units < result[i].units }
+  claim (any limit in result { limit.kind == :price_step })
+    == (is_next_cutoff(tariff, units, none) and any step in tariff.steps { units <= step.up_to })
+
+  // No jump in the bill is left out, whether it's ahead of the home or behind it.
+  claim every at: Int {
+    if jumps_after(tariff, at) {
+      any limit in result { limit.units == at }
+    }
+  }
+
+  proof advice_spec.jumps_only_at_cutoffs(tariff)
+  next = next_cutoff(tariff, units)
+  var found = tariff.bands.map(band => Limit {
+    units: band.cutoff,
+    kind: if band.cutoff < units {
+      :passed
+    } else if next == some(band.cutoff) {
+      :next_jump
+    } else {
+      :later_jump
+    },
+  })
+
+  if next is none and tariff.steps.first_where(step => units <= step.up_to) is some(step) {
     found.push(Limit { units: step.up_to, kind: :price_step })
   }
 
@@ -57,7 +94,13 @@ pub fn advise(tariff: Tariff, home: Household, machines: Machines, limit: Limit)
       and taken.bill == tariff.bill(with_hours(home, machines, taken.hours).units())
   }
 
+  // What it's said to save or add is the difference between two whole bills.
+  claim if result.suggestion is some(taken) {
+    taken.change == total_due(tariff, taken.bill.units) - total_due(tariff, units_used(home))
+  }
+
   hours = most_hours(home, machines, limit.units) else return Advice { limit, suggestion: none }
   bill = tariff.bill(units_at(home, machines, hours))
-  Advice { limit, suggestion: Suggestion { hours, bill } }
+  change = bill.total() - tariff.bill(home.units()).total()
+  Advice { limit, suggestion: Suggestion { hours, bill, change } }
 }

@@ -16,3 +16,9 @@ test "a price step is worth watching only when no cutoff is left" {
   expect limits(delhi(), 401).last() == Limit { units: 800, kind: :price_step }
   expect limits(delhi(), 1201).map(limit => limit.units) == [200, 400]
 }
+
+test "each cutoff is named for where the home stands" {
+  expect limits(delhi(), 200).map(limit => limit.kind) == [:next_jump, :later_jump]
+  expect limits(delhi(), 201).map(limit => limit.kind) == [:passed, :next_jump]
+  expect limits(delhi(), 800).map(limit => limit.kind) == [:passed, :passed, :price_step]
+}

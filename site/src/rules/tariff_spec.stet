@@ -45,6 +45,10 @@ pub spec fn total_due(tariff: Tariff, units: Int) -> Int {
   usage_due(tariff, units) + fixed_due(tariff, units)
 }
 
+pub spec fn unsubsidised_due(tariff: Tariff, units: Int) -> Int {
+  with_surcharge(tariff, energy_due(tariff, units)) + tariff.fixed.units
+}
+
 // No subsidy can make a bill negative, and a home that uses nothing pays only fixed charges.
 pub proof fn is_never_negative(tariff: Tariff, units: Int) {
   claim usage_due(tariff, units) >= 0 and fixed_due(tariff, units) >= 0

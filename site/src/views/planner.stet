@@ -1,6 +1,6 @@
 // The daily hours of cooling that keep the home within each cutoff.
 import ../desk
-import ../rules/advice { Advice, Limit, Suggestion, advise, limits, next_cutoff }
+import ../rules/advice { Advice, Kind, Limit, Suggestion, advise, limits }
 import ../rules/cooling { Machines, average_hours, in_hours, quarters_a_day, units_at, with_hours }
 import ../rules/curve { tone_at }
 import ../rules/household { Appliance }
@@ -67,10 +67,11 @@ view Picker(coolers: [Appliance], chosen: Machines, on.pick: Machines) {
   </div>
 }
 
-fn standing(limit: Limit, units: Int, next: Int?) -> Str {
-  if limit.kind == :price_step { return "Next price step" }
-  if limit.units < units { return "Passed" }
-  if next == some(limit.units) { "Next jump" } else { "Later jump" }
+table standing(kind: Kind) -> Str {
+  :passed     => "Passed"
+  :next_jump  => "Next jump"
+  :later_jump => "Later jump"
+  :price_step => "Next price step"
 }
 
 view Choice(advice: Advice, machines: Machines) {
@@ -79,7 +80,7 @@ view Choice(advice: Advice, machines: Machines) {
   <li class="choice" data-tone={tone_at(desk.tariff, limit.units).name}>
     <h3>
       "Within {words.units(limit.units)} "
-      <small>{standing(limit, desk.bill.units, next_cutoff(desk.tariff, desk.bill.units))}</small>
+      <small>{standing(limit.kind)}</small>
     </h3>
     if advice.suggestion is some(suggestion) {
       <Suggested suggestion={suggestion} limit={limit} machines={machines}/>
@@ -94,16 +95,15 @@ view Choice(advice: Advice, machines: Machines) {
 
 view Suggested(suggestion: Suggestion, limit: Limit, machines: Machines) {
   live is_taken = with_hours(desk.home, machines, suggestion.hours) == desk.home
-  live change = suggestion.bill.total() - desk.bill.total()
 
   <p class="hours"><strong>{words.duration(suggestion.hours)}</strong> " a day"</p>
   <p class="outcome">
     "{words.rupees(suggestion.bill.total())} for {words.units(suggestion.bill.units)}"
-    if @change < 0 {
-      ", " <b class="change success">"{words.rupees(-@change)} less than now"</b>
+    if suggestion.change < 0 {
+      ", " <b class="change success">"{words.rupees(-suggestion.change)} less than now"</b>
     }
-    if @change > 0 {
-      ", " <span class="change">"{words.rupees(@change)} more than now"</span>
+    if suggestion.change > 0 {
+      ", " <span class="change">"{words.rupees(suggestion.change)} more than now"</span>
     }
   </p>
   <button
