@@ -73,7 +73,7 @@ test "a handout names the household and its hours, and has no controls" {
 
 fn open_with(given: Tariff, home: Household) -> BrowserTab {
   tab = open_tab("/")
-  tab.store(:local, "workbook", json.encode(Workbook { tariff: given, households: [home] }))
+  tab.store(:local, "workbook", json.encode(Workbook(given, home)))
   tab.reload()
   tab
 }
@@ -83,11 +83,15 @@ fn paise_in(shown: Str) -> Int {
 }
 
 test "the largest home on the dearest tariff is shared exactly in the browser too" {
-  var home = Household { id: 1, name: "Mill", days: 31 }
-  for id in 0..household.max_appliances {
-    home.appliances.push(Appliance { id, name: "Kiln {id}", watts: 10_000, count: 20, hours: 24 })
-  }
+  kilns = List.filled_by(household.max_appliances, id => Appliance {
+    id,
+    name: "Kiln {id}",
+    watts: 10_000,
+    count: 20,
+    hours: 24,
+  })
 
+  home = Household(1, "Mill", days: 31).with_appliances(kilns)
   tab = open_with(Tariff([], 50, 100, 100_000, []), home)
   expect tab.texts(css(".share .figure")) == List.filled(12, "₹1,48,80,000.00")
   expect tab.texts(css(".reckoning dd")).last() == "₹17,86,60,000.00"
@@ -101,12 +105,13 @@ test "the shares on the page add up, and every suggestion on it holds" (
   loads: [(household.Watts, household.Hours, Bool); 4],
 ) {
   set_time_limit(5m)
-  var home = Household { id: 1, name: "Flat 1", days: 31 }
+  var appliances = List<Appliance>()
   for id, load in loads {
     (watts, hours, is_cooling) = load
-    home.appliances.push(Appliance { id, name: "Load {id}", watts, hours, is_cooling })
+    appliances.push(Appliance { id, name: "Load {id}", watts, hours, is_cooling })
   }
 
+  home = Household(1, "Flat 1", days: 31).with_appliances(appliances)
   band = Band { cutoff, percent, cap: none, waives_fixed }
   tab = open_with(Tariff([Step { up_to: 200, rate }], 6.5, 13.33, 99.99, [band]), home)
   shares = tab.texts(css(".share .figure")).sum(shown => paise_in(shown))

@@ -75,11 +75,11 @@ pub fn open_household(id: Int) {
   @sliding = none
 }
 
-// Adds a household like this one, under an id of its own, and opens it.
+// Adds a household like this one, and opens it. Its id comes from the newest saved workbook, since
+// another tab may have just added one too.
 pub fn add_household(like: Household) {
-  id = @store.value.unused_id()
-  save_home(Household { ..like, id })
-  open_household(id)
+  begin_step()
+  open_household(@store.change(book => book.add_household(like)))
 }
 
 pub fn remove_household() {
@@ -89,9 +89,9 @@ pub fn remove_household() {
   open_household(@households[0].id)
 }
 
-pub fn rename_household(name: Name) { save_home(Household { ..@home, name }) }
+pub fn rename_household(name: Name) { save_home(@home.with_name(name)) }
 
-pub fn set_days(days: Days) { save_home(Household { ..@home, days }) }
+pub fn set_days(days: Days) { save_home(@home.with_days(days)) }
 
 pub fn set_hours(machines: Machines, hours: Hours) { save_home(with_hours(@home, machines, hours)) }
 

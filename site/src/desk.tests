@@ -1,3 +1,4 @@
+import json
 import test_tabs { BrowserTab, css, open_tab }
 
 with test_tabs
@@ -70,4 +71,56 @@ test "a saved tariff that breaks the rules is set aside, and the page says so" {
   tab.reload()
   expect tab.has_text(css(".alert"), "couldn't be read")
   expect glance(tab) == "₹2,345.05 429 units"
+}
+
+// Each pair of texts is in the saved examples, and gives a second appliance or home the first's id.
+test "a saved workbook that uses an id twice is set aside, and the page says so" {
+  (right, wrong) = each(
+    (`"id":2,"kind":"fan"`, `"id":1,"kind":"fan"`),
+    (`"id":2,"name":"Example`, `"id":1,"name":"Example`),
+  )
+  tab = open_tab("/")
+  tab.click("Iron is on")
+  saved = tab.stored(:local, "workbook") else panic("nothing was saved")
+  expect saved.contains(right) and tab.count(css(".alert")) == 0
+  damaged = saved.replace(right, wrong)
+  tab.store(:local, "workbook", damaged)
+  tab.reload()
+  expect tab.has_text(css(".alert"), "couldn't be read")
+  expect glance(tab) == "₹2,345.05 429 units"
+
+  // What was set aside outlasts the next save.
+  tab.click("Lights is on")
+  expect tab.stored(:local, "workbook.unread") == damaged
+}
+
+test "two tabs that add a household at the same moment each keep theirs" {
+  tab = open_tab("/")
+  tab.click("New household")
+  tab.type("Name", "Flat 9")
+
+  // The other tab has saved, and this one hasn't heard of it yet.
+  var theirs = workbook.example()
+  _ = theirs.add_household(Household(0, "Flat 8"))
+  tab.store(:local, "workbook", json.encode(theirs), is_heard: false)
+  tab.click("Save")
+  expect tab.texts(css("#toolbar option"))[3..] == ["Flat 8", "Flat 9"]
+  expect tab.has_text(css("#toolbar option:checked"), "Flat 9")
+}
+
+// This is the form that was saved before ids had a claim.
+test "a workbook that was saved by an earlier version still opens" {
+  saved = """
+    \{"tariff":\{"steps":[\{"up_to":200,"rate":3.00}],"top_rate":4.50,"surcharge":30.00,"fixed":150.00,
+    "bands":[\{"cutoff":400,"percent":50.00,"cap":800.00,"waives_fixed":false}]},
+    "households":[\{"id":7,"name":"Flat 7","days":31,"appliances":[
+    \{"id":1,"kind":"air_conditioner","name":"AC","watts":1200,"count":1,"hours":7.00,
+    "is_cooling":true,"is_on":true},
+    \{"id":2,"kind":"fan","name":"Fans","watts":70,"count":3,"hours":10.00,
+    "is_cooling":false,"is_on":true}]}]}
+    """
+  tab = open_tab("/")
+  tab.store(:local, "workbook", saved)
+  tab.reload()
+  expect glance(tab) == "₹908.55 326 units" and tab.count(css(".alert")) == 0
 }

@@ -21,6 +21,22 @@ pub fn Machines.include(self, appliance: Appliance) -> Bool {
   }
 }
 
+// The machine that was picked may since have been removed, or may no longer count as cooling. Then
+// all of the cooling is planned, as it is when there's nothing to choose between.
+pub fn Machines.or_all_cooling(self, home: Household) -> Machines {
+  spec is_a_choice = home.appliances.count(it => it.is_cooling) > 1
+    and any it in home.appliances { it.is_cooling and self == :only(it.id) }
+  claim result == if is_a_choice { self } else { :all_cooling }
+
+  // A plan for the cooling never changes the hours of anything else.
+  claim every it in home.appliances {
+    if is_planned(result, it) { it.is_cooling }
+  }
+
+  coolers = home.appliances.filter(appliance => appliance.is_cooling)
+  if coolers.size > 1 and coolers.any(it => @include(it)) { self } else { :all_cooling }
+}
+
 pub fn in_hours(quarters: Quarters) -> Hours { household.Time.units(quarters * 25) }
 
 fn Machines.set(self, appliance: Appliance, hours: Hours) -> Appliance {
@@ -36,9 +52,16 @@ pub fn with_hours(home: Household, machines: Machines, hours: Hours) -> Househol
       == if is_planned(machines, was) { Appliance { ..was, hours, is_on: true } } else { was }
   }
 
+  // Setting one machine's hours never reaches a second.
+  claim every at, was in home.appliances {
+    if machines == :only(was.id) {
+      result.appliances == home.appliances.with_item_at(at, Appliance { ..was, hours, is_on: true })
+    }
+  }
+
   claim units_used(result) == units_if_run(home, machines, hours.units)
 
-  Household { ..home, appliances: home.appliances.map(appliance => machines.set(appliance, hours)) }
+  home.with_appliances(home.appliances.map(appliance => machines.set(appliance, hours)))
 }
 
 pub fn units_at(home: Household, machines: Machines, hours: Hours) -> Units {

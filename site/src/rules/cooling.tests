@@ -1,15 +1,11 @@
 // Each hour a day of the first machine is 36 units a month, and of the second 30. The fridge
 // uses 72.
 fn home() -> Household {
-  Household {
-    id: 1,
-    name: "Flat 1",
-    appliances: [
-      Appliance { id: 1, name: "Bedroom", watts: 1200, hours: 6, is_cooling: true },
-      Appliance { id: 2, name: "Hall", watts: 1000, hours: 2, is_cooling: true },
-      Appliance { id: 3, name: "Fridge", watts: 100, hours: 24 },
-    ],
-  }
+  Household(1, "Flat 1").with_appliances([
+    Appliance { id: 1, name: "Bedroom", watts: 1200, hours: 6, is_cooling: true },
+    Appliance { id: 2, name: "Hall", watts: 1000, hours: 2, is_cooling: true },
+    Appliance { id: 3, name: "Fridge", watts: 100, hours: 24 },
+  ])
 }
 
 test "hours are rounded down to a quarter" {
@@ -29,7 +25,7 @@ test "there may be room for all day, for no time, or not even for that" {
 }
 
 test "a longer month leaves fewer hours" {
-  expect most_hours(Household { ..home(), days: 31 }, :only(1), 400) == some(7)
+  expect most_hours(home().with_days(31), :only(1), 400) == some(7)
 }
 
 test "a machine that's switched off is planned as if it were on" {

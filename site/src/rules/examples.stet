@@ -5,47 +5,35 @@ import ./kinds { Kind }
 pub fn households() -> List<Household> { [one_ac(), desert_cooler(), two_acs()] }
 
 fn one_ac() -> Household {
-  Household {
-    id: 1,
-    name: "Example: one AC",
-    appliances: [
-      Appliance { ..Kind.air_conditioner.typical(1), hours: 7 },
-      Kind.fan.typical(2),
-      Kind.fridge.typical(3),
-      Kind.pump.typical(4),
-      Kind.lights.typical(5),
-      Kind.television.typical(6),
-      Kind.washer.typical(7),
-      Kind.iron.typical(8),
-    ],
-  }
+  Household(1, "Example: one AC").with_appliances([
+    Appliance { ..Kind.air_conditioner.typical(1), hours: 7 },
+    Kind.fan.typical(2),
+    Kind.fridge.typical(3),
+    Kind.pump.typical(4),
+    Kind.lights.typical(5),
+    Kind.television.typical(6),
+    Kind.washer.typical(7),
+    Kind.iron.typical(8),
+  ])
 }
 
 fn desert_cooler() -> Household {
-  Household {
-    id: 2,
-    name: "Example: desert cooler",
-    appliances: [
-      Appliance { ..Kind.cooler.typical(1), hours: 14 },
-      Appliance { ..Kind.fan.typical(2), count: 2, hours: 12 },
-      Kind.fridge.typical(3),
-      Kind.lights.typical(4),
-      Kind.television.typical(5),
-    ],
-  }
+  Household(2, "Example: desert cooler").with_appliances([
+    Appliance { ..Kind.cooler.typical(1), hours: 14 },
+    Appliance { ..Kind.fan.typical(2), count: 2, hours: 12 },
+    Kind.fridge.typical(3),
+    Kind.lights.typical(4),
+    Kind.television.typical(5),
+  ])
 }
 
 fn two_acs() -> Household {
-  Household {
-    id: 3,
-    name: "Example: two ACs",
-    appliances: [
-      Appliance { ..Kind.air_conditioner.typical(1), name: "Bedroom AC", hours: 8 },
-      Appliance { ..Kind.air_conditioner.typical(2), name: "Hall AC", watts: 1500, hours: 3 },
-      Kind.fan.typical(3),
-      Appliance { ..Kind.fridge.typical(4), watts: 100 },
-      Kind.lights.typical(5),
-      Kind.computer.typical(6),
-    ],
-  }
+  Household(3, "Example: two ACs").with_appliances([
+    Appliance { ..Kind.air_conditioner.typical(1), name: "Bedroom AC", hours: 8 },
+    Appliance { ..Kind.air_conditioner.typical(2), name: "Hall AC", watts: 1500, hours: 3 },
+    Kind.fan.typical(3),
+    Appliance { ..Kind.fridge.typical(4), watts: 100 },
+    Kind.lights.typical(5),
+    Kind.computer.typical(6),
+  ])
 }

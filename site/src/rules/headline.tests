@@ -3,14 +3,10 @@ import ./tariff { delhi }
 
 // The fridge uses 72 units, and each daily hour of the two machines together uses 60.
 fn home(hours: Hours, is_on: Bool = true) -> Household {
-  Household {
-    id: 1,
-    name: "Flat 1",
-    appliances: [
-      Appliance { id: 1, name: "Fridge", watts: 100, hours: 24 },
-      Appliance { id: 2, name: "ACs", watts: 1000, count: 2, hours, is_cooling: true, is_on },
-    ],
-  }
+  Household(1, "Flat 1").with_appliances([
+    Appliance { id: 1, name: "Fridge", watts: 100, hours: 24 },
+    Appliance { id: 2, name: "ACs", watts: 1000, count: 2, hours, is_cooling: true, is_on },
+  ])
 }
 
 fn shown(tariff: Tariff, given: Household) -> Headline {

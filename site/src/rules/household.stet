@@ -1,4 +1,5 @@
 // A household's appliances, and the units that they use in a month.
+import json { Json }
 import ./household_spec { energies_used, energy_used, total_used, units_for, units_used }
 import ./kinds { Kind }
 import ./tariff { Units }
@@ -30,7 +31,34 @@ pub data Appliance {
 
 pub type Appliances = List<Appliance> where it.size <= max_appliances
 
-pub data Household { key id: Int, name: Name, days: Days = 30, appliances: Appliances = [] }
+pub type Household {
+  pub key id: Int,
+  pub name: Name,
+  pub days: Days = 30,
+  pub readonly appliances: Appliances = [],
+}
+  // Planning, editing and removing all find an appliance by its id, so no two may share one.
+  claim every i in 0..@appliances.size {
+    every j in 0..i { @appliances[i].id != @appliances[j].id }
+  }
+
+pub Household is Json
+
+pub fn Household.new(id: Int, take name: Name, days: Days = 30) -> Household {
+  Household { id, name, days }
+}
+
+pub fn Household.with_appliances(self, take appliances: Appliances) -> Household {
+  proved require appliances.all_distinct(appliance => appliance.id)
+
+  Household { ..self, appliances }
+}
+
+pub fn Household.with_id(self, id: Int) -> Household { Household { ..self, id } }
+
+pub fn Household.with_name(self, take name: Name) -> Household { Household { ..self, name } }
+
+pub fn Household.with_days(self, days: Days) -> Household { Household { ..self, days } }
 
 pub fn Appliance.energy(self, days: Days) -> Energy {
   claim result == energy_used(self, days)
@@ -77,6 +105,13 @@ pub fn Household.without(self, position: Size) -> Household {
 
 // Replaces the appliance that has this id, if the home still has it.
 pub fn Household.with_changed(self, appliance: Appliance) -> Household {
+  claim result == Household { ..self, appliances: result.appliances }
+  claim every at, was in @appliances {
+    if was.id == appliance.id { result.appliances == @appliances.with_item_at(at, appliance) }
+  }
+
+  claim if every was in @appliances { was.id != appliance.id } { result == self }
+
   Household {
     ..self,
     appliances: @appliances.map(was => if was.id == appliance.id { appliance } else { was }),
@@ -85,12 +120,27 @@ pub fn Household.with_changed(self, appliance: Appliance) -> Household {
 
 // Adds the appliance under an id of its own, or returns none if there's no room.
 pub fn Household.with_added(self, appliance: Appliance) -> Household? {
+  claim (result is none) == (@appliances.size == max_appliances)
+  claim if result is some(grown) {
+    grown == Household { ..self, appliances: grown.appliances }
+      and grown.appliances.last() is some(added)
+      and added == Appliance { ..appliance, id: added.id }
+      and grown.appliances == @appliances + [added]
+  }
+
   if @is_full() { return none }
   id = (@appliances.map(other => other.id).max() else 0) + 1
   Household { ..self, appliances: @appliances + [Appliance { ..appliance, id }] }
 }
 
 pub fn Household.with_removed(self, id: Int) -> Household {
+  claim result == Household { ..self, appliances: result.appliances }
+  claim every at, was in @appliances {
+    if was.id == id { result.appliances == @appliances.without(at) }
+  }
+
+  claim if every was in @appliances { was.id != id } { result == self }
+
   Household { ..self, appliances: @appliances.filter(appliance => appliance.id != id) }
 }
 

@@ -26,6 +26,6 @@ pub fn missing_load(home: Household, reading: Reading, take name: Name) -> Appli
 }
 
 test "an empty home can be brought to the largest reading, in the shortest month" {
-  load = missing_load(Household { id: 1, name: "Flat 1", days: 28 }, 6000, "Everything else")
+  load = missing_load(Household(1, "Flat 1", days: 28), 6000, "Everything else")
   expect load?.watts == some(8928)
 }

@@ -2,12 +2,12 @@ import ./tariff { delhi }
 
 // Over 30 days at 10 hours a day, every 10 watts use 3 units.
 fn home_with(watts: [household.Watts]) -> Household {
-  var home = Household { id: 1, name: "Flat 1" }
-  for id, each_watts in watts {
-    home.appliances.push(Appliance { id, name: "Appliance {id}", watts: each_watts, hours: 10 })
-  }
-
-  home
+  Household(1, "Flat 1").with_appliances(List.filled_by(watts.size, id => Appliance {
+    id,
+    name: "Appliance {id}",
+    watts: watts[id],
+    hours: 10,
+  }))
 }
 
 fn shares_of(watts: [household.Watts]) -> List<Paise> {
@@ -38,10 +38,14 @@ test "a home with no appliances, or a free bill, has nothing to share" {
 
 test "the largest home on the dearest tariff doesn't overflow" {
   dearest = Tariff([], 50, 100, 100_000, [])
-  var home = Household { id: 1, name: "Mill", days: 31 }
-  for id in 0..household.max_appliances {
-    home.appliances.push(Appliance { id, name: "Kiln", watts: 10_000, count: 20, hours: 24 })
-  }
+  kilns = List.filled_by(household.max_appliances, id => Appliance {
+    id,
+    name: "Kiln",
+    watts: 10_000,
+    count: 20,
+    hours: 24,
+  })
 
+  home = Household(1, "Mill", days: 31).with_appliances(kilns)
   expect Statement(dearest, home).lines.all(line => line.share == 148_800 * 100_00)
 }

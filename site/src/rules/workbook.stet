@@ -6,19 +6,45 @@ import ./tariff { Tariff, delhi }
 
 pub type Households = List<Household> where it.size >= 1
 
-pub data Workbook { tariff: Tariff, households: Households }
+pub type Workbook { pub tariff: Tariff, pub readonly households: Households }
+  // Opening, saving and removing all find a household by its id, so no two may share one.
+  claim every i in 0..@households.size {
+    every j in 0..i { @households[i].id != @households[j].id }
+  }
+
 pub Workbook is Json
+
+pub fn Workbook.new(take tariff: Tariff, take home: Household) -> Workbook {
+  Workbook { tariff, households: [home] }
+}
 
 pub fn example() -> Workbook {
   Workbook { tariff: delhi(), households: examples.households() }
 }
 
+spec fn Workbook.has(self, id: Int) -> Bool {
+  any home in @households { home.id == id }
+}
+
 // Another tab may have removed the household, and then the first one stands in for it.
 pub fn Workbook.household(self, id: Int) -> Household {
+  claim every home in @households {
+    if home.id == id { result == home }
+  }
+
+  claim if not @has(id) { result == @households[0] }
+
   @households.first_where(home => home.id == id) else @households[0]
 }
 
 pub fn Workbook.put_household(edit self, take home: Household) {
+  claim @tariff == old @tariff
+  claim every at, was in old @households {
+    if was.id == home.id { @households == (old @households).with_item_at(at, home) }
+  }
+
+  claim if not (old self).has(home.id) { @households == old @households + [home] }
+
   if @households.find_where(other => other.id == home.id) is some(at) {
     @households[at] = home
   } else {
@@ -26,14 +52,27 @@ pub fn Workbook.put_household(edit self, take home: Household) {
   }
 }
 
-pub fn Workbook.unused_id(self) -> Int { (@households.map(home => home.id).max() else 0) + 1 }
+// Adds a household like this one under an id of its own, which it returns.
+pub fn Workbook.add_household(edit self, like: Household) -> Int {
+  claim @tariff == old @tariff
+  claim @households == old @households + [like.with_id(result)]
+
+  id = @unused_id()
+  @households.push(like.with_id(id))
+  id
+}
+
+fn Workbook.unused_id(self) -> Int { (@households.map(home => home.id).max() else 0) + 1 }
 
 // There's always a household to show, so removing the last one leaves an empty one.
 pub fn Workbook.remove_household(edit self, id: Int) {
-  kept = @households.filter(home => home.id != id)
-  @households = if kept.is_empty() {
-    [Household { id: @unused_id(), name: "My home" }]
-  } else {
-    kept
+  claim @tariff == old @tariff and not @has(id)
+  claim every at, was in old @households {
+    if was.id == id and old @households.size > 1 { @households == (old @households).without(at) }
   }
+
+  claim if not (old self).has(id) { self == old self }
+
+  kept = @households.filter(home => home.id != id)
+  @households = if kept.is_empty() { [Household(@unused_id(), "My home")] } else { kept }
 }

@@ -10,14 +10,7 @@ pub view Planner() {
   var picked = Machines.all_cooling
 
   live coolers = desk.home.appliances.filter(appliance => appliance.is_cooling)
-
-  // The machine that was picked may since have been removed, or may no longer count as cooling.
-  live machines = if @coolers.size > 1 and @coolers.any(it => @picked.include(it)) {
-    @picked
-  } else {
-    Machines.all_cooling
-  }
-
+  live machines = @picked.or_all_cooling(desk.home)
   live watched = limits(desk.tariff, desk.bill.units)
 
   <section class="card cooling" id="cooling" aria-labelledby="cooling-title">

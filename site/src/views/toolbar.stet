@@ -88,8 +88,8 @@ view NameDialog(purpose: Naming, on.close) {
   fn save(change: calls.Edit<NameEntry>) {
     name = form_state.typed(change).name.trim()
     match purpose {
-      :new => desk.add_household(Household { id: 0, name })
-      :copy_of_this => desk.add_household(Household { ..desk.home, name })
+      :new => desk.add_household(Household(0, name))
+      :copy_of_this => desk.add_household(desk.home.with_name(name))
       :rename => desk.rename_household(name)
     }
 
