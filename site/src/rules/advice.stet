@@ -4,7 +4,7 @@ import ./cooling { Machines, most_hours, units_at, with_hours }
 import ./cooling_spec { is_most_hours }
 import ./household { Hours, Household }
 import ./household_spec { units_used }
-import ./tariff { Bill, Paise, Tariff, Units }
+import ./tariff { Bill, Paise, Tariff, Units, max_units }
 import ./tariff_spec { total_due }
 
 // The bill jumps after a subsidy's cutoff. After a price step it only gets steeper.
@@ -32,6 +32,8 @@ pub fn next_cutoff(tariff: Tariff, units: Units) -> Units? {
 
 // The cutoff that the home went over most recently.
 pub fn passed_cutoff(tariff: Tariff, units: Units) -> Units? {
+  claim never panics
+  claim terminates
   claim is_passed_cutoff(tariff, units, result)
 
   tariff.bands.last_where(band => band.cutoff < units)?.cutoff
@@ -39,6 +41,9 @@ pub fn passed_cutoff(tariff: Tariff, units: Units) -> Units? {
 
 // How much the one unit after this limit adds to the bill.
 pub fn jump_after(tariff: Tariff, limit: Units) -> Paise {
+  require limit < max_units
+  claim never panics
+  claim terminates
   claim result == total_due(tariff, limit + 1) - total_due(tariff, limit)
   claim result >= 0
 
@@ -48,6 +53,8 @@ pub fn jump_after(tariff: Tariff, limit: Units) -> Paise {
 
 // Every cutoff, and for a home that's past them all, the next price step too.
 pub fn limits(tariff: Tariff, units: Units) -> List<Limit> {
+  claim never panics
+  claim terminates
   claim every band in tariff.bands {
     any limit in result { limit.units == band.cutoff }
   }
@@ -85,6 +92,8 @@ pub fn limits(tariff: Tariff, units: Units) -> List<Limit> {
 }
 
 pub fn advise(tariff: Tariff, home: Household, machines: Machines, limit: Limit) -> Advice {
+  claim never panics
+  claim terminates
   claim result.limit == limit
   claim is_most_hours(home, machines, limit.units, result.suggestion?.hours)
 

@@ -1,7 +1,7 @@
 // How many hours a day the cooling can run before the home goes over a limit.
 import ./cooling_spec { is_most_hours, is_planned, units_if_run }
 import ./household { Appliance, Hours, Household, metered }
-import ./household_spec { units_used }
+import ./household_spec { energy_used, units_used }
 import ./tariff { Units }
 
 // Hours are suggested in quarters, which someone can set on a timer.
@@ -24,6 +24,8 @@ pub fn Machines.include(self, appliance: Appliance) -> Bool {
 // The machine that was picked may since have been removed, or may no longer count as cooling. Then
 // all of the cooling is planned, as it is when there's nothing to choose between.
 pub fn Machines.or_all_cooling(self, home: Household) -> Machines {
+  claim never panics
+  claim terminates
   spec is_a_choice = home.appliances.count(it => it.is_cooling) > 1
     and any it in home.appliances { it.is_cooling and self == :only(it.id) }
   claim result == if is_a_choice { self } else { :all_cooling }
@@ -45,6 +47,8 @@ fn Machines.set(self, appliance: Appliance, hours: Hours) -> Appliance {
 
 // The home with each of these machines switched on for this long. Taking a suggestion calls this.
 pub fn with_hours(home: Household, machines: Machines, hours: Hours) -> Household {
+  claim never panics
+  claim terminates
   claim result.id == home.id and result.name == home.name and result.days == home.days
   claim result.appliances.size == home.appliances.size
   claim every at, was in home.appliances {
@@ -65,6 +69,8 @@ pub fn with_hours(home: Household, machines: Machines, hours: Hours) -> Househol
 }
 
 pub fn units_at(home: Household, machines: Machines, hours: Hours) -> Units {
+  claim never panics
+  claim terminates
   claim result == units_if_run(home, machines, hours.units)
 
   metered(home.appliances.sum(appliance => machines.set(appliance, hours).energy(home.days)))
@@ -99,8 +105,22 @@ pub fn most_hours(home: Household, machines: Machines, limit: Units) -> Hours? {
 
 // The one setting at which these machines would use what they do now, or just under it.
 pub fn average_hours(home: Household, machines: Machines) -> Hours {
+  claim never panics
+  claim terminates
+
   chosen = home.appliances.filter(appliance => machines.include(appliance))
   watts = chosen.sum(appliance => appliance.watts * appliance.count)
   if watts == 0 { return 0 }
+  proof sum_scaled(
+    chosen,
+    24_00 * home.days,
+    it => it.watts * it.count,
+    it => 24_00 * home.days * (it.watts * it.count),
+  )
+  proof sum_le(
+    chosen,
+    it => energy_used(it, home.days),
+    it => 24_00 * home.days * (it.watts * it.count),
+  )
   household.Time.units(chosen.sum(appliance => appliance.energy(home.days)) / (watts * home.days))
 }

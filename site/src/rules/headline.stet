@@ -8,6 +8,7 @@ import ./household_spec { energy_used, units_for, units_used }
 import ./sharing { Statement }
 import ./tariff { Paise, Tariff, Units }
 import ./tariff_spec { total_due }
+import ./bounds
 
 // There are no hours if the home would be over the cutoff with no cooling at all.
 pub data Target { cutoff: Units, hours: Hours? }
@@ -17,6 +18,8 @@ pub data Headline { machine_count: Int, share: Paise, saving: Paise, target: Tar
 
 // The statement is passed in since it's slow to make, and the page has it already.
 pub fn headline_for(tariff: Tariff, home: Household, statement: Statement) -> Headline? {
+  claim never panics
+  claim terminates
   claim (result is none) == every appliance in home.appliances { not appliance.is_cooling }
   claim if result is some(shown) {
     shown.machine_count == home.appliances.sum(it => if it.is_cooling { it.count } else { 0 })
@@ -27,9 +30,12 @@ pub fn headline_for(tariff: Tariff, home: Household, statement: Statement) -> He
   }
 
   if not home.appliances.any(appliance => appliance.is_cooling) { return none }
+  cooling_lines = statement.lines.filter(line => line.appliance.is_cooling)
+  prove cooling_lines.size <= household.max_appliances
+  proof sum_bounds(cooling_lines, line => line.share, 0, bounds.max_cost)
   Headline {
     machine_count: home.appliances.filter(it => it.is_cooling).sum(it => it.count),
-    share: statement.lines.filter(it => it.appliance.is_cooling).sum(it => it.share),
+    share: cooling_lines.sum(line => line.share),
     saving: saving_with_no_cooling(tariff, home),
     target: target_for(tariff, home),
   }

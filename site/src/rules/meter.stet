@@ -12,6 +12,8 @@ pub fn read(typed: Str) -> Reading? { Reading.of(try typed.trim().replace(",", "
 
 // A steady load that makes up the units which the appliances don't explain, if there are any.
 pub fn missing_load(home: Household, reading: Reading, take name: Name) -> Appliance? {
+  claim never panics
+  claim terminates
   claim (result is none) == (reading <= units_used(home))
   claim if result is some(load) {
     units_for(total_used(home) + energy_used(load, home.days)) == reading

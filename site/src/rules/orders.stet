@@ -1,18 +1,25 @@
 // What one appliance adds to the bill, over every order in which the appliances could be added. The
 // average of those costs is known as the Shapley value.
-import ./household { Energy, metered }
+import ./bounds { max_cost, max_energy }
+import ./household { Energy, max_appliances, metered }
 import ./orders_spec { added_in_all_orders, cost_of, factorial, weighed }
 import ./tariff { Paise, Tariff }
 
 // How many orders this many things can be put in.
 pub fn order_count(things: Size) -> Int {
+  require things <= max_appliances
+  claim never panics except ["deep recursion"]
+  claim terminates
   claim result == factorial(things)
 
+  proof bounds.orders_fit(things)
   if things == 0 { 1 } else { things * order_count(things - 1) }
 }
 
 // What it costs to use this much energy in a month, apart from the fixed charges.
 pub fn usage_cost(tariff: Tariff, energy: Energy) -> Paise {
+  require energy <= max_energy
+  claim never panics
   claim result == cost_of(tariff, energy)
 
   tariff.bill(metered(energy)).usage()
@@ -20,8 +27,17 @@ pub fn usage_cost(tariff: Tariff, energy: Energy) -> Paise {
 
 // What an appliance adds to the cost in each order of itself and the others, all added up.
 pub fn added_over_orders(tariff: Tariff, own: Energy, others: [Energy]) -> Int {
+  proved require others.size < max_appliances and own + others.sum() <= max_energy
+  claim never panics except ["deep recursion"]
+  claim terminates
   claim result == added_in_all_orders(tariff, own, 0, others)
+  claim result <= factorial(others.size + 1) * max_cost
 
+  proof bounds.orders_fit(others.size + 1)
+  proof orders_spec.weighed_fits(tariff, own, others)
+  proof orders_spec.weighed_fits(tariff, 0, others)
+  proof orders_spec.weighed_is_never_negative(tariff, own, others, 0, 0)
+  proof orders_spec.weighed_is_never_negative(tariff, 0, others, 0, 0)
   proof orders_spec.groups_cover_all_orders(tariff, own, 0, others)
   cost_over_groups(tariff, own, others, 0, 0) - cost_over_groups(tariff, 0, others, 0, 0)
 }
@@ -36,11 +52,22 @@ fn cost_over_groups(
   before: Size,
   after: Size,
 ) -> Int {
+  proved require before + after + undecided.size < max_appliances
+  proved require running + undecided.sum() <= max_energy
+
+  // No term is negative, so if the whole total fits in an Int, each part of it does.
+  proved require weighed(tariff, running, undecided, before, after) <= Int.max_value()
+  claim never panics except ["deep recursion"]
+  claim terminates
   claim result == weighed(tariff, running, undecided, before, after)
 
+  proof bounds.orders_fit(before)
+  proof bounds.orders_fit(after)
   last = undecided.last()
     else return order_count(before) * order_count(after) * usage_cost(tariff, running)
   rest = undecided[..undecided.size - 1]
+  proof orders_spec.weighed_is_never_negative(tariff, running + last, rest, before + 1, after)
+  proof orders_spec.weighed_is_never_negative(tariff, running, rest, before, after + 1)
   cost_over_groups(tariff, running + last, rest, before + 1, after)
     + cost_over_groups(tariff, running, rest, before, after + 1)
 }

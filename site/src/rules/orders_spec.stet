@@ -1,5 +1,6 @@
 // What "over every order" means, and the proof that orders.stet's shortcut gives the same total.
 // None of this runs.
+import ./bounds { max_cost, max_energy }
 import ./household_spec { units_for }
 import ./tariff { Tariff }
 import ./tariff_spec { usage_due }
@@ -196,6 +197,48 @@ proof fn more_weighs_more(
     spec rest = all[..all.size - 1]
     more_weighs_more(tariff, less + all[rest.size], more + all[rest.size], rest, before + 1, after)
     more_weighs_more(tariff, less, more, rest, before, after + 1)
+  }
+}
+
+pub proof fn weighed_is_never_negative(
+  tariff: Tariff,
+  running: Int,
+  all: [Int],
+  before: Int,
+  after: Int,
+) {
+  claim weighed(tariff, running, all, before, after) >= 0
+
+  if all.size == 0 {
+    tariff_spec.is_never_negative(tariff, units_for(running))
+  } else {
+    spec rest = all[..all.size - 1]
+    weighed_is_never_negative(tariff, running + all[rest.size], rest, before + 1, after)
+    weighed_is_never_negative(tariff, running, rest, before, after + 1)
+  }
+}
+
+// Each order counts one cost, so the total is at most the largest cost in every one of them.
+pub proof fn weighed_fits(tariff: Tariff, running: Int, all: [Int]) {
+  require running + all.sum() <= max_energy and every energy in all { energy >= 0 }
+  decreases (all.size, all.size + 1)
+  claim weighed(tariff, running, all, 0, 0) <= factorial(all.size + 1) * max_cost
+
+  split_by_first(tariff, running, all, 0, 0)
+  each_taken_fits(tariff, running, all, all.size)
+  bounds.cost_fits(tariff, running)
+}
+
+proof fn each_taken_fits(tariff: Tariff, running: Int, all: [Int], count: Int) {
+  require running + all.sum() <= max_energy and every energy in all { energy >= 0 }
+  require 0 <= count <= all.size
+  decreases (all.size, count)
+  claim each_taken(tariff, running, all, 0, 0, true, count)
+    <= count * factorial(all.size) * max_cost
+
+  if count > 0 {
+    weighed_fits(tariff, running + all[count - 1], all.without(count - 1))
+    each_taken_fits(tariff, running, all, count - 1)
   }
 }
 

@@ -1,5 +1,6 @@
 // A household's bill, with each appliance's fair share of it and the saving from switching it off.
-import ./household { Appliance, Energy, Household }
+import ./bounds { max_cost, max_energy }
+import ./household { Appliance, Energy, Household, max_appliances }
 import ./household_spec { energies_used, energy_used, total_used, units_for, units_used }
 import ./orders { added_over_orders, order_count }
 import ./orders_spec { added_by_each, added_in_all_orders, cost_of, factorial }
@@ -12,8 +13,13 @@ pub type Statement { pub readonly bill: Bill, pub readonly lines: List<Line> }
   // The shares and the fixed charges add up to the bill, to the paisa.
   claim @lines.sum(line => line.share) + @bill.fixed
     == @bill.energy + @bill.surcharge - @bill.subsidy + @bill.fixed
+  // So any of the shares can be added together without overflow.
+  claim @lines.size <= max_appliances and every line in @lines { 0 <= line.share <= max_cost }
 
 pub fn Statement.new(tariff: Tariff, home: Household) -> Statement {
+  // No proof rules out a full stack, but this recurses only once for each appliance.
+  claim never panics except ["deep recursion"]
+  claim terminates
   claim result.bill == tariff.bill(home.units())
   claim result.bill.units == units_used(home)
   claim result.lines.size == home.appliances.size
@@ -24,6 +30,8 @@ pub fn Statement.new(tariff: Tariff, home: Household) -> Statement {
       and 0 <= line.saving <= total_due(tariff, units_used(home))
   }
 
+  proof bounds.energy_fits(home)
+  proof bounds.cost_fits(tariff, total_used(home))
   shares = fair_shares(tariff, home.energies())
   var lines = List<Line>()
   for at, appliance in home.appliances {
@@ -53,9 +61,13 @@ spec fn saving_due(tariff: Tariff, home: Household, appliance: Appliance) -> Int
 
 // Each share is rounded down, and the part of a paisa that's left is carried to the next.
 fn fair_shares(tariff: Tariff, energies: [Energy]) -> List<Paise> {
+  proved require energies.size <= max_appliances and energies.sum() <= max_energy
+  claim never panics except ["deep recursion"]
+  claim terminates
   claim result.size == energies.size and result.sum() == cost_of(tariff, energies.sum())
   claim every at, share in result { is_fair(tariff, energies, at, share) }
 
+  proof bounds.orders_fit(energies.size)
   orders = order_count(energies.size)
   var shares = List<Paise>(), carried = 0
   for at, own in energies {

@@ -13,6 +13,9 @@ pub type Amount = Rupees where 0 <= it <= 100_000, "An amount has to be from ₹
 pub type Fraction = Percent where 0 <= it <= 100, "A percentage has to be from 0 to 100."
 pub type Boundary = Int where 1 <= it <= 10_000, "Enter whole units, from 1 to 10,000."
 
+// No bill up to this size overflows. The largest home that the forms allow uses 1,785,600 units.
+pub const max_units = 1_000_000_000
+
 // The price of each unit after the step before, up to and including unit number `up_to`.
 pub data Step { up_to: Boundary, rate: Rate }
 
@@ -92,6 +95,9 @@ pub fn Tariff.band_for(self, units: Units) -> Band? {
 }
 
 fn Tariff.energy_charge(self, units: Units) -> Paise {
+  require units <= max_units
+  claim never panics
+  claim terminates
   claim result == energy_due(self, units)
 
   var charge = 0, priced = 0
@@ -115,9 +121,13 @@ pub fn Tariff.full_bill(self, units: Units) -> Bill {
 }
 
 pub fn Tariff.bill(self, units: Units) -> Bill {
+  require units <= max_units
+  claim never panics
+  claim terminates
   claim result.units == units and result.energy == energy_due(self, units)
   claim result.energy + result.surcharge - result.subsidy == usage_due(self, units)
   claim result.fixed == fixed_due(self, units)
+  claim 0 <= result.surcharge <= result.energy and 0 <= result.subsidy <= 2 * result.energy
 
   full = @full_bill(units)
   band = @band_for(units) else return full

@@ -9,7 +9,7 @@ spec fn rate_of_unit(tariff: Tariff, unit: Int) -> Int {
 }
 
 pub spec fn energy_due(tariff: Tariff, units: Int) -> Int {
-  claim result >= 0
+  claim 0 <= result <= 50_00 * max(units, 0)
 
   if units <= 0 { 0 } else { energy_due(tariff, units - 1) + rate_of_unit(tariff, units) }
 }
