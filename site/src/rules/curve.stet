@@ -1,5 +1,6 @@
 // The bill against consumption, as points and scales for the chart to draw.
 import ./tariff { Band, Paise, Tariff, Units }
+import ./tariff_spec { total_due, unsubsidised_due }
 
 // A curve has about this many points, which is one for every two or three pixels.
 const samples = 300
@@ -50,6 +51,9 @@ pub fn units_axis(tariff: Tariff, units: Units) -> Axis {
 }
 
 pub fn Curve.new(tariff: Tariff, across: Axis) -> Curve {
+  claim every drawn in result.zones { is_true_to(tariff, drawn) }
+  claim result.zones.size == tariff.bands.size + 1
+
   var zones = List<Zone>(), from = 0
   for band in tariff.bands {
     zones.push(zone(tariff, across, from, band.cutoff))
@@ -60,10 +64,32 @@ pub fn Curve.new(tariff: Tariff, across: Axis) -> Curve {
   Curve { across, up: Axis.reaching(max(tariff.full_bill(across.end).total(), 100_00)), zones }
 }
 
+// Each point is the bill for its units, both ends have one, and no line is drawn across a cutoff.
+spec fn is_true_to(tariff: Tariff, drawn: Zone) -> Bool {
+  (every point in drawn.points {
+    drawn.from <= point.units <= drawn.to
+      and point.total == total_due(tariff, point.units)
+      and point.unsubsidised == unsubsidised_due(tariff, point.units)
+  })
+    and (any point in drawn.points { point.units == drawn.from })
+    and (any point in drawn.points { point.units == drawn.to })
+    and every band in tariff.bands { not (drawn.from <= band.cutoff < drawn.to) }
+}
+
 fn zone(tariff: Tariff, across: Axis, from: Units, to: Units) -> Zone {
+  proved require from <= to and every band in tariff.bands { not (from <= band.cutoff < to) }
+  claim is_true_to(tariff, result)
+
   var places: List<Units> = [from, to]
-  for units in from + 1..to by across.end.ceil_div(samples) { places.push(units) }
+  for units in from + 1..to by across.end.ceil_div(samples) {
+    invariant places.has(from) and places.has(to) and every place in places { from <= place <= to }
+
+    places.push(units)
+  }
+
   for step in tariff.steps {
+    invariant places.has(from) and places.has(to) and every place in places { from <= place <= to }
+
     if from < step.up_to < to { places.push(step.up_to) }
   }
 
@@ -72,5 +98,8 @@ fn zone(tariff: Tariff, across: Axis, from: Units, to: Units) -> Zone {
 }
 
 fn point_at(tariff: Tariff, units: Units) -> Point {
+  claim result.units == units and result.total == total_due(tariff, units)
+  claim result.unsubsidised == unsubsidised_due(tariff, units)
+
   Point { units, total: tariff.bill(units).total(), unsubsidised: tariff.full_bill(units).total() }
 }

@@ -1,6 +1,8 @@
 // A tariff, and the bill that it gives for a month's units. All sums of money are whole paise.
 import json { Json }
-import ./tariff_spec { energy_due, fixed_due, usage_due }
+import ./tariff_spec {
+  energy_due, fixed_due, is_acceptable, surcharge_due, unsubsidised_due, usage_due,
+}
 
 pub type Paise = Int
 pub type Units = Int where 0 <= it
@@ -46,6 +48,11 @@ pub fn Tariff.new(
   fixed: Amount,
   take bands: List<Band>,
 ) -> Tariff {
+  claim succeeds == is_acceptable(steps, bands)
+  claim if succeeds {
+    result == Tariff { steps, top_rate, surcharge, fixed, bands }
+  }
+
   for i in 1..steps.size {
     if steps[i].up_to <= steps[i - 1].up_to { fail Problem.step_out_of_order(steps[i].up_to) }
   }
@@ -116,6 +123,9 @@ fn Tariff.energy_charge(self, units: Units) -> Paise {
 
 // What the month would cost if there were no subsidy.
 pub fn Tariff.full_bill(self, units: Units) -> Bill {
+  claim result.energy + result.surcharge - result.subsidy + result.fixed
+    == unsubsidised_due(self, units)
+
   energy = @energy_charge(units)
   Bill { units, energy, surcharge: percent_of(energy, @surcharge), subsidy: 0, fixed: @fixed.units }
 }
@@ -126,7 +136,7 @@ pub fn Tariff.bill(self, units: Units) -> Bill {
   claim terminates
   claim result.units == units and result.energy == energy_due(self, units)
   claim result.energy + result.surcharge - result.subsidy == usage_due(self, units)
-  claim result.fixed == fixed_due(self, units)
+  claim result.surcharge == surcharge_due(self, units) and result.fixed == fixed_due(self, units)
   claim 0 <= result.surcharge <= result.energy and 0 <= result.subsidy <= 2 * result.energy
 
   full = @full_bill(units)

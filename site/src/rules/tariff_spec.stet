@@ -1,6 +1,6 @@
 // What a tariff means, said slowly and one unit at a time. None of this runs. The code in
 // tariff.stet is proved to agree with it.
-import ./tariff { Band, Tariff }
+import ./tariff { Band, Step, Tariff }
 
 // The price of a month's first unit, its second, and so on.
 spec fn rate_of_unit(tariff: Tariff, unit: Int) -> Int {
@@ -19,6 +19,10 @@ spec fn rounded_part(amount: Int, hundredths: Int) -> Int { (amount * hundredths
 
 spec fn with_surcharge(tariff: Tariff, energy: Int) -> Int {
   energy + rounded_part(energy, tariff.surcharge.units)
+}
+
+pub spec fn surcharge_due(tariff: Tariff, units: Int) -> Int {
+  rounded_part(energy_due(tariff, units), tariff.surcharge.units)
 }
 
 spec fn after_subsidy(band: Band?, charges: Int) -> Int {
@@ -47,6 +51,19 @@ pub spec fn total_due(tariff: Tariff, units: Int) -> Int {
 
 pub spec fn unsubsidised_due(tariff: Tariff, units: Int) -> Int {
   with_surcharge(tariff, energy_due(tariff, units)) + tariff.fixed.units
+}
+
+// A later band may take off no higher a percentage and no larger a sum, and may start no waiver.
+spec fn is_no_more_generous(later: Band, earlier: Band) -> Bool {
+  later.percent <= earlier.percent
+    and (if earlier.cap is some(limit) { later.cap is some(cap) and cap <= limit })
+    and if later.waives_fixed { earlier.waives_fixed }
+}
+
+pub spec fn is_acceptable(steps: [Step], bands: [Band]) -> Bool {
+  (every i in 1..steps.size { steps[i - 1].up_to < steps[i].up_to }) and every i in 1..bands.size {
+    bands[i - 1].cutoff < bands[i].cutoff and is_no_more_generous(bands[i], bands[i - 1])
+  }
 }
 
 // No subsidy can make a bill negative, and a home that uses nothing pays only fixed charges.
