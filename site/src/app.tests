@@ -1,7 +1,7 @@
 import json
 import test_tabs { BrowserTab, css, open_tab }
 import ./rules/household { Appliance, Household }
-import ./rules/tariff { Band, Rupees, Step, Tariff }
+import ./rules/tariff { Tariff }
 import ./rules/workbook { Workbook }
 
 with test_tabs
@@ -78,10 +78,6 @@ fn open_with(given: Tariff, home: Household) -> BrowserTab {
   tab
 }
 
-fn paise_in(shown: Str) -> Int {
-  (Rupees.read(shown.replace("₹", "").replace(",", "")) else panic("not a sum of money")).units
-}
-
 test "the largest home on the dearest tariff is shared exactly in the browser too" {
   kilns = List.filled_by(household.max_appliances, id => Appliance {
     id,
@@ -95,35 +91,6 @@ test "the largest home on the dearest tariff is shared exactly in the browser to
   tab = open_with(Tariff([], 50, 100, 100_000, []), home)
   expect tab.texts(css(".share .figure")) == List.filled(12, "₹1,48,80,000.00")
   expect tab.texts(css(".reckoning dd")).last() == "₹17,86,60,000.00"
-}
-
-test "the shares on the page add up, and every suggestion on it holds" (
-  cutoff: tariff.Boundary,
-  percent: tariff.Fraction,
-  rate: tariff.Rate,
-  waives_fixed: Bool,
-  loads: [(household.Watts, household.Hours, Bool); 4],
-) {
-  set_time_limit(5m)
-  var appliances = List<Appliance>()
-  for id, load in loads {
-    (watts, hours, is_cooling) = load
-    appliances.push(Appliance { id, name: "Load {id}", watts, hours, is_cooling })
-  }
-
-  home = Household(1, "Flat 1", days: 31).with_appliances(appliances)
-  band = Band { cutoff, percent, cap: none, waives_fixed }
-  tab = open_with(Tariff([Step { up_to: 200, rate }], 6.5, 13.33, 99.99, [band]), home)
-  shares = tab.texts(css(".share .figure")).sum(shown => paise_in(shown))
-  fixed = paise_in(tab.texts(css(".receipt dd"))[3])
-  expect shares + fixed == paise_in(tab.texts(css(".total strong"))[0])
-
-  if tab.count(css(".choice:first-child button")) == 1 {
-    tab.click(css(".choice:first-child button"))
-    units =
-      tab.texts(css(".glance small"))[0].cut(' ').0.replace(",", "").to_int() else panic("no units")
-    expect units <= cutoff
-  }
 }
 
 test "the page survives someone who presses things at random" {

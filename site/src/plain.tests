@@ -1,0 +1,60 @@
+// A slow, plain calculator for the page tests to compare with. It's written from README.md, and
+// calls nothing in rules/ or words.stet, so that a slip there can't change both sides of a test.
+import ./rules/household { Appliance, Time }
+import ./rules/tariff { Tariff }
+
+pub fn units_of(appliances: [Appliance], days: Int) -> Int {
+  running = appliances.filter(it => it.is_on)
+  watt_hundredths = running.sum(it => Int(it.watts) * it.count * it.hours.units)
+  (watt_hundredths * days + 99_999) / 100_000
+}
+
+fn part(amount: Int, hundredths: Int) -> Int { (2 * amount * hundredths + 10_000) / 20_000 }
+
+// The energy charge, surcharges, subsidy and fixed charges, in paise, as the receipt lists them.
+pub fn receipt_for(tariff: Tariff, units: Int) -> List<Int> {
+  var energy = 0, floor = 0
+  for step in tariff.steps {
+    energy += (units.clamp(floor, step.up_to) - floor) * step.rate.units
+    floor = step.up_to
+  }
+
+  energy += max(units - floor, 0) * tariff.top_rate.units
+  surcharge = part(energy, tariff.surcharge.units)
+  band = tariff.bands.filter(it => units <= it.cutoff).min_by(it => it.cutoff)
+    else return [energy, surcharge, 0, tariff.fixed.units]
+  subsidy = min(part(energy + surcharge, band.percent.units), band.cap?.units else Int.max_value())
+  [energy, surcharge, -subsidy, if band.waives_fixed { 0 } else { tariff.fixed.units }]
+}
+
+pub fn total_for(tariff: Tariff, units: Int) -> Int { receipt_for(tariff, units).sum() }
+
+pub fn run_for(appliances: [Appliance], ids: [Int], minutes: Int) -> List<Appliance> {
+  hours = Time.units(minutes * 100 / 60)
+  appliances.map(it => if ids.has(it.id) { Appliance { ..it, hours, is_on: true } } else { it })
+}
+
+pub fn most_minutes(appliances: [Appliance], days: Int, ids: [Int], limit: Int) -> Int? {
+  times = List.filled_by(97, quarters => quarters * 15)
+  times.filter(minutes => units_of(run_for(appliances, ids, minutes), days) <= limit).max()
+}
+
+// The rest are the page's wording, less its commas.
+
+pub fn in_paise(amount: Int) -> Text {
+  "{if amount < 0 { "−" } else { "" }}₹{amount.abs() / 100}.{(amount.abs() % 100).zero_pad(2)}"
+}
+
+pub fn money(amount: Int) -> Text { in_paise(amount).replace(".00", "") }
+
+pub fn time(minutes: Int) -> Text {
+  match (minutes / 60, minutes % 60) {
+    (hours, 0) => "{hours} h"
+    (0, rest) => "{rest} min"
+    (hours, rest) => "{hours} h {rest} min"
+  }
+}
+
+pub fn counted(units: Int) -> Text {
+  if units == 1 { "1 unit" } else { "{units} units" }
+}
