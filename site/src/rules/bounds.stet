@@ -20,8 +20,6 @@ pub proof fn energy_fits(home: Household) {
 pub proof fn cost_fits(tariff: Tariff, energy: Int) {
   require energy <= max_energy
   claim 0 <= cost_of(tariff, energy) <= max_cost
-
-  tariff_spec.is_never_negative(tariff, units_for(energy))
 }
 
 pub proof fn orders_fit(things: Int) {

@@ -81,11 +81,7 @@ fn zone(tariff: Tariff, across: Axis, from: Units, to: Units) -> Zone {
   claim is_true_to(tariff, result)
 
   var places: List<Units> = [from, to]
-  for units in from + 1..to by across.end.ceil_div(samples) {
-    invariant places.has(from) and places.has(to) and every place in places { from <= place <= to }
-
-    places.push(units)
-  }
+  for units in from + 1..to by across.end.ceil_div(samples) { places.push(units) }
 
   for step in tariff.steps {
     invariant places.has(from) and places.has(to) and every place in places { from <= place <= to }

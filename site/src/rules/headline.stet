@@ -31,7 +31,6 @@ pub fn headline_for(tariff: Tariff, home: Household, statement: Statement) -> He
 
   if not home.appliances.any(appliance => appliance.is_cooling) { return none }
   cooling_lines = statement.lines.filter(line => line.appliance.is_cooling)
-  prove cooling_lines.size <= household.max_appliances
   proof sum_bounds(cooling_lines, line => line.share, 0, bounds.max_cost)
   Headline {
     machine_count: home.appliances.filter(it => it.is_cooling).sum(it => it.count),

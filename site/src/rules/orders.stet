@@ -12,7 +12,6 @@ pub fn order_count(things: Size) -> Int {
   claim terminates
   claim result == factorial(things)
 
-  proof bounds.orders_fit(things)
   if things == 0 { 1 } else { things * order_count(things - 1) }
 }
 
@@ -33,11 +32,14 @@ pub fn added_over_orders(tariff: Tariff, own: Energy, others: [Energy]) -> Int {
   claim result == added_in_all_orders(tariff, own, 0, others)
   claim result <= factorial(others.size + 1) * max_cost
 
+  // Both totals, with the appliance and without it, are from 0 to 12! times the largest cost.
+  // That's 93% of the largest Int.
   proof bounds.orders_fit(others.size + 1)
   proof orders_spec.weighed_fits(tariff, own, others)
   proof orders_spec.weighed_fits(tariff, 0, others)
   proof orders_spec.weighed_is_never_negative(tariff, own, others, 0, 0)
   proof orders_spec.weighed_is_never_negative(tariff, 0, others, 0, 0)
+
   proof orders_spec.groups_cover_all_orders(tariff, own, 0, others)
   cost_over_groups(tariff, own, others, 0, 0) - cost_over_groups(tariff, 0, others, 0, 0)
 }
@@ -61,6 +63,7 @@ fn cost_over_groups(
   claim terminates
   claim result == weighed(tariff, running, undecided, before, after)
 
+  // Neither side has so many orders that their product overflows.
   proof bounds.orders_fit(before)
   proof bounds.orders_fit(after)
   last = undecided.last()

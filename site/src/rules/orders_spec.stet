@@ -268,5 +268,4 @@ pub proof fn averages_add_up(tariff: Tariff, all: [Int]) {
   each_is_a_difference(tariff, all, all.size)
   split_by_first(tariff, 0, all, 0, 0)
   split_by_last(tariff, 0, all, 0, 0)
-  tariff_spec.is_never_negative(tariff, 0)
 }

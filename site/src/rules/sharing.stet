@@ -30,6 +30,7 @@ pub fn Statement.new(tariff: Tariff, home: Household) -> Statement {
       and 0 <= line.saving <= total_due(tariff, units_used(home))
   }
 
+  // The forms' limits cap a home's energy, and so its cost and every share.
   proof bounds.energy_fits(home)
   proof bounds.cost_fits(tariff, total_used(home))
   shares = fair_shares(tariff, home.energies())
