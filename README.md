@@ -20,21 +20,36 @@ With Node 22.15 or later:
 
 ## The rules that it keeps
 
-These are proved for every tariff and household, whenever the calculation returns an answer.
+### Proved
+
+These hold for every tariff and household that the forms allow.
 
 - **The shares and the fixed charges add up to the bill,** to the paisa.
 - **A share is the appliance's added cost, averaged over every order of adding the appliances,** to within a paisa. The code takes a shortcut, which is proved equal to going through the orders one by one. No share is negative, and an appliance that uses nothing gets none.
 - **A saving is the bill less a fresh bill without that appliance,** with the steps, the subsidy and any waiver all worked out again. It's never negative, and never more than the bill.
-- **Suggested hours never take the home over their cutoff,** and nor does any shorter time. A quarter of an hour more would, if the day has room for it. There's no suggestion only when the rest of the home is over the cutoff already.
-- **The bill agrees with a separate definition that prices one unit at a time,** and using less never costs more.
+- **Suggested hours never take the home over their cutoff,** and nor does any shorter time. A quarter of an hour more would, if the day has room for it. There's no suggestion only when the rest of the home is over the cutoff already. A suggestion's "less than now" is the difference between two whole bills.
+- **A plan is for everything that's marked as cooling, or for the one machine that was picked.** Taking it changes no other appliance.
+- **The three figures at the top keep the same rules.** The share is the cooling's shares added together, and the saving is a fresh bill with no cooling. The hours are for the next cutoff, or for the last one if the home has passed them all.
+- **Every jump in the bill is among the limits that are listed.** A jump is a unit that adds more than its full price. Each limit is rightly named as passed, next, later or a price step, no jump lies within the units that a home has to spare, and a jump's size is the difference between two whole bills.
+- **An appliance uses its watts × count × hours × days, or nothing if it's off.** That's a separate definition, and the rules above are proved against it.
+- **The bill agrees with a separate definition that prices one unit at a time,** and using less never costs more. Each point of the chart is such a bill, and no stretch of its curve runs across a cutoff.
+- **A tariff is accepted just when** its steps and cutoffs rise, and its subsidy never gets better.
+- **No two appliances in a home have the same id, and no two households do.** So editing or removing one changes that one alone.
 - **The load that's offered for missing units** brings the home to exactly the meter's reading.
+- **The bill, shares, savings, limits, hours, top figures and missing load are always worked out,** with no overflow and no endless loop. The proof leaves out running out of memory or stack, though sharing goes only one call deeper for each appliance. The rules on the chart, on accepting a tariff and on editing are proved only for calls that return.
 
-These are only tested:
+### Checked as it runs
 
-- Turning an appliance's watts, count, hours and days into energy, which the proofs above rely on.
-- That the largest home on the dearest tariff doesn't overflow.
-- Which tariffs the form accepts, and which cutoffs are chosen to show.
-- All that the page draws and does: the charts, the wording of figures, the three figures at the top, the list that can be reordered, saving, Undo and the handout. Page tests read the figures back, and compare them with answers that were worked out separately.
+What's saved in the browser is checked each time that it's read. If it breaks a limit, has a tariff that would be refused or uses an id twice, the page says that it couldn't be read, and shows the examples. The next save keeps the old text under `workbook.unread`.
+
+### Only tested
+
+The proofs stop at site/src/rules/. None says that a view passes a rule the right home, or prints what it gets back.
+
+- The figures on the page, and what the suggestions' buttons do. figures.tests generates homes and tariffs, and compares the bill, the sentence under it, each saving, the top figures and every card with a plain calculator. It presses every suggestion, for all machines and for each alone, and checks that it sets the hours on its card. It compares the shares with the proved code's.
+- That the browser's JavaScript gives the proved answers, up to a full home at the forms' limits.
+- The charts' scales and colors, the "Now" hours by the slider, the list that can be reordered, and the wording of figures.
+- The forms, including the sorting of a tariff's rows, and saving, two tabs at once, Undo and the handout.
 
 Nothing here can check that the hours and watts are true of the real home.
 
@@ -46,12 +61,14 @@ Nothing here can check that the hours and watts are true of the real home.
 - **Surcharges and tax are one percentage** of the energy charges. A real bill has several, so expect a small difference.
 - **A month has 28 to 31 days,** and the steps and cutoffs aren't scaled to it. One tariff covers all the households, so change the fixed charges for a home with another sanctioned load.
 - **Several cooling machines** are planned at the same hours each, or one at a time. Setting a machine's hours switches it on.
+- **Every cutoff is called a jump,** even if the next band's terms happen to give the same bill.
 - **A home past every cutoff** is shown the hours that win the subsidy back, and those that keep it within its price step.
 - **A home can have 12 appliances,** since each one doubles the work of sharing. Equal appliances may differ by a paisa.
 
 ## The code
 
-- site/src/rules/ has the calculations and their claims, and no page. Start with sharing.stet and cooling.stet. The two files that end in `_spec` hold the definitions that the code is proved against.
+- site/src/rules/ has the calculations and their claims, and no page. Start with sharing.stet and cooling.stet. The files that end in `_spec` hold the definitions that the code is proved against, and bounds.stet shows that the sums fit.
 - site/src/desk.stet has the state, and site/src/views/ has a file for each part of the page.
+- site/src/plain.tests is the calculator that the page is compared with. Like the `_spec` files, it repeats the rules on purpose, so don't merge it with the code.
 
 It uses Stet's look, data table, sortable list, undo, dialogs, menus, tooltips and icons. The charts are its own, since there's no part for them. It leaves out three parts that might have fitted: toasts, since the toolbar's Undo covers every change; the combobox, since the fourteen kinds of appliance fit on one screen; and tabs, since the results need to stay in sight while a slider moves.
