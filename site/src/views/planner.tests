@@ -90,3 +90,18 @@ test "a row of several machines counts each of them" {
   expect tab.has_text(css(".subject"), "each of these 2 machines")
   expect tab.texts(css(".choice .hours"))[1] == "3 h a day"
 }
+
+// Both bands take off up to ₹800, so the bill runs smoothly through unit 201.
+test "a cutoff that makes no jump isn't given as the next one" {
+  tab = open_tab("/")
+  tab.click("Edit the tariff")
+  tab.type("Band 1: at most, ₹", "800")
+  tab.click("Band 1: waives the fixed charges too")
+  tab.type("Band 2: % off", "100")
+  tab.click("Save")
+  tab.type("Hours of cooling", "0.25")
+  expect tab.texts(css(".choice h3")) == ["Within 400 units Next jump"]
+  expect tab.texts(css(".answer div")).last() == "To be within 400 units 6 h a day"
+  expect tab.texts(css(".standing"))
+    == ["The home has 214 units to spare, and then unit 401 alone costs ₹808.45."]
+}
