@@ -43,7 +43,7 @@ fn check_bill(tab: BrowserTab, given: Tariff, home: Household) {
   expect shown(tab, ".receipt dd") == plain.receipt_for(given, units).map(in_paise)
 
   var sentences = List<Text>()
-  cutoffs = given.bands.map(band => Int(band.cutoff))
+  cutoffs = plain.jumps_in(given)
   if cutoffs.filter(cutoff => cutoff < units).max() is some(cutoff) {
     within = total_for(given, cutoff)
     added = money(total_for(given, units) - within)
@@ -90,7 +90,7 @@ fn check_headline(tab: BrowserTab, given: Tariff, home: Household, lines: [shari
     share = lines.filter(line => ids.has(line.appliance.id)).sum(line => line.share)
     expected.extend(["Cooling's fair share", money(share)])
     expected.extend(["Saved with no cooling", money(saving_from(given, home, ids))])
-    cutoffs = given.bands.map(band => Int(band.cutoff))
+    cutoffs = plain.jumps_in(given)
     ahead = cutoffs.filter(cutoff => cutoff >= units_of(home.appliances, home.days))
     if (if ahead.is_empty() { cutoffs.max() } else { ahead.min() }) is some(cutoff) {
       is_one = home.appliances.filter(it => it.is_cooling).sum(it => it.count) == 1
@@ -108,17 +108,11 @@ fn check_headline(tab: BrowserTab, given: Tariff, home: Household, lines: [shari
 // Each limit that should have a card, with its label.
 fn cards_for(given: Tariff, units: Int) -> List<(Int, Text)> {
   var cards = List<(Int, Text)>(), has_next = false
-  for band in given.bands {
-    label = if band.cutoff < units {
-      "Passed"
-    } else if has_next {
-      "Later jump"
-    } else {
-      "Next jump"
-    }
+  for cutoff in plain.jumps_in(given) {
+    label = if cutoff < units { "Passed" } else if has_next { "Later jump" } else { "Next jump" }
 
-    cards.push((band.cutoff, label))
-    has_next = band.cutoff >= units
+    cards.push((cutoff, label))
+    has_next = cutoff >= units
   }
 
   if not has_next

@@ -29,6 +29,17 @@ pub fn receipt_for(tariff: Tariff, units: Int) -> List<Int> {
 
 pub fn total_for(tariff: Tariff, units: Int) -> Int { receipt_for(tariff, units).sum() }
 
+// The cutoffs past which a home gets less off its bill.
+pub fn jumps_in(tariff: Tariff) -> List<Int> {
+  cutoffs = tariff.bands.map(band => Int(band.cutoff))
+  cutoffs.filter(cutoff => taken_off(tariff, cutoff + 1) < taken_off(tariff, cutoff))
+}
+
+fn taken_off(tariff: Tariff, units: Int) -> Int {
+  receipt = receipt_for(tariff, units)
+  tariff.fixed.units - receipt[3] - receipt[2]
+}
+
 pub fn run_for(appliances: [Appliance], ids: [Int], minutes: Int) -> List<Appliance> {
   hours = Time.units(minutes * 100 / 60)
   appliances.map(it => if ids.has(it.id) { Appliance { ..it, hours, is_on: true } } else { it })

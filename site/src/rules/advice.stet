@@ -1,5 +1,5 @@
 // The limits that a home should watch, and the hours of cooling that keep it within each.
-import ./advice_spec { is_named_rightly, is_next_cutoff, is_passed_cutoff, jumps_after }
+import ./advice_spec { is_named_rightly, is_next_jump, is_passed_jump, jumps_after }
 import ./cooling { Machines, most_hours, units_at, with_hours }
 import ./cooling_spec { is_most_hours }
 import ./household { Hours, Household }
@@ -19,7 +19,7 @@ pub data Advice { limit: Limit, suggestion: Suggestion? }
 
 // The first cutoff that the home hasn't passed.
 pub fn next_cutoff(tariff: Tariff, units: Units) -> Units? {
-  claim is_next_cutoff(tariff, units, result)
+  claim is_next_jump(tariff, units, result)
 
   // The units that a home is told it has to spare never hold a jump.
   claim every later: Int {
@@ -34,7 +34,7 @@ pub fn next_cutoff(tariff: Tariff, units: Units) -> Units? {
 pub fn passed_cutoff(tariff: Tariff, units: Units) -> Units? {
   claim never panics
   claim terminates
-  claim is_passed_cutoff(tariff, units, result)
+  claim is_passed_jump(tariff, units, result)
 
   tariff.bands.last_where(band => band.cutoff < units)?.cutoff
 }
@@ -55,14 +55,10 @@ pub fn jump_after(tariff: Tariff, limit: Units) -> Paise {
 pub fn limits(tariff: Tariff, units: Units) -> List<Limit> {
   claim never panics
   claim terminates
-  claim every band in tariff.bands {
-    any limit in result { limit.units == band.cutoff }
-  }
-
   claim every limit in result { is_named_rightly(tariff, units, limit) }
   claim every i in 1..result.size { result[i - 1].units < result[i].units }
   claim (any limit in result { limit.kind == :price_step })
-    == (is_next_cutoff(tariff, units, none) and any step in tariff.steps { units <= step.up_to })
+    == (is_next_jump(tariff, units, none) and any step in tariff.steps { units <= step.up_to })
 
   // No jump in the bill is left out, whether it's ahead of the home or behind it.
   claim every at: Int {

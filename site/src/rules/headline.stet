@@ -1,6 +1,6 @@
 // The three figures at the top of the page, which are for all of a home's cooling together.
 import ./advice { next_cutoff, passed_cutoff }
-import ./advice_spec { is_next_cutoff, is_passed_cutoff, jumps_after }
+import ./advice_spec { is_next_jump, is_passed_jump, jumps_after }
 import ./cooling { most_hours, units_at }
 import ./cooling_spec { is_most_hours, units_if_run }
 import ./household { Hours, Household }
@@ -57,14 +57,14 @@ fn saving_with_no_cooling(tariff: Tariff, home: Household) -> Paise {
   tariff.bill(home.units()).total() - tariff.bill(units_without).total()
 }
 
-// The target is the next cutoff. A home that has none ahead is shown the way back under the last.
+// The target is the next jump. A home that has none ahead is shown the way back under the last.
 spec fn is_right_target(tariff: Tariff, home: Household, answer: Target?) -> Bool {
-  target = answer else return tariff.bands.size == 0
+  target = answer else return every at: Int { not jumps_after(tariff, at) }
   units = units_used(home)
-  is_right_cutoff = if is_next_cutoff(tariff, units, none) {
-    is_passed_cutoff(tariff, units, target.cutoff)
+  is_right_cutoff = if is_next_jump(tariff, units, none) {
+    is_passed_jump(tariff, units, target.cutoff)
   } else {
-    is_next_cutoff(tariff, units, target.cutoff)
+    is_next_jump(tariff, units, target.cutoff)
   }
 
   is_right_cutoff and is_most_hours(home, :all_cooling, target.cutoff, target.hours)
