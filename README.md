@@ -29,8 +29,8 @@ These hold for every tariff and household that the forms allow.
 - **A saving is the bill less a fresh bill without that appliance,** with the steps, the subsidy and any waiver all worked out again. It's never negative, and never more than the bill.
 - **Suggested hours never take the home over their cutoff,** and nor does any shorter time. A quarter of an hour more would, if the day has room for it. There's no suggestion only when the rest of the home is over the cutoff already. A suggestion's "less than now" is the difference between two whole bills.
 - **A plan is for everything that's marked as cooling, or for the one machine that was picked.** Taking it changes no other appliance.
-- **The three figures at the top keep the same rules.** The share is the cooling's shares added together, and the saving is a fresh bill with no cooling. The hours are for the next cutoff, or for the last one if the home has passed them all.
-- **Every jump in the bill is among the limits that are listed.** A jump is a unit that adds more than its full price. Each limit is rightly named as passed, next, later or a price step, no jump lies within the units that a home has to spare, and a jump's size is the difference between two whole bills.
+- **The three figures at the top keep the same rules.** The share is the cooling's shares added together, and the saving is a fresh bill with no cooling. The hours are for the next jump, or for the last one if the home has passed them all.
+- **Every jump in the bill is listed, and nothing else is called one.** A jump is a unit that adds more than its full price. Each limit is rightly named as passed, next, later or a price step, no jump lies within the units that a home has to spare, and a jump's size is the difference between two whole bills.
 - **An appliance uses its watts × count × hours × days, or nothing if it's off.** That's a separate definition, and the rules above are proved against it.
 - **The bill agrees with a separate definition that prices one unit at a time,** and using less never costs more. Each point of the chart is such a bill, and no stretch of its curve runs across a cutoff.
 - **A tariff is accepted just when** its steps and cutoffs rise, and its subsidy never gets better.
@@ -61,8 +61,8 @@ Nothing here can check that the hours and watts are true of the real home.
 - **Surcharges and tax are one percentage** of the energy charges. A real bill has several, so expect a small difference.
 - **A month has 28 to 31 days,** and the steps and cutoffs aren't scaled to it. One tariff covers all the households, so change the fixed charges for a home with another sanctioned load.
 - **Several cooling machines** are planned at the same hours each, or one at a time. Setting a machine's hours switches it on.
-- **Every cutoff is called a jump,** even if the next band's terms happen to give the same bill.
-- **A home past every cutoff** is shown the hours that win the subsidy back, and those that keep it within its price step.
+- **A cutoff gets hours only if the bill jumps there.** It doesn't if the next band takes off as much, and then only the chart and the tariff show it.
+- **A home past every jump** is shown the hours that win the subsidy back, and those that keep it within its price step.
 - **A home can have 12 appliances,** since each one doubles the work of sharing. Equal appliances may differ by a paisa.
 
 ## The code

@@ -4,10 +4,10 @@ import ./cooling { Machines, most_hours, units_at, with_hours }
 import ./cooling_spec { is_most_hours }
 import ./household { Hours, Household }
 import ./household_spec { units_used }
-import ./tariff { Bill, Paise, Tariff, Units, max_units }
+import ./tariff { Bill, Boundary, Paise, Tariff, Units, max_units }
 import ./tariff_spec { total_due }
 
-// The bill jumps after a subsidy's cutoff. After a price step it only gets steeper.
+// The bill jumps where a subsidy is lost. After a price step only its slope changes.
 pub type Kind = passed | next_jump | later_jump | price_step
 pub data Limit { units: Units, kind: Kind }
 
@@ -17,8 +17,34 @@ pub data Suggestion { hours: Hours, bill: Bill, change: Paise }
 // There's no suggestion if the home would be over the limit with no cooling at all.
 pub data Advice { limit: Limit, suggestion: Suggestion? }
 
-// The first cutoff that the home hasn't passed.
-pub fn next_cutoff(tariff: Tariff, units: Units) -> Units? {
+// The cutoffs at which the bill jumps. It needn't, since two bands may take off the same sum.
+fn jump_cutoffs(tariff: Tariff) -> List<Units> {
+  claim never panics
+  claim terminates
+  claim every cutoff in result { jumps_after(tariff, cutoff) }
+  claim every at: Int {
+    if jumps_after(tariff, at) {
+      any cutoff in result { cutoff == at }
+    }
+  }
+
+  claim every i in 0..result.size {
+    every j in 0..i { result[j] < result[i] }
+  }
+
+  proof advice_spec.jumps_only_at_cutoffs(tariff)
+  tariff.bands.filter(band => is_jump(tariff, band.cutoff)).map(band => Units(band.cutoff))
+}
+
+fn is_jump(tariff: Tariff, cutoff: Boundary) -> Bool {
+  claim result == jumps_after(tariff, cutoff)
+
+  full_price = tariff.full_bill(cutoff + 1).total() - tariff.full_bill(cutoff).total()
+  jump_after(tariff, cutoff) > full_price
+}
+
+// The cutoff of the first jump that the home hasn't passed.
+pub fn next_jump(tariff: Tariff, units: Units) -> Units? {
   claim is_next_jump(tariff, units, result)
 
   // The units that a home is told it has to spare never hold a jump.
@@ -26,17 +52,16 @@ pub fn next_cutoff(tariff: Tariff, units: Units) -> Units? {
     if units <= later and jumps_after(tariff, later) { result is some(next) and next <= later }
   }
 
-  proof advice_spec.jumps_only_at_cutoffs(tariff)
-  tariff.band_for(units)?.cutoff
+  jump_cutoffs(tariff).first_where(cutoff => units <= cutoff)
 }
 
-// The cutoff that the home went over most recently.
-pub fn passed_cutoff(tariff: Tariff, units: Units) -> Units? {
+// The cutoff of the jump that the home went over most recently.
+pub fn passed_jump(tariff: Tariff, units: Units) -> Units? {
   claim never panics
   claim terminates
   claim is_passed_jump(tariff, units, result)
 
-  tariff.bands.last_where(band => band.cutoff < units)?.cutoff
+  jump_cutoffs(tariff).last_where(cutoff => cutoff < units)
 }
 
 // How much the one unit after this limit adds to the bill.
@@ -51,7 +76,7 @@ pub fn jump_after(tariff: Tariff, limit: Units) -> Paise {
   tariff.bill(limit + 1).total() - tariff.bill(limit).total()
 }
 
-// Every cutoff, and for a home that's past them all, the next price step too.
+// Every jump, and for a home that's past them all, the next price step too.
 pub fn limits(tariff: Tariff, units: Units) -> List<Limit> {
   claim never panics
   claim terminates
@@ -67,13 +92,12 @@ pub fn limits(tariff: Tariff, units: Units) -> List<Limit> {
     }
   }
 
-  proof advice_spec.jumps_only_at_cutoffs(tariff)
-  next = next_cutoff(tariff, units)
-  var found = tariff.bands.map(band => Limit {
-    units: band.cutoff,
-    kind: if band.cutoff < units {
+  next = next_jump(tariff, units)
+  var found = jump_cutoffs(tariff).map(cutoff => Limit {
+    units: cutoff,
+    kind: if cutoff < units {
       :passed
-    } else if next == some(band.cutoff) {
+    } else if next == some(cutoff) {
       :next_jump
     } else {
       :later_jump

@@ -1,9 +1,9 @@
 import ./tariff { delhi }
 
 test "a home that's exactly on a cutoff hasn't passed it" {
-  expect next_cutoff(delhi(), 200) == some(200) and passed_cutoff(delhi(), 200) is none
-  expect next_cutoff(delhi(), 201) == some(400) and passed_cutoff(delhi(), 201) == some(200)
-  expect next_cutoff(delhi(), 401) is none and passed_cutoff(delhi(), 401) == some(400)
+  expect next_jump(delhi(), 200) == some(200) and passed_jump(delhi(), 200) is none
+  expect next_jump(delhi(), 201) == some(400) and passed_jump(delhi(), 201) == some(200)
+  expect next_jump(delhi(), 401) is none and passed_jump(delhi(), 401) == some(400)
 }
 
 test "a jump is what one more unit costs" {

@@ -6,6 +6,8 @@ import ./tariff_spec { total_due, unsubsidised_due }
 // A jump as a resident meets it, with no word about cutoffs: one more unit adds more to the bill
 // than that unit's full price.
 pub spec fn jumps_after(tariff: Tariff, units: Int) -> Bool {
+  opaque
+
   total_due(tariff, units + 1) - total_due(tariff, units)
     > unsubsidised_due(tariff, units + 1) - unsubsidised_due(tariff, units)
 }

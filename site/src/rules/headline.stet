@@ -1,5 +1,5 @@
 // The three figures at the top of the page, which are for all of a home's cooling together.
-import ./advice { next_cutoff, passed_cutoff }
+import ./advice { next_jump, passed_jump }
 import ./advice_spec { is_next_jump, is_passed_jump, jumps_after }
 import ./cooling { most_hours, units_at }
 import ./cooling_spec { is_most_hours, units_if_run }
@@ -13,7 +13,7 @@ import ./bounds
 // There are no hours if the home would be over the cutoff with no cooling at all.
 pub data Target { cutoff: Units, hours: Hours? }
 
-// There's no target under a tariff that has no subsidy.
+// There's no target under a tariff whose bill never jumps.
 pub data Headline { machine_count: Int, share: Paise, saving: Paise, target: Target? }
 
 // The statement is passed in since it's slow to make, and the page has it already.
@@ -81,6 +81,6 @@ fn target_for(tariff: Tariff, home: Household) -> Target? {
   }
 
   units = home.units()
-  cutoff = next_cutoff(tariff, units) else try passed_cutoff(tariff, units)
+  cutoff = next_jump(tariff, units) else try passed_jump(tariff, units)
   Target { cutoff, hours: most_hours(home, :all_cooling, cutoff) }
 }

@@ -1,6 +1,6 @@
-// The month's bill, and where it stands among the cutoffs.
+// The month's bill, and where it stands among the jumps.
 import ../desk
-import ../rules/advice { jump_after, next_cutoff, passed_cutoff }
+import ../rules/advice { jump_after, next_jump, passed_jump }
 import ../words
 import ./chart { Chart }
 import ./receipt { Receipt }
@@ -26,7 +26,7 @@ view Standing() {
   units = desk.bill.units
 
   <p class="standing">
-    if passed_cutoff(desk.tariff, units) is some(cutoff) {
+    if passed_jump(desk.tariff, units) is some(cutoff) {
       within = desk.tariff.bill(cutoff).total()
       "At the {words.grouped(cutoff)}-unit cutoff it would be {words.rupees(within)}. The "
       <b>
@@ -34,7 +34,7 @@ view Standing() {
       </b>
       ". "
     }
-    if next_cutoff(desk.tariff, units) is some(cutoff) {
+    if next_jump(desk.tariff, units) is some(cutoff) {
       "The home has " <b>"{words.units(cutoff - units)} to spare"</b>
       ", and then unit {words.grouped(cutoff + 1)} alone costs {words.rupees(jump_after(desk.tariff, cutoff))}."
     }
