@@ -105,3 +105,13 @@ test "a cutoff that makes no jump isn't given as the next one" {
   expect tab.texts(css(".standing"))
     == ["The home has 214 units to spare, and then unit 401 alone costs ₹808.45."]
 }
+
+// Each daily hour adds 36 units. The first half hour is billed at ₹3 a unit, and the rest at ₹8.
+test "a home that's past the last step isn't told that every hour costs the same" {
+  tab = open_tab("/")
+  tab.click("Edit the tariff")
+  for row in reverse 2..=4 { tab.click("Remove step {row}") }
+  for row in reverse 1..=2 { tab.click("Remove band {row}") }
+  tab.click("Save")
+  expect tab.texts(css("#cooling > .note")) == ["There's no jump or price step ahead."]
+}
