@@ -25,7 +25,7 @@ pub view Planner() {
       }
       <p class="subject">{subject(@coolers.filter(it => @machines.include(it)))}</p>
       if @watched.is_empty() {
-        <p class="note">"There's no cutoff or price step ahead, so every hour costs the same."</p>
+        <p class="note">"There's no jump or price step ahead."</p>
       }
       <ul>
         for at, limit in @watched key at {

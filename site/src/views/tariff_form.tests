@@ -79,7 +79,7 @@ test "a flat tariff with no subsidy has no jump, and the example can be brought 
   for row in reverse 1..=2 { tab.click("Remove band {row}") }
   tab.click("Save")
   expect tab.texts(css(".total")) == ["₹4,611.60 for 429 units"]
-  expect tab.has_text(css("#cooling"), "There's no cutoff or price step ahead")
+  expect tab.has_text(css("#cooling"), "There's no jump or price step ahead")
 
   tab.click("Edit the tariff")
   tab.click("Fill in the Delhi example")
