@@ -124,3 +124,23 @@ test "a workbook that was saved by an earlier version still opens" {
   tab.reload()
   expect glance(tab) == "₹908.55 326 units" and tab.count(css(".alert")) == 0
 }
+
+test "a switch doesn't erase what another tab has just saved in the same household" {
+  tab = open_tab("/")
+  var theirs = workbook.example()
+  theirs.put_household(theirs.households[0].with_name("Flat 8"))
+  tab.store(:local, "workbook", json.encode(theirs), is_heard: false)
+  tab.click("Iron is on")
+  expect tab.texts(css("#toolbar option:checked")) == ["Flat 8"]
+    and not tab.is_checked("Iron is on")
+}
+
+test "undo doesn't erase a household that another tab has just added" {
+  tab = open_tab("/")
+  tab.click("Iron is on")
+  var theirs = json.decode<Workbook>(tab.stored(:local, "workbook") else panic("nothing was saved"))
+  _ = theirs.add_household(Household(0, "Flat 8"))
+  tab.store(:local, "workbook", json.encode(theirs), is_heard: false)
+  tab.click("Undo")
+  expect tab.texts(css("#toolbar option"))[3..] == ["Flat 8"] and tab.is_disabled("Undo")
+}
