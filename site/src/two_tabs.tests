@@ -1,0 +1,135 @@
+// What one tab does must never cost another tab its work.
+import json
+import test_tabs { BrowserTab, css, open_tab }
+import ./rules/household { Appliance, Household }
+import ./rules/kinds { Kind }
+import ./rules/tariff { Tariff }
+import ./rules/workbook { Workbook }
+
+with test_tabs
+
+// Every way in which the page saves.
+type Deed =
+  | switch_off
+  | type_hours
+  | slide_hours
+  | slide_cooling
+  | set_days
+  | add_appliance
+  | edit_appliance
+  | remove_appliance
+  | add_household
+  | copy_household
+  | rename_household
+  | remove_household
+  | edit_tariff
+  | undo
+  | redo
+
+fn pick(tab: BrowserTab, item: Str) {
+  tab.click("More for this household")
+  tab.click(item)
+}
+
+// Does all of the deed but its last press.
+fn begin(tab: BrowserTab, deed: Deed) {
+  match deed {
+    :add_appliance => {
+      tab.click("Add an appliance")
+      tab.click(css(".kinds button", text: "Geyser"))
+    }
+    :edit_appliance | :remove_appliance => {
+      tab.click("Edit Iron")
+      tab.type("How many", "2")
+    }
+    :add_household => {
+      pick(tab, "Start a new one")
+      tab.type("Name", "Flat 9")
+    }
+    :copy_household => {
+      pick(tab, "Make a copy")
+      tab.type("Name", "Flat 9")
+    }
+    :rename_household => {
+      pick(tab, "Rename")
+      tab.type("Name", "Flat 9")
+    }
+    :edit_tariff => {
+      tab.click("Edit the tariff")
+      tab.type("Surcharges and tax, %", "10")
+    }
+    :redo => tab.click("Undo")
+    else => {}
+  }
+}
+
+fn finish(tab: BrowserTab, deed: Deed) {
+  match deed {
+    :switch_off => tab.click("Iron is on")
+    :type_hours => {
+      tab.type("Hours a day of Iron", "2")
+      tab.press("enter")
+    }
+    :slide_hours => tab.type("Slide the hours of Iron", "2")
+    :slide_cooling => tab.type("Hours of cooling", "2")
+    :set_days => tab.type("Days in the month", "28")
+    :remove_appliance => tab.click("Remove")
+    :remove_household => pick(tab, "Remove this household")
+    :undo => if tab.is_enabled("Undo") { tab.click("Undo") }
+    :redo => if tab.is_enabled("Redo") { tab.click("Redo") }
+    // A form may stop a press to point out what has changed.
+    else => for _ in 0..3 {
+      if tab.count(css("dialog")) > 0 { tab.click("Save") }
+    }
+  }
+}
+
+fn saved_in(tab: BrowserTab) -> Workbook {
+  json.decode<Workbook>(tab.stored(:local, "workbook") else panic("nothing is saved"))
+}
+
+// The other tab changes the tariff, the list of households and every appliance of the open one.
+fn changed_all_over(book: Workbook) -> Workbook {
+  (given, home) = (book.tariff, book.households[0])
+  var theirs = book, changed = home.with_added(Kind.heater.typical(0)) else panic("no room")
+  for it in home.appliances {
+    changed = changed.with_changed(Appliance { ..it, watts: 333 })
+  }
+
+  theirs.put_household(changed)
+  _ = theirs.add_household(Household(0, "Flat 8"))
+  theirs.tariff = Tariff(given.steps, given.top_rate, given.surcharge, 99, given.bands)
+  theirs
+}
+
+// Returns the other tab's workbook, which it saves just before the last press, and the final one.
+fn race(deed: Deed, change: fn(Workbook) -> Workbook, is_heard: Bool) -> (Workbook, Workbook) {
+  tab = open_tab("/", browser: "{is_heard}")
+  tab.click("Lights is on")
+  begin(tab, deed)
+  theirs = change(saved_in(tab))
+  tab.store(:local, "workbook", json.encode(theirs), is_heard)
+  finish(tab, deed)
+  (theirs, saved_in(tab))
+}
+
+test "a tab that hasn't heard of another's save yet ends with the same workbook as one that has" {
+  set_time_limit(120s)
+  deed = each(Deed.all)
+  (theirs, heard) = race(deed, book => changed_all_over(book), true)
+  expect race(deed, book => changed_all_over(book), false).1 == heard
+  expect heard.tariff.fixed == 99 and heard.households.any(home => home.name == "Flat 8")
+  expect (heard == theirs) == (deed is :undo | :redo)
+}
+
+test "a household that has just been removed stays so, and no other gets its changes" {
+  set_time_limit(120s)
+  deed = each(Deed.all.filter(it => it is not :add_household | :copy_household | :edit_tariff))
+  (theirs, last) = race(deed, book => {
+    var rest = book
+    rest.remove_household(1)
+    rest
+  }, false)
+
+  expect last == theirs
+}
