@@ -1,14 +1,20 @@
 // The page's state. The workbook is saved in the browser, and every figure is derived from it.
+// Another tab may have saved since this one last heard. So each change is worked out inside
+// `@store.change`, from the newest workbook, and never from `@home` or `@tariff`.
+import calls
+import form_state
 import storage
 import extra/undo
 import ./rules/cooling { Machines, with_hours }
 import ./rules/household { Appliance, Days, Hours, Household, Name }
 import ./rules/sharing { Statement }
-import ./rules/tariff { Tariff }
+import ./rules/tariff_entry { TariffEntry }
 import ./rules/workbook { Workbook }
 
 // Undoing a change also opens the household that was showing when it was made.
 data Snapshot { book: Workbook, open_id: Int }
+
+type NoRoom {}
 
 var history = undo.History<Snapshot>.new(100)
 
@@ -42,9 +48,16 @@ fn forget_history() {
   @sliding = none
 }
 
+// This does nothing if another tab has saved, even one that hasn't been heard yet.
 fn restore(state: Snapshot) {
-  @store.set(state.book)
-  open_household(state.open_id)
+  seen = @store.value
+  is_restored = @store.change(book => {
+    if book != seen { return false }
+    book = state.book
+    true
+  })
+
+  if is_restored { open_household(state.open_id) }
   @sliding = none
 }
 
@@ -58,16 +71,23 @@ pub fn redo_step() {
   if @history.redo(edit state) { restore(state) }
 }
 
-fn save_home(changed: Household) {
-  if changed == @home { return }
-  begin_step()
-  @store.change(book => book.put_household(changed))
+// This does nothing if another tab has removed the household.
+fn save_home<E>(change: pure fn(Household) -> Household fails E) fails E {
+  id = @home.id
+  @store.change(book => if book.find(id) is some(newest) { book.put_household(change(newest)) })
 }
 
-pub fn set_tariff(entered: Tariff) {
-  if entered == @tariff { return }
+fn change_home<E>(change: pure fn(Household) -> Household fails E) fails E {
+  if change(@home) == @home { return }
   begin_step()
-  @store.change(book => book.tariff = entered)
+  save_home(change)
+}
+
+// Like `edit_appliance`, this fails if the form didn't show what's saved, and the form stays open.
+pub fn set_tariff(form: calls.Edit<TariffEntry>) {
+  if form_state.typed(form).finish() == @tariff { return }
+  begin_step()
+  @store.change(book => book.tariff = form.over(TariffEntry.of(book.tariff)).finish())
 }
 
 pub fn open_household(id: Int) {
@@ -75,11 +95,17 @@ pub fn open_household(id: Int) {
   @sliding = none
 }
 
-// Adds a household like this one, and opens it. Its id comes from the newest saved workbook, since
-// another tab may have just added one too.
-pub fn add_household(like: Household) {
+pub fn add_household(name: Name) {
   begin_step()
-  open_household(@store.change(book => book.add_household(like)))
+  open_household(@store.change(book => book.add_household(Household(0, name))))
+}
+
+pub fn copy_household(name: Name) {
+  shown = @home
+  begin_step()
+  open_household(
+    @store.change(book => book.add_household((book.find(shown.id) else shown).with_name(name)))
+  )
 }
 
 pub fn remove_household() {
@@ -89,27 +115,34 @@ pub fn remove_household() {
   open_household(@households[0].id)
 }
 
-pub fn rename_household(name: Name) { save_home(@home.with_name(name)) }
+pub fn rename_household(name: Name) { change_home(it => it.with_name(name)) }
 
-pub fn set_days(days: Days) { save_home(@home.with_days(days)) }
+pub fn set_days(days: Days) { change_home(it => it.with_days(days)) }
 
-pub fn set_hours(machines: Machines, hours: Hours) { save_home(with_hours(@home, machines, hours)) }
+pub fn set_hours(machines: Machines, hours: Hours) {
+  change_home(it => with_hours(it, machines, hours))
+}
 
 pub fn slide_hours(machines: Machines, hours: Hours) {
   if @sliding != some(machines) { begin_step() }
   @sliding = machines
-  changed = with_hours(@home, machines, hours)
-  @store.change(book => book.put_household(changed))
+  save_home(it => with_hours(it, machines, hours))
 }
 
 pub fn end_slide() { @sliding = none }
 
-pub fn change_appliance(appliance: Appliance) { save_home(@home.with_changed(appliance)) }
+pub fn switch_appliance(id: Int, is_on: Bool) {
+  change_home(it => it.with_changed(Appliance { ..it.find(id) else return it, is_on }))
+}
+
+pub fn edit_appliance(id: Int, form: calls.Edit<Appliance>) {
+  change_home(it => it.with_changed(form.over(it.find(id) else return it).trimmed()))
+}
 
 // Returns false if the home has no room for it.
 pub fn add_appliance(appliance: Appliance) -> Bool {
-  save_home(@home.with_added(appliance) else return false)
+  change_home(it => it.with_added(appliance) else fail NoRoom {}) catch NoRoom(_) { return false }
   true
 }
 
-pub fn remove_appliance(id: Int) { save_home(@home.with_removed(id)) }
+pub fn remove_appliance(id: Int) { change_home(it => it.with_removed(id)) }

@@ -144,3 +144,26 @@ test "undo doesn't erase a household that another tab has just added" {
   tab.click("Undo")
   expect tab.texts(css("#toolbar option"))[3..] == ["Flat 8"] and tab.is_disabled("Undo")
 }
+
+test "a form that another tab has just overtaken says so, and keeps what was typed" {
+  tab = open_tab("/")
+  tab.click("Edit Iron")
+  tab.type("How many", "2")
+  theirs = json.encode(workbook.example()).replace(`"watts":1000`, `"watts":1100`)
+  tab.store(:local, "workbook", theirs, is_heard: false)
+  tab.click("Save")
+  expect tab.has_text(css("[role=alert]"), "this has changed since you saw it")
+  expect tab.value("Watts each") == "1100" and tab.value("How many") == "2"
+  expect tab.is_disabled("Undo")
+}
+
+test "when the browser has no room, the page says so and Undo still works" {
+  tab = open_tab("/")
+  tab.click("Lights is on")
+  tab.set_storage_full(true)
+  tab.click("Iron is on")
+  tab.click("Fridge is on")
+  expect tab.has_text(css("body"), "couldn't be saved")
+  tab.click("Undo")
+  expect tab.is_checked("Fridge is on") and not tab.is_checked("Iron is on")
+}

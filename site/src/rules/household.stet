@@ -60,6 +60,8 @@ pub fn Household.with_name(self, take name: Name) -> Household { Household { ..s
 
 pub fn Household.with_days(self, days: Days) -> Household { Household { ..self, days } }
 
+pub fn Appliance.trimmed(self) -> Appliance { Appliance { ..self, name: @name.trim() } }
+
 pub fn Appliance.energy(self, days: Days) -> Energy {
   claim result == energy_used(self, days)
 
@@ -93,6 +95,15 @@ pub fn Household.units(self) -> Units {
 }
 
 pub fn Household.is_full(self) -> Bool { @appliances.size == max_appliances }
+
+pub fn Household.find(self, id: Int) -> Appliance? {
+  claim (result is none) == every appliance in @appliances { appliance.id != id }
+  claim every appliance in @appliances {
+    if appliance.id == id { result == appliance }
+  }
+
+  @appliances.first_where(appliance => appliance.id == id)
+}
 
 // The same home, with the appliance at this position switched off.
 pub fn Household.without(self, position: Size) -> Household {

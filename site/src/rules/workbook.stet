@@ -26,6 +26,15 @@ spec fn Workbook.has(self, id: Int) -> Bool {
   any home in @households { home.id == id }
 }
 
+pub fn Workbook.find(self, id: Int) -> Household? {
+  claim (result is none) == not @has(id)
+  claim every home in @households {
+    if home.id == id { result == home }
+  }
+
+  @households.first_where(home => home.id == id)
+}
+
 // Another tab may have removed the household, and then the first one stands in for it.
 pub fn Workbook.household(self, id: Int) -> Household {
   claim every home in @households {
@@ -34,21 +43,20 @@ pub fn Workbook.household(self, id: Int) -> Household {
 
   claim if not @has(id) { result == @households[0] }
 
-  @households.first_where(home => home.id == id) else @households[0]
+  @find(id) else @households[0]
 }
 
+// Replaces the household that has this id, if the workbook still has it.
 pub fn Workbook.put_household(edit self, take home: Household) {
   claim @tariff == old @tariff
   claim every at, was in old @households {
     if was.id == home.id { @households == (old @households).with_item_at(at, home) }
   }
 
-  claim if not (old self).has(home.id) { @households == old @households + [home] }
+  claim if not (old self).has(home.id) { self == old self }
 
   if @households.find_where(other => other.id == home.id) is some(at) {
     @households[at] = home
-  } else {
-    @households.push(home)
   }
 }
 

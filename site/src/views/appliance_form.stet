@@ -25,7 +25,11 @@ pub view AddDialog(on.close) {
   <AlertDialog aria-labelledby="add-title" on.close={on.close()}>
     <h2 id="add-title">"Add an appliance"</h2>
     if @started is some(appliance) {
-      <ApplianceForm appliance={appliance} on.save={add(value)} on.cancel={on.close()}>
+      <ApplianceForm
+        appliance={appliance}
+        on.save={add(form_state.typed(value).trimmed())}
+        on.cancel={on.close()}
+      >
         <button type="button" class="ghost" on.click={@started = none}>"Back"</button>
       </ApplianceForm>
       if @has_no_room {
@@ -51,7 +55,7 @@ pub view EditDialog(appliance: Appliance, on.close) {
     <ApplianceForm
       appliance={appliance}
       on.save={
-        desk.change_appliance(value)
+        desk.edit_appliance(appliance.id, value)
         on.close()
       }
       on.cancel={on.close()}
@@ -71,15 +75,15 @@ pub view EditDialog(appliance: Appliance, on.close) {
 }
 
 // The children are extra buttons, for the start of the footer.
-view ApplianceForm(appliance: Appliance, children: view(), on.save: Appliance, on.cancel) {
+view ApplianceForm(
+  appliance: Appliance,
+  children: view(),
+  on.save: calls.Edit<Appliance>,
+  on.cancel,
+) {
   var draft = Draft.of(appliance)
 
-  fn save(change: calls.Edit<Appliance>) {
-    entered = form_state.typed(change)
-    on.save(Appliance { ..entered, name: entered.name.trim() })
-  }
-
-  <form edits={edit @draft} key={appliance.id} on.submit={save(form)}>
+  <form edits={edit @draft} key={appliance.id} on.submit={on.save(form)}>
     <label>"Name" <input autofocus maxlength="40" value={edit @draft.name}/></label>
     <div class="figures">
       <label>"Watts each" <input inputmode="numeric" value={edit @draft.watts}/></label>

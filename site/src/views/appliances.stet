@@ -41,7 +41,7 @@ pub view Appliances() {
     match @form_open {
       :neither => {}
       :adding => <AddDialog on.close={@form_open = :neither}/>
-      :editing(id) => if desk.home.appliances.first_where(it => it.id == id) is some(appliance) {
+      :editing(id) => if desk.home.find(id) is some(appliance) {
         <EditDialog appliance={appliance} on.close={@form_open = :neither}/>
       }
     }
@@ -65,7 +65,7 @@ view ApplianceRow(appliance: Appliance, on.open) {
       role="switch"
       aria-label="{appliance.name} is on"
       checked={appliance.is_on}
-      on.change={desk.change_appliance(Appliance { ..appliance, is_on: checked })}
+      on.change={desk.switch_appliance(appliance.id, checked)}
     />
     <input
       type="range"

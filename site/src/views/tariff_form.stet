@@ -1,7 +1,6 @@
 // The dialog in which a volunteer copies a tariff from a bill.
 import calls
 import editing { Draft }
-import form_state
 import icons { Icon }
 import widgets/dialog { AlertDialog }
 import ../desk
@@ -21,7 +20,7 @@ view TariffForm(saved: TariffEntry, on.close) {
   var problem: Problem? = none
 
   fn save(change: calls.Edit<TariffEntry>) {
-    desk.set_tariff(form_state.typed(change).finish()) catch refusal {
+    desk.set_tariff(change) catch Problem(refusal) {
       @problem = refusal
       return
     }

@@ -7,7 +7,7 @@ import widgets/dialog { Dialog }
 import widgets/menus { Menu, MenuItem }
 import ../desk
 import ../rules/curve { tone_at }
-import ../rules/household { Household, Name, unused_name }
+import ../rules/household { Name, unused_name }
 import ../words
 import ./tariff_form { TariffDialog }
 
@@ -88,8 +88,8 @@ view NameDialog(purpose: Naming, on.close) {
   fn save(change: calls.Edit<NameEntry>) {
     name = form_state.typed(change).name.trim()
     match purpose {
-      :new => desk.add_household(Household(0, name))
-      :copy_of_this => desk.add_household(desk.home.with_name(name))
+      :new => desk.add_household(name)
+      :copy_of_this => desk.copy_household(name)
       :rename => desk.rename_household(name)
     }
 
