@@ -167,3 +167,16 @@ test "when the browser has no room, the page says so and Undo still works" {
   tab.click("Undo")
   expect tab.is_checked("Fridge is on") and not tab.is_checked("Iron is on")
 }
+
+test "trying hours with the arrow keys can be undone, however many presses it took" {
+  set_time_limit(120s)
+  tab = open_tab("/")
+  tab.type("Household", "Example: two ACs")
+  for key in ["right", "left"] {
+    for _ in 0..55 { tab.press_in("Hours of cooling", key) }
+  }
+
+  while tab.is_enabled("Undo") { tab.click("Undo") }
+  expect tab.value("Hours a day of Bedroom AC") == "8.00"
+  expect tab.value("Hours a day of Hall AC") == "3.00"
+}
