@@ -180,3 +180,23 @@ test "trying hours with the arrow keys can be undone, however many presses it to
   expect tab.value("Hours a day of Bedroom AC") == "8.00"
   expect tab.value("Hours a day of Hall AC") == "3.00"
 }
+
+test "each visit to a control for hours is one step, whichever keys are pressed" {
+  control = each("Hours of cooling", "Slide the hours of Lights", "Hours a day of Lights")
+  keys = each("up up", "down up down down")
+  tab = open_tab("/")
+  tab.click("Iron is on")
+  var earlier = List<Text?>()
+  for _ in 0..2 {
+    was = tab.stored(:local, "workbook")
+    for key in keys.split(' ') { tab.press_in(control, key) }
+    tab.focus("Iron is on")
+    expect tab.stored(:local, "workbook") != was
+    earlier.push(was)
+  }
+
+  for was in earlier.reversed() {
+    tab.click("Undo")
+    expect tab.stored(:local, "workbook") == was
+  }
+}
