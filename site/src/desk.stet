@@ -18,7 +18,8 @@ type NoRoom {}
 
 var history = undo.History<Snapshot>.new(100)
 
-// The machines whose slider is being dragged. A whole drag is one step to undo.
+// The machines whose hours are being tried. A whole drag is one step to undo, and so is a whole run
+// of keys, which would otherwise push every earlier step out of the history.
 var sliding: Machines? = none
 
 // Undo would erase what another tab has saved, so that ends the history.
@@ -124,11 +125,13 @@ pub fn set_hours(machines: Machines, hours: Hours) {
 }
 
 pub fn slide_hours(machines: Machines, hours: Hours) {
+  if with_hours(@home, machines, hours) == @home { return }
   if @sliding != some(machines) { begin_step() }
   @sliding = machines
   save_home(it => with_hours(it, machines, hours))
 }
 
+// A control calls this as the focus leaves it, and as a new drag begins.
 pub fn end_slide() { @sliding = none }
 
 pub fn switch_appliance(id: Int, is_on: Bool) {

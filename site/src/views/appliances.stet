@@ -76,7 +76,8 @@ view ApplianceRow(appliance: Appliance, on.open) {
       aria-valuetext="{words.duration(appliance.hours)} a day"
       value={appliance.hours}
       on.input={desk.slide_hours(:only(appliance.id), value)}
-      on.change={desk.end_slide()}
+      on.pointerdown={desk.end_slide()}
+      on.blur={desk.end_slide()}
     />
     <span class="print-only daily">
       if appliance.is_on { {words.duration(appliance.hours)} } else { "Off" }
@@ -90,7 +91,8 @@ view ApplianceRow(appliance: Appliance, on.open) {
         inputmode="decimal"
         aria-label="Hours a day of {appliance.name}"
         value={appliance.hours}
-        on.change={desk.set_hours(:only(appliance.id), value)}
+        on.change={desk.slide_hours(:only(appliance.id), value)}
+        on.blur={desk.end_slide()}
       />
       "h"
     </label>
