@@ -97,3 +97,15 @@ test "a change from another tab is pointed out, and kept beside this form's" {
   tab.click("Save")
   expect tab.texts(css(".receipt dd")) == ["₹1,688.50", "₹0.00", "₹0.00", "₹100.00"]
 }
+
+test "a price stays with its step when another tab removes an earlier one" {
+  (tab, other) = (open_form(), open_form())
+  tab.type("Step 2: ₹ a unit", "5")
+  other.click("Remove step 1")
+  other.click("Save")
+  tab.click("Save")
+  if tab.count("Keep mine") > 0 { tab.click("Keep mine") }
+  tab.click("Save")
+  expect tab.texts(css("#tariff dl div"))[..2]
+    == ["0–400 units ₹5.00 each", "401–800 units ₹6.50 each"]
+}
