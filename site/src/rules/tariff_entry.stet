@@ -28,6 +28,22 @@ pub fn TariffEntry.finish(self) -> Tariff fails Problem {
   Tariff(steps, @top_rate, @surcharge, @fixed, bands)
 }
 
+// A form matches its rows with another tab's by their keys. So in any two tariffs, rows have the
+// same key just when they end at the same unit.
+pub proof fn keys_follow_their_rows(before: Tariff, after: Tariff) {
+  claim every was in TariffEntry.of(before).steps {
+    every now in TariffEntry.of(after).steps {
+      (was.id == now.id) == (was.step.up_to == now.step.up_to)
+    }
+  }
+
+  claim every was in TariffEntry.of(before).bands {
+    every now in TariffEntry.of(after).bands {
+      (was.id == now.id) == (was.band.cutoff == now.band.cutoff)
+    }
+  }
+}
+
 test "opening the form and saving it changes nothing" (given: Tariff) {
   expect TariffEntry.of(given).finish() == given
 }

@@ -55,9 +55,7 @@ pub fn Workbook.put_household(edit self, take home: Household) {
 
   claim if not (old self).has(home.id) { self == old self }
 
-  if @households.find_where(other => other.id == home.id) is some(at) {
-    @households[at] = home
-  }
+  if @households.find_where(other => other.id == home.id) is some(at) { @households[at] = home }
 }
 
 // Adds a household like this one under an id of its own, which it returns.
