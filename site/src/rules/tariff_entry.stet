@@ -14,11 +14,11 @@ pub data TariffEntry {
 
 pub fn TariffEntry.of(given: Tariff) -> TariffEntry {
   TariffEntry {
-    steps: List.filled_by(given.steps.size, id => StepRow { id, step: given.steps[id] }),
+    steps: given.steps.map(step => StepRow { id: step.up_to, step }),
     top_rate: given.top_rate,
     surcharge: given.surcharge,
     fixed: given.fixed,
-    bands: List.filled_by(given.bands.size, id => BandRow { id, band: given.bands[id] }),
+    bands: given.bands.map(band => BandRow { id: band.cutoff, band }),
   }
 }
 

@@ -109,3 +109,15 @@ test "a price stays with its step when another tab removes an earlier one" {
   expect tab.texts(css("#tariff dl div"))[..2]
     == ["0–400 units ₹5.00 each", "401–800 units ₹6.50 each"]
 }
+
+test "if another tab moves a step's end, the form asks, and can keep a price for its own units" {
+  (tab, other) = (open_form(), open_form())
+  tab.type("Step 2: ₹ a unit", "5")
+  other.type("Step 2: up to, in units", "450")
+  other.click("Save")
+  tab.click("Save")
+  tab.click("Keep mine")
+  tab.click("Save")
+  expect tab.texts(css("#tariff dl div"))[1..3]
+    == ["201–400 units ₹5.00 each", "401–450 units ₹4.50 each"]
+}
