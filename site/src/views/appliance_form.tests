@@ -83,3 +83,12 @@ test "the list shows each appliance's watts, and how many there are" {
   tab = open_tab("/")
   expect tab.texts(css(".appliance .name small"))[..3] == ["1,200 W", "3 × 70 W", "70 W"]
 }
+
+test "a form for an appliance that was removed doesn't reopen for the next one that's added" {
+  (tab, other) = (open_tab("/"), open_tab("/"))
+  for each_tab in [tab, other] { each_tab.click("Edit Iron") }
+  other.click("Remove")
+  add(other, "Geyser")
+  other.click("Save")
+  expect tab.count(css("dialog")) == 0
+}

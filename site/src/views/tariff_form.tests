@@ -121,3 +121,11 @@ test "if another tab moves a step's end, the form asks, and can keep a price for
   expect tab.texts(css("#tariff dl div"))[1..3]
     == ["201–400 units ₹5.00 each", "401–450 units ₹4.50 each"]
 }
+
+test "a half-typed tariff stays when another tab removes the open household" {
+  (tab, other) = (open_form(), open_tab("/"))
+  tab.type("Step 2: ₹ a unit", "5")
+  other.click("More for this household")
+  other.click("Remove this household")
+  expect tab.count(css("dialog")) == 1 and tab.value("Step 2: ₹ a unit") == "5"
+}

@@ -68,3 +68,13 @@ test "the tariff can be edited from the top of the page" {
   tab.click("Save")
   expect tab.texts(css(".glance")) == ["₹2,245.05 429 units"]
 }
+
+test "a tab whose household was removed doesn't jump to the next one that's added" {
+  (tab, other) = (open_tab("/"), open_tab("/"))
+  for each_tab in [tab, other] { each_tab.type("Household", "Example: two ACs") }
+  pick(other, "Remove this household")
+  expect tab.texts(css("#toolbar option:checked")) == ["Example: one AC"]
+  pick(other, "Start a new one")
+  other.click("Save")
+  expect tab.texts(css("#toolbar option:checked")) == ["Example: one AC"]
+}
