@@ -133,3 +133,35 @@ test "a household that has just been removed stays so, and no other gets its cha
 
   expect last == theirs
 }
+
+// The other tab removes the household at this position, or else adds one.
+type Shuffle = remove(u8) | add
+type Shuffles = List<Shuffle> where it.size <= 5
+
+test "a tab keeps its household while that's there, and a form that isn't about it anyway" (
+  shuffles: Shuffles,
+  form_at: u8,
+) {
+  set_time_limit(5m)
+  (button, field) = [
+    ("Edit the tariff", "Surcharges and tax, %"),
+    ("Tariff", "Surcharges and tax, %"),
+    ("New household", "Name"),
+  ][form_at % 3]
+  tab = open_tab("/")
+  tab.type("Household", "Example: two ACs")
+  tab.click(css("button", text: button))
+  tab.type(field, "12")
+  var book = workbook.example(), open_id = 3
+  for shuffle in shuffles {
+    match shuffle {
+      :remove(at) => book.remove_household(book.households[at % book.households.size].id)
+      :add => _ = book.add_household(Household(0, "Flat"))
+    }
+
+    tab.store(:local, "workbook", json.encode(book))
+    if not book.households.any(home => home.id == open_id) { open_id = book.households[0].id }
+    expect tab.value("Household") == "{open_id}"
+    expect tab.count(css("dialog")) == 1 and tab.value(field) == "12"
+  }
+}
