@@ -37,6 +37,13 @@ pub live is_unreadable = @store.is_unreadable
 pub live can_undo = @history.can_undo()
 pub live can_redo = @history.can_redo()
 
+// A removed household's id can be given to a later one, so this tab mustn't go on holding it.
+task settle_on_household {
+  run while @open_id.value != @home.id
+
+  open_household(@home.id)
+}
+
 fn snapshot() -> Snapshot { Snapshot { book: @store.value, open_id: @home.id } }
 
 fn begin_step() {

@@ -11,6 +11,13 @@ type OpenForm = neither | adding | editing(id: Int)
 pub view Appliances() {
   var form_open = OpenForm.neither
 
+  // Another tab has removed the appliance, and may give its id to the next.
+  task close_orphaned_form {
+    run while @form_open is :editing(id) and desk.home.find(id) is none
+
+    @form_open = :neither
+  }
+
   <section class="card" id="appliances" aria-labelledby="appliances-title">
     <hgroup>
       <h2 id="appliances-title">"Appliances"</h2>

@@ -58,7 +58,12 @@ pub view Toolbar() {
     </output>
     if @is_editing_tariff { <TariffDialog on.close={@is_editing_tariff = false}/> }
     if @naming is some(purpose) {
-      <NameDialog key={desk.home.id} purpose={purpose} on.close={@naming = none}/>
+      // A copy or a new name is for the open household, so it starts over if that goes.
+      <NameDialog
+        key={if purpose == :new { 0 } else { desk.home.id }}
+        purpose={purpose}
+        on.close={@naming = none}
+      />
     }
   </div>
 }
