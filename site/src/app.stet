@@ -29,7 +29,9 @@ view Page() {
         "What was saved in this browser couldn't be read, so these are the examples."
       </p>
     }
-    <div class="inputs"><Appliances key={desk.home.id}/><MeterCheck key={desk.home.id}/><TariffCard/></div>
+    <div class="inputs">
+      <Appliances key={desk.home.id}/><MeterCheck key={desk.home.id}/><TariffCard/>
+    </div>
     <div class="results" key={desk.home.id}><Summary/><Planner/><Shares/></div>
     <WhyFair key={desk.home.id}/>
     <tooltips.Tooltips/>

@@ -97,3 +97,26 @@ test "the page survives someone who presses things at random" {
   set_time_limit(120s)
   open_tab("/").run_random_steps(150)
 }
+
+test "the browser asks before a reload loses what's been typed into a form, and only then" {
+  (button, field) = each(
+    ("Edit the tariff", "Surcharges and tax, %"),
+    ("Edit Fridge", "Watts each"),
+    ("New household", "Name"),
+  )
+  tab = open_tab("/")
+  tab.click(button)
+  tab.reload()
+  for ending in ["Save", "Cancel"] {
+    tab.click(button)
+    tab.type(field, if ending == "Save" { "12" } else { "13" })
+    tab.click(ending)
+    tab.reload()
+  }
+
+  expect tab.browser_messages() == []
+  tab.click(button)
+  tab.type(field, "14")
+  tab.reload()
+  expect tab.browser_messages() == ["Leave site?"]
+}
