@@ -8,6 +8,7 @@ import ../rules/household { Appliance, unused_name }
 import ../rules/kinds { Kind }
 import ../words
 import ./kind_icon { KindIcon }
+import ./leave_guard { LeaveGuard }
 
 pub view AddDialog(on.close) {
   var started: Appliance? = none
@@ -83,7 +84,8 @@ view ApplianceForm(
 ) {
   var draft = Draft.of(appliance)
 
-  <form edits={edit @draft} key={appliance.id} on.submit={on.save(form)}>
+  <LeaveGuard form_id="appliance-form"/>
+  <form id="appliance-form" edits={edit @draft} key={appliance.id} on.submit={on.save(form)}>
     <label>"Name" <input autofocus maxlength="40" value={edit @draft.name}/></label>
     <div class="figures">
       <label>"Watts each" <input inputmode="numeric" value={edit @draft.watts}/></label>

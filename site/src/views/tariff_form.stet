@@ -7,6 +7,7 @@ import ../desk
 import ../rules/tariff { Problem, delhi }
 import ../rules/tariff_entry { BandRow, StepRow, TariffEntry }
 import ../words
+import ./leave_guard { LeaveGuard }
 
 pub view TariffDialog(on.close) {
   <AlertDialog class="wide" aria-labelledby="tariff-form-title" on.close={on.close()}>
@@ -28,7 +29,8 @@ view TariffForm(saved: TariffEntry, on.close) {
     on.close()
   }
 
-  <form edits={edit @draft} key="tariff" on.input={@problem = none} on.submit={save(form)}>
+  <LeaveGuard form_id="tariff-form"/>
+  <form id="tariff-form" edits={edit @draft} key="tariff" on.input={@problem = none} on.submit={save(form)}>
     <fieldset>
       <legend>"Price steps"</legend>
       <p class="note">"Each price is only for the units within its step."</p>

@@ -9,6 +9,7 @@ import ../desk
 import ../rules/curve { tone_at }
 import ../rules/household { Name, unused_name }
 import ../words
+import ./leave_guard { LeaveGuard }
 import ./tariff_form { TariffDialog }
 
 type Naming = new | copy_of_this | rename
@@ -103,7 +104,8 @@ view NameDialog(purpose: Naming, on.close) {
 
   <Dialog aria-labelledby="name-title" on.close={on.close()}>
     <h2 id="name-title">"Name the household"</h2>
-    <form edits={edit @draft} key="name" on.submit={save(form)}>
+    <LeaveGuard form_id="name-form"/>
+    <form id="name-form" edits={edit @draft} key="name" on.submit={save(form)}>
       <label>
         "Name"
         <input autofocus maxlength="60" value={edit @draft.name}/>
