@@ -32,3 +32,14 @@ test "a reading that can't be used is explained" {
   tab.type("Units on the printed bill", " 1,200 ")
   expect tab.has_text(css(".verdict"), "leave out 771 units")
 }
+
+test "a reading is read as the page's other numbers are" {
+  tab = open_tab("/")
+  for typed in ["429,5", "4,5"] {
+    tab.type("Units on the printed bill", typed)
+    expect tab.is_visible("Enter whole units, up to 6,000.") and tab.count(css(".verdict")) == 0
+  }
+
+  tab.type("Units on the printed bill", "४२९")
+  expect tab.has_text(css(".verdict"), "The appliances match it.")
+}
