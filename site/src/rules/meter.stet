@@ -8,8 +8,6 @@ pub const max_reading = 6000
 
 pub type Reading = Int where 0 <= it <= max_reading
 
-pub fn read(typed: Str) -> Reading? { Reading.of(try typed.trim().replace(",", "").to_int()) }
-
 // A steady load that makes up the units which the appliances don't explain, if there are any.
 pub fn missing_load(home: Household, reading: Reading, take name: Name) -> Appliance? {
   claim never panics

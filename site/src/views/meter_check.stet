@@ -1,11 +1,12 @@
 // Compares the appliances with the units on a printed bill.
+import editing { Draft }
 import ../desk
 import ../rules/household { unused_name }
 import ../rules/meter { Reading, missing_load }
 import ../words
 
 pub view MeterCheck() {
-  var typed = ""
+  var typed = Draft<Reading>.blank()
 
   <section class="card" id="meter" aria-labelledby="meter-title">
     <hgroup>
@@ -13,9 +14,9 @@ pub view MeterCheck() {
       <p>"The suggested hours are only as good as the list of appliances."</p>
     </hgroup>
     <label>"Units on the printed bill" <input inputmode="numeric" value={edit @typed}/></label>
-    if meter.read(@typed) is some(reading) {
+    if @typed.value() is some(reading) {
       <Verdict reading={reading}/>
-    } else if not @typed.is_blank() {
+    } else if not @typed.text().is_blank() {
       <p class="danger" role="alert">
         "Enter whole units, up to {words.grouped(meter.max_reading)}."
       </p>
