@@ -54,8 +54,16 @@ pub fn Curve.new(tariff: Tariff, across: Axis) -> Curve {
   claim every drawn in result.zones { is_true_to(tariff, drawn) }
   claim result.zones.size == tariff.bands.size + 1
 
+  // The stretches follow on from each other, from no units to the end of the axis.
+  claim result.across == across and result.zones[0].from == 0
+  claim every i in 1..result.zones.size { result.zones[i].from == result.zones[i - 1].to + 1 }
+  claim result.zones[tariff.bands.size].to >= across.end
+
   var zones = List<Zone>(), from = 0
   for band in tariff.bands {
+    invariant every i in 1..zones.size { zones[i].from == zones[i - 1].to + 1 }
+    invariant if zones.size > 0 { from == zones[zones.size - 1].to + 1 }
+
     zones.push(zone(tariff, across, from, band.cutoff))
     from = band.cutoff + 1
   }
@@ -78,7 +86,7 @@ spec fn is_true_to(tariff: Tariff, drawn: Zone) -> Bool {
 
 fn zone(tariff: Tariff, across: Axis, from: Units, to: Units) -> Zone {
   proved require from <= to and every band in tariff.bands { not (from <= band.cutoff < to) }
-  claim is_true_to(tariff, result)
+  claim is_true_to(tariff, result) and result.from == from and result.to == to
 
   var places: List<Units> = [from, to]
   for units in from + 1..to by across.end.ceil_div(samples) { places.push(units) }

@@ -17,6 +17,9 @@ pub fn missing_load(home: Household, reading: Reading, take name: Name) -> Appli
     units_for(total_used(home) + energy_used(load, home.days)) == reading
   }
 
+  // If it were cooling, a plan would turn it down too, and so promise too many hours.
+  claim if result is some(load) { not load.is_cooling }
+
   if reading <= home.units() { return none }
 
   // One watt for a whole month is less than a unit, so whole watts can reach any reading.

@@ -61,7 +61,12 @@ pub fn Workbook.put_household(edit self, take home: Household) {
 // Adds a household like this one under an id of its own, which it returns.
 pub fn Workbook.add_household(edit self, like: Household) -> Int {
   claim @tariff == old @tariff
-  claim @households == old @households + [like.with_id(result)]
+  claim @households.last() is some(added)
+    and @households == old @households + [added]
+    and added.id == result
+    and added.name == like.name
+    and added.days == like.days
+    and added.appliances == like.appliances
 
   id = @unused_id()
   @households.push(like.with_id(id))

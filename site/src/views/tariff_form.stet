@@ -30,7 +30,13 @@ view TariffForm(saved: TariffEntry, on.close) {
   }
 
   <LeaveGuard form_id="tariff-form"/>
-  <form id="tariff-form" edits={edit @draft} key="tariff" on.input={@problem = none} on.submit={save(form)}>
+  <form
+    id="tariff-form"
+    edits={edit @draft}
+    key="tariff"
+    on.input={@problem = none}
+    on.submit={save(form)}
+  >
     <fieldset>
       <legend>"Price steps"</legend>
       <p class="note">"Each price is only for the units within its step."</p>
