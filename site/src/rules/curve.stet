@@ -1,5 +1,5 @@
 // The bill against consumption, as points and scales for the chart to draw.
-import ./tariff { Band, Paise, Tariff, Units }
+import ./tariff { Band, Paise, Tariff, Units, max_units }
 import ./tariff_spec { total_due, unsubsidised_due }
 
 // A curve has about this many points, which is one for every two or three pixels.
@@ -14,7 +14,7 @@ pub data Point { units: Units, total: Paise, unsubsidised: Paise }
 pub data Zone { from: Units, to: Units, band: Band?, tone: Tone, points: List<Point> }
 
 // An axis runs from 0 to `end`, with a label at each multiple of `tick`.
-pub data Axis { end: Int, tick: Int }
+pub data Axis { end: Int, tick: Int } where 0 < tick <= end
 
 pub data Curve { across: Axis, up: Axis, zones: List<Zone> }
 
@@ -28,8 +28,17 @@ pub fn tone_at(tariff: Tariff, units: Units) -> Tone {
 
 // The shortest axis that reaches this far in up to six round steps.
 pub fn Axis.reaching(value: Int) -> Axis {
+  require 0 <= value <= 200_00 * max_units
+  claim never panics
+  claim terminates
+  claim value <= result.end <= 3 * value + 1
+
   var power = 1
   loop {
+    invariant power == 1 or 3 * power < value
+    invariant power >= 1
+    decreases value - power
+
     for tick in [power, 2 * power, 5 * power] {
       if value <= 6 * tick {
         return Axis { end: max(1, value.ceil_div(tick)) * tick, tick }
@@ -46,11 +55,19 @@ pub fn Axis.percent(self, value: Int) -> F64 { 100.0 * F64(value) / F64(@end) }
 
 // The chart shows the home and every cutoff, with some room after both.
 pub fn units_axis(tariff: Tariff, units: Units) -> Axis {
+  require units <= max_units / 10
+  claim never panics
+  claim terminates
+  claim units <= result.end <= max_units
+
   last_cutoff = tariff.bands.last()?.cutoff else 0
   Axis.reaching(max(max(units + units / 10, last_cutoff * 3 / 2), 100))
 }
 
 pub fn Curve.new(tariff: Tariff, across: Axis) -> Curve {
+  require across.end <= max_units
+  claim never panics
+  claim terminates
   claim every drawn in result.zones { is_true_to(tariff, drawn) }
   claim result.zones.size == tariff.bands.size + 1
 

@@ -1,4 +1,5 @@
 // One order of adding the appliances, which shows why a share is an average over all of them.
+import ./bounds
 import ./household { Days, metered }
 import ./orders { usage_cost }
 import ./sharing { Line }
@@ -13,8 +14,14 @@ pub fn arranged(lines: [Line], ids: [Int]) -> List<Line> {
 }
 
 pub fn add_in_turn(tariff: Tariff, lines: [Line], days: Days) -> List<Turn> {
+  require lines.size <= household.max_appliances
+  claim never panics
+  claim terminates
+
   var turns = List<Turn>(), running = 0
-  for line in lines {
+  for at, line in lines {
+    invariant 0 <= running <= at * (bounds.max_energy / household.max_appliances)
+
     (from, to) = (running, running + line.appliance.energy(days))
     cutoffs = tariff.bands.map(band => Units(band.cutoff))
     passes = cutoffs.filter(cutoff => metered(from) <= cutoff < metered(to))
