@@ -33,7 +33,14 @@ fn jump_cutoffs(tariff: Tariff) -> List<Units> {
   }
 
   proof advice_spec.jumps_only_at_cutoffs(tariff)
-  tariff.bands.filter(band => is_jump(tariff, band.cutoff)).map(band => Units(band.cutoff))
+  jumping = tariff.bands.filter(band => is_jump(tariff, band.cutoff))
+
+  // Leaving some bands out keeps the rest in order.
+  prove every i in 0..jumping.size {
+    every j in 0..i { jumping[j].cutoff < jumping[i].cutoff }
+  }
+
+  jumping.map(band => Units(band.cutoff))
 }
 
 fn is_jump(tariff: Tariff, cutoff: Boundary) -> Bool {

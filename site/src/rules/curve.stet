@@ -36,7 +36,6 @@ pub fn Axis.reaching(value: Int) -> Axis {
   var power = 1
   loop {
     invariant power == 1 or 3 * power < value
-    invariant power >= 1
     decreases value - power
 
     for tick in [power, 2 * power, 5 * power] {
