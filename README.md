@@ -9,7 +9,9 @@ It's written in Stet, whose pages are experimental, and it has only been tried i
 1. Press **Edit the tariff**, and copy the price steps, surcharges, fixed charges and subsidy from a recent bill. The tariff that's there at first is an example in the shape of Delhi's, and not an official one.
 2. Start a new household, add its main appliances and set their hours. The watts that are offered are rough, so correct any that you know.
 3. Type the printed bill's units under **Check against the meter**, and add whatever the list leaves out.
-4. Read the shares, the savings and the hours of cooling. Undo takes back anything that you try, and the ⋯ menu prints a handout.
+4. Read the shares, the savings and the hours of cooling. The ⋯ menu prints a handout.
+
+Every change is saved at once. Undo takes back the last 100, until the page is reloaded or another tab saves. A drag of a slider counts as one, and so does a run of keys on one control for hours.
 
 With Node 22.15 or later:
 
@@ -32,11 +34,11 @@ These hold for every tariff and household that the forms allow.
 - **The three figures at the top keep the same rules.** The share is the cooling's shares added together, and the saving is a fresh bill with no cooling. The hours are for the next jump, or for the last one if the home has passed them all.
 - **Every jump in the bill is listed, and nothing else is called one.** A jump is a unit that adds more than its full price. Each limit is rightly named as passed, next, later or a price step, no jump lies within the units that a home has to spare, and a jump's size is the difference between two whole bills.
 - **An appliance uses its watts × count × hours × days, or nothing if it's off.** That's a separate definition, and the rules above are proved against it.
-- **The bill agrees with a separate definition that prices one unit at a time,** and using less never costs more. Each point of the chart is such a bill, and no stretch of its curve runs across a cutoff.
+- **The bill agrees with a separate definition that prices one unit at a time,** and using less never costs more. Each point of the chart is such a bill. Its stretches reach from no units to the end of the axis, and none runs across a cutoff.
 - **A tariff is accepted just when** its steps and cutoffs rise, and its subsidy never gets better.
-- **No two appliances in a home have the same id, and no two households do.** So editing or removing one changes that one alone.
-- **The load that's offered for missing units** brings the home to exactly the meter's reading.
-- **The bill, shares, savings, limits, hours, top figures and missing load are always worked out,** with no overflow and no endless loop. The proof leaves out running out of memory or stack, though sharing goes only one call deeper for each appliance. The rules on the chart, on accepting a tariff and on editing are proved only for calls that return.
+- **No two appliances in a home have the same id, and no two households do.** So editing or removing one changes that one alone. A copy of a household has the same appliances.
+- **The load that's offered for missing units** brings the home to exactly the meter's reading, and isn't counted as cooling.
+- **The bill, shares, savings, limits, hours, top figures, missing load, chart's points and costs in any one order are always worked out,** with no overflow and no endless loop. The proof leaves out running out of memory or stack, though sharing goes only one call deeper for each appliance. The rules on accepting a tariff and on editing are proved only for calls that return.
 
 ### Checked as it runs
 
@@ -49,9 +51,20 @@ The proofs stop at site/src/rules/. None says that a view passes a rule the righ
 - The figures on the page, and what the suggestions' buttons do. figures.tests generates homes and tariffs, and compares the bill, the sentence under it, each saving, the top figures and every card with a plain calculator. It presses every suggestion, for all machines and for each alone, and checks that it sets the hours on its card. It compares the shares with the proved code's.
 - That the browser's JavaScript gives the proved answers, up to a full home at the forms' limits.
 - The charts' scales and colors, the "Now" hours by the slider, the list that can be reordered, and the wording of figures.
-- The forms, including the sorting of a tariff's rows, and saving, two tabs at once, Undo and the handout.
+- The forms, including the sorting of a tariff's rows, and saving, Undo and the handout.
+- That one tab doesn't erase another's work. two_tabs.tests races each way of saving against a save that hasn't been heard yet. A browser has no lock on its storage, so two saves within a few milliseconds can still lose one.
 
 Nothing here can check that the hours and watts are true of the real home.
+
+## Questions for the owner
+
+The first two are ways in which a resident who follows the suggested hours can still go over.
+
+1. **Should hours be planned for a 31-day month?** They're for the household's month, which is 30 days at first. The example's 6 hours give 393 units and ₹1,259.05, but in 31 days they give 406 units and ₹2,150.70. Planning for 31 would be safer, and would give slightly fewer hours.
+2. **Should the hours allow for units that the meter shows and the list leaves out?** They don't until those are added as an appliance, which a full list can't take. The reading isn't saved, and the handout has no warning. The alternative is to save it, and count the difference.
+3. **Should removing a household ask first?** It doesn't, so once Undo has ended it's gone. Escape likewise drops a form without asking.
+4. **Should there be a file to download as a backup?** The only copy is in the browser. If any part of it can't be read, all of it is set aside, and the page has no way to get it back.
+5. **Should a later band be allowed a higher limit at a lower percentage?** "100% off up to ₹600" and then "50% off up to ₹800" is refused, though at the example's prices using less would still never cost more. The alternative is to compare the bills on each side of the cutoff.
 
 ## What the brief left open
 
@@ -71,4 +84,4 @@ Nothing here can check that the hours and watts are true of the real home.
 - site/src/desk.stet has the state, and site/src/views/ has a file for each part of the page.
 - site/src/plain.tests is the calculator that the page is compared with. Like the `_spec` files, it repeats the rules on purpose, so don't merge it with the code.
 
-It uses Stet's look, data table, sortable list, undo, dialogs, menus, tooltips and icons. The charts are its own, since there's no part for them. It leaves out three parts that might have fitted: toasts, since the toolbar's Undo covers every change; the combobox, since the fourteen kinds of appliance fit on one screen; and tabs, since the results need to stay in sight while a slider moves.
+It uses Stet's look, data table, sortable list, undo, dialogs, menus, tooltips and icons. The charts are its own, since there's no part for them. It leaves out three parts that might have fitted: toasts, since the toolbar has Undo; the combobox, since the fourteen kinds of appliance fit on one screen; and tabs, since the results need to stay in sight while a slider moves.
