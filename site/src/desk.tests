@@ -200,3 +200,22 @@ test "each visit to a control for hours is one step, whichever keys are pressed"
     expect tab.stored(:local, "workbook") == was
   }
 }
+
+test "there's room beside an appliance or a household that has the largest id" {
+  tab = open_tab("/")
+  saved = json.encode(workbook.example())
+    .replace(`"id":8,`, `"id":9223372036854775807,`)
+    .replace(`"id":3,"name"`, `"id":9223372036854775807,"name"`)
+  tab.store(:local, "workbook", saved)
+  tab.reload()
+  tab.click("Add an appliance")
+  tab.click(css(".kinds button", text: "Geyser"))
+  tab.click("Save")
+  expect glance(tab) == "₹2,598.55 459 units"
+  tab.click("New household")
+  tab.click("Save")
+  tab.reload()
+  expect tab.texts(css("#toolbar option:checked")) == ["New household"]
+  tab.type("Household", "Example: two ACs")
+  expect glance(tab) == "₹3,654.80 584 units"
+}
