@@ -116,6 +116,8 @@ pub fn Household.without(self, position: Size) -> Household {
 
 // Replaces the appliance that has this id, if the home still has it.
 pub fn Household.with_changed(self, appliance: Appliance) -> Household {
+  claim never panics
+  claim terminates
   claim result == Household { ..self, appliances: result.appliances }
   claim every at, was in @appliances {
     if was.id == appliance.id { result.appliances == @appliances.with_item_at(at, appliance) }
@@ -131,6 +133,8 @@ pub fn Household.with_changed(self, appliance: Appliance) -> Household {
 
 // Adds the appliance under an id of its own, or returns none if there's no room.
 pub fn Household.with_added(self, appliance: Appliance) -> Household? {
+  claim never panics
+  claim terminates
   claim (result is none) == (@appliances.size == max_appliances)
   claim if result is some(grown) {
     grown == Household { ..self, appliances: grown.appliances }
@@ -145,6 +149,8 @@ pub fn Household.with_added(self, appliance: Appliance) -> Household? {
 }
 
 pub fn Household.with_removed(self, id: Int) -> Household {
+  claim never panics
+  claim terminates
   claim result == Household { ..self, appliances: result.appliances }
   claim every at, was in @appliances {
     if was.id == id { result.appliances == @appliances.without(at) }

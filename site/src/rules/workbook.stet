@@ -48,6 +48,8 @@ pub fn Workbook.household(self, id: Int) -> Household {
 
 // Replaces the household that has this id, if the workbook still has it.
 pub fn Workbook.put_household(edit self, take home: Household) {
+  claim never panics
+  claim terminates
   claim @tariff == old @tariff
   claim every at, was in old @households {
     if was.id == home.id { @households == (old @households).with_item_at(at, home) }
@@ -60,6 +62,8 @@ pub fn Workbook.put_household(edit self, take home: Household) {
 
 // Adds a household like this one under an id of its own, which it returns.
 pub fn Workbook.add_household(edit self, like: Household) -> Int {
+  claim never panics
+  claim terminates
   claim @tariff == old @tariff
   claim @households.last() is some(added)
     and @households == old @households + [added]
@@ -77,6 +81,8 @@ fn Workbook.unused_id(self) -> Int { (@households.map(home => home.id).max() els
 
 // There's always a household to show, so removing the last one leaves an empty one.
 pub fn Workbook.remove_household(edit self, id: Int) {
+  claim never panics
+  claim terminates
   claim @tariff == old @tariff and not @has(id)
   claim every at, was in old @households {
     if was.id == id and old @households.size > 1 { @households == (old @households).without(at) }
