@@ -1,6 +1,7 @@
 // A household's appliances, and the units that they use in a month.
 import json { Json }
 import ./household_spec { energies_used, energy_used, total_used, units_for, units_used }
+import ./ids
 import ./kinds { Kind }
 import ./tariff { Units }
 
@@ -144,7 +145,7 @@ pub fn Household.with_added(self, appliance: Appliance) -> Household? {
   }
 
   if @is_full() { return none }
-  id = (@appliances.map(other => other.id).max() else 0) + 1
+  id = ids.unused_id(@appliances.map(other => other.id))
   Household { ..self, appliances: @appliances + [Appliance { ..appliance, id }] }
 }
 

@@ -2,6 +2,7 @@
 import json { Json }
 import ./examples
 import ./household { Household }
+import ./ids
 import ./tariff { Tariff, delhi }
 
 pub type Households = List<Household> where it.size >= 1
@@ -77,7 +78,7 @@ pub fn Workbook.add_household(edit self, like: Household) -> Int {
   id
 }
 
-fn Workbook.unused_id(self) -> Int { (@households.map(home => home.id).max() else 0) + 1 }
+fn Workbook.unused_id(self) -> Int { ids.unused_id(@households.map(home => home.id)) }
 
 // There's always a household to show, so removing the last one leaves an empty one.
 pub fn Workbook.remove_household(edit self, id: Int) {
