@@ -219,3 +219,13 @@ test "there's room beside an appliance or a household that has the largest id" {
   tab.type("Household", "Example: two ACs")
   expect glance(tab) == "₹3,654.80 584 units"
 }
+
+test "redo shows the household that it changes" {
+  tab = open_tab("/")
+  tab.type("Slide the hours of Air conditioner", "5")
+  tab.type("Household", "Example: two ACs")
+  tab.click("Undo")
+  tab.click("Redo")
+  expect tab.texts(css("#toolbar option:checked")) == ["Example: one AC"]
+  expect glance(tab) == "₹1,048.45 357 units"
+}
