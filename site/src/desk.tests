@@ -229,3 +229,47 @@ test "redo shows the household that it changes" {
   expect tab.texts(css("#toolbar option:checked")) == ["Example: one AC"]
   expect glance(tab) == "₹1,048.45 357 units"
 }
+
+type Move = visit(u8) | switch_fridge | copy_household | remove_household | undo | redo
+
+fn saved_homes(tab: BrowserTab) -> List<Household> {
+  saved = tab.stored(:local, "workbook") else return workbook.example().households
+  json.decode<Workbook>(saved).households
+}
+
+test "Undo and Redo never change a household out of sight" (moves: [Move; 6]) {
+  set_time_limit(5m)
+  tab = open_tab("/")
+
+  // Every run ends by going back, forward and back again, with a visit before each press.
+  for move in moves { make(tab, move) }
+  for move in [Move.undo, :redo, :undo] {
+    for at in 0..3 {
+      make(tab, :visit(u8(at)))
+      make(tab, move)
+    }
+  }
+}
+
+fn make(tab: BrowserTab, move: Move) {
+  before = saved_homes(tab)
+  match move {
+    :visit(at) => tab.type("Household", before[at % before.size].name)
+    :switch_fridge => if tab.count("Fridge is on") > 0 { tab.click("Fridge is on") }
+    :copy_household => {
+      tab.click("More for this household")
+      tab.click("Make a copy")
+      tab.click("Save")
+    }
+    :remove_household => {
+      tab.click("More for this household")
+      tab.click("Remove this household")
+    }
+    :undo => if tab.is_enabled("Undo") { tab.click("Undo") }
+    :redo => if tab.is_enabled("Redo") { tab.click("Redo") }
+  }
+
+  for home in saved_homes(tab) {
+    if not before.has(home) { expect tab.value("Household") == "{home.id}" }
+  }
+}
