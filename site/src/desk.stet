@@ -11,7 +11,8 @@ import ./rules/sharing { Statement }
 import ./rules/tariff_entry { TariffEntry }
 import ./rules/workbook { Workbook }
 
-// Undoing a change also opens the household that was showing when it was made.
+// Undo and Redo open the household that they change. If there's none, as with the tariff, they open
+// the one that was showing when the snapshot was taken.
 data Snapshot { book: Workbook, open_id: Int }
 
 type NoRoom {}
@@ -65,7 +66,7 @@ fn restore(state: Snapshot) {
     true
   })
 
-  if is_restored { open_household(state.open_id) }
+  if is_restored { open_household(state.book.id_to_show(seen, state.open_id)) }
   @sliding = none
 }
 

@@ -230,24 +230,22 @@ test "redo shows the household that it changes" {
   expect glance(tab) == "₹1,048.45 357 units"
 }
 
-type Move = visit(u8) | switch_fridge | copy_household | remove_household | undo | redo
+type Move = visit(Size) | switch_fridge | copy_household | remove_household | undo | redo
 
 fn saved_homes(tab: BrowserTab) -> List<Household> {
   saved = tab.stored(:local, "workbook") else return workbook.example().households
   json.decode<Workbook>(saved).households
 }
 
-test "Undo and Redo never change a household out of sight" (moves: [Move; 6]) {
-  set_time_limit(5m)
+test "Undo and Redo never change a household out of sight" {
+  set_time_limit(120s)
+  changes = [Move.switch_fridge, :copy_household, :remove_household]
+  moves = [each(changes), each(changes), :undo, :undo, :redo, :redo, :undo, :undo]
   tab = open_tab("/")
-
-  // Every run ends by going back, forward and back again, with a visit before each press.
-  for move in moves { make(tab, move) }
-  for move in [Move.undo, :redo, :undo] {
-    for at in 0..3 {
-      make(tab, :visit(u8(at)))
-      make(tab, move)
-    }
+  stride = each(1, 2)
+  for at, move in moves {
+    make(tab, :visit(at * stride))
+    make(tab, move)
   }
 }
 
@@ -255,7 +253,7 @@ fn make(tab: BrowserTab, move: Move) {
   before = saved_homes(tab)
   match move {
     :visit(at) => tab.type("Household", before[at % before.size].name)
-    :switch_fridge => if tab.count("Fridge is on") > 0 { tab.click("Fridge is on") }
+    :switch_fridge => tab.click("Fridge is on")
     :copy_household => {
       tab.click("More for this household")
       tab.click("Make a copy")
@@ -265,8 +263,8 @@ fn make(tab: BrowserTab, move: Move) {
       tab.click("More for this household")
       tab.click("Remove this household")
     }
-    :undo => if tab.is_enabled("Undo") { tab.click("Undo") }
-    :redo => if tab.is_enabled("Redo") { tab.click("Redo") }
+    :undo => tab.click("Undo")
+    :redo => tab.click("Redo")
   }
 
   for home in saved_homes(tab) {

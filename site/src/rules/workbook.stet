@@ -47,6 +47,22 @@ pub fn Workbook.household(self, id: Int) -> Household {
   @find(id) else @households[0]
 }
 
+// The id of the household to show when this workbook takes the place of another. It's the preferred
+// one, unless that would leave every change out of sight.
+pub fn Workbook.id_to_show(self, replaced: Workbook, preferred: Int) -> Int {
+  claim never panics
+  claim terminates
+  spec changes = @households.filter(home => not replaced.households.has(home))
+  claim if changes.is_empty() or any home in changes { home.id == preferred } {
+    result == preferred
+  } else {
+    any home in changes { home.id == result }
+  }
+
+  changed = @households.filter(home => replaced.find(home.id) != home)
+  if changed.any(home => home.id == preferred) { preferred } else { changed.first()?.id else preferred }
+}
+
 // Replaces the household that has this id, if the workbook still has it.
 pub fn Workbook.put_household(edit self, take home: Household) {
   claim never panics
