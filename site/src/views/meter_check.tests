@@ -43,3 +43,12 @@ test "a reading is read as the page's other numbers are" {
   tab.type("Units on the printed bill", "४२९")
   expect tab.has_text(css(".verdict"), "The appliances match it.")
 }
+
+test "units that were cut to follow the hours aren't offered as missing" {
+  tab = open_tab("/")
+  tab.type("Units on the printed bill", "474")
+  tab.click("Add them as “Everything else”")
+  tab.click("Use the hours for 400 units")
+  expect tab.texts(css(".total")) == ["₹1,259.05 for 393 units"]
+  expect not tab.has_text(css("#meter"), "leave out") and tab.count(css("#meter button")) == 0
+}
