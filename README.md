@@ -20,6 +20,13 @@ With Node 22.15 or later:
     stet prove          # proves the claims
     stet release        # writes the site to site/dist
 
+## A reading from the meter
+
+- A reading above the list's units is *open*. It's saved with its household as it's typed, and stays through a reload, a copy or a visit to another household. Entering it is one step to undo, and a new one replaces it.
+- It closes when the missing units are added, when the field is emptied, or when a finished edit leaves the list at or above it.
+- A reading that's closed, or was never above the list, isn't saved. It stays in the field to compare with, but later cuts don't reopen it, and aren't offered as missing units.
+- Text that isn't a reading leaves the open one as it was.
+
 ## The rules that it keeps
 
 ### Proved

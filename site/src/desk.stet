@@ -6,7 +6,8 @@ import form_state
 import storage
 import extra/undo
 import ./rules/cooling { Machines, with_hours }
-import ./rules/household { Appliance, Days, Hours, Household, Name }
+import ./rules/household { Appliance, Days, Hours, Household, Name, Reading }
+import ./rules/meter { missing_load }
 import ./rules/sharing { Statement }
 import ./rules/tariff_entry { TariffEntry }
 import ./rules/workbook { Workbook }
@@ -15,13 +16,14 @@ import ./rules/workbook { Workbook }
 // the one that was showing when the snapshot was taken.
 data Snapshot { book: Workbook, open_id: Int }
 
+type Run = hours(Machines) | reading
 type NoRoom {}
 
 var history = undo.History<Snapshot>.new(100)
 
-// The machines whose hours are being tried. A whole drag is one step to undo, and so is a whole run
-// of keys, which would otherwise push every earlier step out of the history.
-var sliding: Machines? = none
+// What's being slid or typed. A whole drag is one step to undo, and so is a whole run of keys,
+// which would otherwise push every earlier step out of the history.
+var running: Run? = none
 
 // Undo would erase what another tab has saved, so that ends the history.
 live store = storage.slot("workbook", workbook.example(), on.outside_change: forget_history())
@@ -49,12 +51,12 @@ fn snapshot() -> Snapshot { Snapshot { book: @store.value, open_id: @home.id } }
 
 fn begin_step() {
   @history.record(snapshot())
-  @sliding = none
+  @running = none
 }
 
 fn forget_history() {
   @history.clear()
-  @sliding = none
+  @running = none
 }
 
 // This does nothing if another tab has saved, even one that hasn't been heard yet.
@@ -67,7 +69,7 @@ fn restore(state: Snapshot) {
   })
 
   if is_restored { open_household(state.book.id_to_show(seen, state.open_id)) }
-  @sliding = none
+  @running = none
 }
 
 pub fn undo_step() {
@@ -92,6 +94,13 @@ fn change_home<E>(change: pure fn(Household) -> Household fails E) fails E {
   save_home(change)
 }
 
+fn change_in_run(run: Run, change: pure fn(Household) -> Household) {
+  if change(@home) == @home { return }
+  if @running != some(run) { begin_step() }
+  @running = run
+  save_home(change)
+}
+
 // Like `edit_appliance`, this fails if the form didn't show what's saved, and the form stays open.
 pub fn set_tariff(form: calls.Edit<TariffEntry>) {
   if form_state.typed(form).finish() == @tariff { return }
@@ -101,7 +110,7 @@ pub fn set_tariff(form: calls.Edit<TariffEntry>) {
 
 pub fn open_household(id: Int) {
   @open_id.set(id)
-  @sliding = none
+  @running = none
 }
 
 pub fn add_household(name: Name) {
@@ -133,14 +142,15 @@ pub fn set_hours(machines: Machines, hours: Hours) {
 }
 
 pub fn slide_hours(machines: Machines, hours: Hours) {
-  if with_hours(@home, machines, hours) == @home { return }
-  if @sliding != some(machines) { begin_step() }
-  @sliding = machines
-  save_home(it => with_hours(it, machines, hours))
+  change_in_run(:hours(machines), it => with_hours(it, machines, hours))
+}
+
+pub fn type_reading(reading: Reading?) {
+  change_in_run(:reading, it => it.with_reading(reading).settled())
 }
 
 // A control calls this as the focus leaves it, and as a new drag begins.
-pub fn end_slide() { @sliding = none }
+pub fn end_run() { @running = none }
 
 pub fn switch_appliance(id: Int, is_on: Bool) {
   change_home(it => it.with_changed(Appliance { ..it.find(id) else return it, is_on }))
@@ -154,6 +164,10 @@ pub fn edit_appliance(id: Int, form: calls.Edit<Appliance>) {
 pub fn add_appliance(appliance: Appliance) -> Bool {
   change_home(it => it.with_added(appliance) else fail NoRoom {}) catch NoRoom(_) { return false }
   true
+}
+
+pub fn add_missing_load(name: Name) {
+  change_home(it => it.with_added(missing_load(it, name) else return it) else it)
 }
 
 pub fn remove_appliance(id: Int) { change_home(it => it.with_removed(id)) }

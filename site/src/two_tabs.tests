@@ -15,6 +15,8 @@ type Deed =
   | slide_hours
   | slide_cooling
   | set_days
+  | type_reading
+  | add_missing
   | add_appliance
   | edit_appliance
   | remove_appliance
@@ -58,6 +60,7 @@ fn begin(tab: BrowserTab, deed: Deed) {
       tab.click("Edit the tariff")
       tab.type("Surcharges and tax, %", "10")
     }
+    :add_missing => tab.type("Units on the printed bill", "2000")
     :redo => tab.click("Undo")
     else => {}
   }
@@ -73,6 +76,8 @@ fn finish(tab: BrowserTab, deed: Deed) {
     :slide_hours => tab.type("Slide the hours of Iron", "2")
     :slide_cooling => tab.type("Hours of cooling", "2")
     :set_days => tab.type("Days in the month", "28")
+    :type_reading => tab.type("Units on the printed bill", "2000")
+    :add_missing => tab.click("Add them as “Everything else”")
     :remove_appliance => tab.click("Remove")
     :remove_household => pick(tab, "Remove this household")
     :undo => if tab.is_enabled("Undo") { tab.click("Undo") }

@@ -50,6 +50,7 @@ pub fn with_hours(home: Household, machines: Machines, hours: Hours) -> Househol
   claim never panics
   claim terminates
   claim result.id == home.id and result.name == home.name and result.days == home.days
+  claim result.reading == home.reading
   claim result.appliances.size == home.appliances.size
   claim every at, was in home.appliances {
     result.appliances[at]

@@ -8,6 +8,9 @@ import ./tariff { Units }
 // Sharing a bill takes twice as long for each appliance, and this many can follow a slider.
 pub const max_appliances = 12
 
+// One appliance has to be able to make up a whole reading.
+pub const max_reading = 6000
+
 // Energy is counted exactly, in hundredths of a watt-hour. A unit is a kilowatt-hour.
 pub const energy_per_unit = 100_000
 
@@ -18,6 +21,7 @@ pub type Watts = Int where 1 <= it <= 10_000, "Enter whole watts, from 1 to 10,0
 pub type Count = Int where 1 <= it <= 20, "Enter a whole number from 1 to 20."
 pub type Name = Text where not it.is_blank(), "Enter a name."
 pub type Days = Int where 28 <= it <= 31
+pub type Reading = Int where 0 <= it <= max_reading
 
 pub data Appliance {
   key id: Int,
@@ -37,6 +41,8 @@ pub type Household {
   pub name: Name,
   pub days: Days = 30,
   pub readonly appliances: Appliances = [],
+  // The units on a printed bill, while they're open: the appliances haven't yet come to that many.
+  pub reading: Reading? = none,
 }
   // Planning, editing and removing all find an appliance by its id, so no two may share one.
   claim every i in 0..@appliances.size {
@@ -60,6 +66,10 @@ pub fn Household.with_id(self, id: Int) -> Household { Household { ..self, id } 
 pub fn Household.with_name(self, take name: Name) -> Household { Household { ..self, name } }
 
 pub fn Household.with_days(self, days: Days) -> Household { Household { ..self, days } }
+
+pub fn Household.with_reading(self, reading: Reading?) -> Household {
+  Household { ..self, reading }
+}
 
 pub fn Appliance.trimmed(self) -> Appliance { Appliance { ..self, name: @name.trim() } }
 
@@ -93,6 +103,21 @@ pub fn Household.units(self) -> Units {
   claim result == units_used(self)
 
   metered(@energy())
+}
+
+pub fn Household.has_reached_reading(self) -> Bool {
+  claim result == (@reading is some(reading) and reading <= units_used(self))
+
+  @reading is some(reading) and reading <= @units()
+}
+
+// The home as it's saved. A reading that the list has reached is closed, and so forgotten.
+pub fn Household.settled(self) -> Household {
+  claim result == Household { ..self, reading: result.reading }
+  claim result.reading == if @has_reached_reading() { none } else { @reading }
+  claim not result.has_reached_reading()
+
+  if @has_reached_reading() { @with_reading(none) } else { self }
 }
 
 pub fn Household.is_full(self) -> Bool { @appliances.size == max_appliances }

@@ -3,23 +3,20 @@
 import ./household { Appliance, Household, Name, energy_per_unit }
 import ./household_spec { energy_used, total_used, units_for, units_used }
 
-// One appliance has to be able to make up a whole reading.
-pub const max_reading = 6000
-
-pub type Reading = Int where 0 <= it <= max_reading
-
-// A steady load that makes up the units which the appliances don't explain, if there are any.
-pub fn missing_load(home: Household, reading: Reading, take name: Name) -> Appliance? {
+// A steady load that makes up the units of an open reading which the appliances don't explain.
+pub fn missing_load(home: Household, take name: Name) -> Appliance? {
   claim never panics
   claim terminates
-  claim (result is none) == (reading <= units_used(home))
+  claim (result is not none) == (home.reading is some(open) and open > units_used(home))
   claim if result is some(load) {
-    units_for(total_used(home) + energy_used(load, home.days)) == reading
+    home.reading is some(open)
+      and units_for(total_used(home) + energy_used(load, home.days)) == open
   }
 
   // If it were cooling, a plan would turn it down too, and so promise too many hours.
   claim if result is some(load) { not load.is_cooling }
 
+  reading = try home.reading
   if reading <= home.units() { return none }
 
   // One watt for a whole month is less than a unit, so whole watts can reach any reading.
@@ -29,6 +26,6 @@ pub fn missing_load(home: Household, reading: Reading, take name: Name) -> Appli
 }
 
 test "an empty home can be brought to the largest reading, in the shortest month" {
-  load = missing_load(Household(1, "Flat 1", days: 28), 6000, "Everything else")
+  load = missing_load(Household(1, "Flat 1", days: 28).with_reading(6000), "Everything else")
   expect load?.watts == some(8928)
 }

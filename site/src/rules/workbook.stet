@@ -12,11 +12,13 @@ pub type Workbook { pub tariff: Tariff, pub readonly households: Households }
   claim every i in 0..@households.size {
     every j in 0..i { @households[i].id != @households[j].id }
   }
+  // Only an open reading is kept. A closed one would make a later cut look like missing units.
+  claim every home in @households { not home.has_reached_reading() }
 
 pub Workbook is Json
 
 pub fn Workbook.new(take tariff: Tariff, take home: Household) -> Workbook {
-  Workbook { tariff, households: [home] }
+  Workbook { tariff, households: [home.settled()] }
 }
 
 pub fn example() -> Workbook {
@@ -60,7 +62,11 @@ pub fn Workbook.id_to_show(self, replaced: Workbook, preferred: Int) -> Int {
   }
 
   changed = @households.filter(home => replaced.find(home.id) != home)
-  if changed.any(home => home.id == preferred) { preferred } else { changed.first()?.id else preferred }
+  if changed.any(home => home.id == preferred) {
+    preferred
+  } else {
+    changed.first()?.id else preferred
+  }
 }
 
 // Replaces the household that has this id, if the workbook still has it.
@@ -69,12 +75,16 @@ pub fn Workbook.put_household(edit self, take home: Household) {
   claim terminates
   claim @tariff == old @tariff
   claim every at, was in old @households {
-    if was.id == home.id { @households == (old @households).with_item_at(at, home) }
+    if was.id == home.id {
+      @households == (old @households).with_item_at(at, home.settled())
+    }
   }
 
   claim if not (old self).has(home.id) { self == old self }
 
-  if @households.find_where(other => other.id == home.id) is some(at) { @households[at] = home }
+  if @households.find_where(other => other.id == home.id) is some(at) {
+    @households[at] = home.settled()
+  }
 }
 
 // Adds a household like this one under an id of its own, which it returns.
@@ -88,9 +98,10 @@ pub fn Workbook.add_household(edit self, like: Household) -> Int {
     and added.name == like.name
     and added.days == like.days
     and added.appliances == like.appliances
+    and added.reading == like.settled().reading
 
   id = @unused_id()
-  @households.push(like.with_id(id))
+  @households.push(like.with_id(id).settled())
   id
 }
 

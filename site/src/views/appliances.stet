@@ -83,8 +83,8 @@ view ApplianceRow(appliance: Appliance, on.open) {
       aria-valuetext="{words.duration(appliance.hours)} a day"
       value={appliance.hours}
       on.input={desk.slide_hours(:only(appliance.id), value)}
-      on.pointerdown={desk.end_slide()}
-      on.blur={desk.end_slide()}
+      on.pointerdown={desk.end_run()}
+      on.blur={desk.end_run()}
     />
     <span class="print-only daily">
       if appliance.is_on { {words.duration(appliance.hours)} } else { "Off" }
@@ -99,7 +99,7 @@ view ApplianceRow(appliance: Appliance, on.open) {
         aria-label="Hours a day of {appliance.name}"
         value={appliance.hours}
         on.change={desk.slide_hours(:only(appliance.id), value)}
-        on.blur={desk.end_slide()}
+        on.blur={desk.end_run()}
       />
       "h"
     </label>

@@ -2,9 +2,11 @@ import test_tabs { BrowserTab, css, open_tab }
 
 with test_tabs
 
+const field = "Units on the printed bill"
+
 test "units that the list leaves out can be added, and then leave less room for cooling" {
   tab = open_tab("/")
-  tab.type("Units on the printed bill", "470")
+  tab.type(field, "470")
   expect tab.texts(css(".verdict"))
     == ["This tariff charges ₹2,691.50 for that. The appliances leave out 41 units."]
   tab.click("Add them as “Everything else”")
@@ -16,37 +18,37 @@ test "units that the list leaves out can be added, and then leave less room for 
 
 test "a list that's over the reading is pointed out, and the reading stays with its household" {
   tab = open_tab("/")
-  tab.type("Units on the printed bill", "400")
+  tab.type(field, "400")
   expect tab.has_text(css(".verdict"), "₹1,300 for that. The appliances come to 29 units more.")
   tab.type("Household", "Example: two ACs")
-  expect tab.value("Units on the printed bill") == "" and tab.count(css(".verdict")) == 0
+  expect tab.value(field) == "" and tab.count(css(".verdict")) == 0
 }
 
 test "a reading that can't be used is explained" {
   tab = open_tab("/")
   for typed in ["6001", "-5", "4.5", "many"] {
-    tab.type("Units on the printed bill", typed)
+    tab.type(field, typed)
     expect tab.is_visible("Enter whole units, up to 6,000.")
   }
 
-  tab.type("Units on the printed bill", " 1,200 ")
+  tab.type(field, " 1,200 ")
   expect tab.has_text(css(".verdict"), "leave out 771 units")
 }
 
 test "a reading is read as the page's other numbers are" {
   tab = open_tab("/")
   for typed in ["429,5", "4,5"] {
-    tab.type("Units on the printed bill", typed)
+    tab.type(field, typed)
     expect tab.is_visible("Enter whole units, up to 6,000.") and tab.count(css(".verdict")) == 0
   }
 
-  tab.type("Units on the printed bill", "४२९")
+  tab.type(field, "४२९")
   expect tab.has_text(css(".verdict"), "The appliances match it.")
 }
 
 test "units that were cut to follow the hours aren't offered as missing" {
   tab = open_tab("/")
-  tab.type("Units on the printed bill", "474")
+  tab.type(field, "474")
   tab.click("Add them as “Everything else”")
   tab.click("Use the hours for 400 units")
   expect tab.texts(css(".total")) == ["₹1,259.05 for 393 units"]
@@ -109,16 +111,90 @@ test "once the list has reached a reading, however it did, no cut leaves units m
   set_time_limit(120s)
   tab = open_tab("/")
   if each(true, false) {
-    tab.type("Units on the printed bill", "440")
+    tab.type(field, "440")
     expect is_offering(tab)
     raise(tab, each(Raise.all))
   } else {
-    tab.type("Units on the printed bill", each("429", "400"))
+    tab.type(field, each("429", "400"))
   }
 
   expect not is_offering(tab)
   cut(tab, each(Cut.all))
   expect not is_offering(tab)
   tab.reload()
-  expect not is_offering(tab) and tab.value("Units on the printed bill") == ""
+  expect not is_offering(tab) and tab.value(field) == ""
+}
+
+fn enter(tab: BrowserTab, text: Str) {
+  tab.type(field, text)
+  tab.press("enter")
+}
+
+// What a fresh tab finds in the field, which is what has been saved.
+fn saved_reading() -> Text { open_tab("/").value(field) }
+
+test "an open reading stays through a reload, a visit to another household and a copy" {
+  tab = open_tab("/")
+  tab.type(field, "474")
+  tab.reload()
+  tab.type("Household", "Example: two ACs")
+  expect tab.value(field) == ""
+  tab.type("Household", "Example: one AC")
+  expect tab.value(field) == "474"
+  tab.click("More for this household")
+  tab.click("Make a copy")
+  tab.click("Save")
+  expect tab.value(field) == "474" and tab.has_text(css(".verdict"), "leave out 45 units")
+}
+
+test "entering a reading is one step to undo, and the field follows Undo and Redo" {
+  tab = open_tab("/")
+  for typed in ["4", "47", "474", "4740", "474"] { tab.type(field, typed) }
+  tab.press("enter")
+  enter(tab, "500")
+  tab.click("Add them as “Everything else”")
+  for expected in ["500", "474", ""] {
+    tab.click("Undo")
+    expect tab.value(field) == expected and is_offering(tab) == (expected != "")
+  }
+
+  expect tab.is_disabled("Undo")
+  tab.click("Redo")
+  expect tab.value(field) == "474" and is_offering(tab)
+}
+
+test "emptying the field closes a reading, and so does a new one that isn't above the list" {
+  tab = open_tab("/")
+  enter(tab, "474")
+  enter(tab, each("", " ", "429", "0"))
+  expect not is_offering(tab) and saved_reading() == ""
+  tab.click("Undo")
+  expect tab.value(field) == "474" and saved_reading() == "474"
+}
+
+test "a reading that was never above the list saves nothing, and can be compared with a cut" {
+  tab = open_tab("/")
+  enter(tab, "400")
+  expect tab.stored(:local, "workbook") is none and tab.is_disabled("Undo")
+  tab.click("Use the hours for 400 units")
+  expect tab.has_text(
+    css(".verdict"),
+    "have changed since it was checked, and come to 7 units less.",
+  )
+}
+
+test "text that isn't a reading leaves the one that was there, whatever it began with" {
+  tab = open_tab("/")
+  earlier = each("", "474")
+  enter(tab, earlier)
+  for typed in ["6", "60", "600", "6001"] { tab.type(field, typed) }
+  expect tab.value(field) == "6001" and saved_reading() == earlier
+}
+
+test "the field follows another tab" {
+  (tab, other) = (open_tab("/"), open_tab("/"))
+  for typed in ["474", "500", ""] {
+    enter(other, typed)
+    expect tab.value(field) == typed
+  }
 }

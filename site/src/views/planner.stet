@@ -146,8 +146,8 @@ view Dial(machines: Machines) {
       aria-valuetext="{words.duration(@now)} a day"
       value={@now}
       on.input={desk.slide_hours(machines, value)}
-      on.pointerdown={desk.end_slide()}
-      on.blur={desk.end_slide()}
+      on.pointerdown={desk.end_run()}
+      on.blur={desk.end_run()}
     />
     <div class="scale" aria-hidden="true">
       for hour in 0..=24 by 4 { <span>"{hour} h"</span> }
