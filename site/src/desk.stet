@@ -25,6 +25,10 @@ var history = undo.History<Snapshot>.new(100)
 // which would otherwise push every earlier step out of the history.
 var running: Run? = none
 
+// The open reading, while a drag that hasn't been let go has the list at or above it. That can't be
+// saved, so it's held here, and saved again if the drag comes back below it.
+var passed_reading: Reading? = none
+
 // Undo would erase what another tab has saved, so that ends the history.
 live store = storage.slot("workbook", workbook.example(), on.outside_change: forget_history())
 
@@ -33,7 +37,7 @@ live open_id = storage.slot("open-household", 1, area: :tab)
 
 pub live households = @store.value.households
 pub live tariff = @store.value.tariff
-pub live home = @store.value.household(@open_id.value)
+pub live home = @store.value.household(@open_id.value).or_reading(@passed_reading)
 pub live statement = Statement(@tariff, @home)
 pub live bill = @statement.bill
 pub live is_unreadable = @store.is_unreadable
@@ -51,7 +55,7 @@ fn snapshot() -> Snapshot { Snapshot { book: @store.value, open_id: @home.id } }
 
 fn begin_step() {
   @history.record(snapshot())
-  @running = none
+  end_run()
 }
 
 fn forget_history() {
@@ -69,7 +73,7 @@ fn restore(state: Snapshot) {
   })
 
   if is_restored { open_household(state.book.id_to_show(seen, state.open_id)) }
-  @running = none
+  end_run()
 }
 
 pub fn undo_step() {
@@ -94,11 +98,9 @@ fn change_home<E>(change: pure fn(Household) -> Household fails E) fails E {
   save_home(change)
 }
 
-fn change_in_run(run: Run, change: pure fn(Household) -> Household) {
-  if change(@home) == @home { return }
+fn continue_run(run: Run) {
   if @running != some(run) { begin_step() }
   @running = run
-  save_home(change)
 }
 
 // Like `edit_appliance`, this fails if the form didn't show what's saved, and the form stays open.
@@ -110,7 +112,7 @@ pub fn set_tariff(form: calls.Edit<TariffEntry>) {
 
 pub fn open_household(id: Int) {
   @open_id.set(id)
-  @running = none
+  end_run()
 }
 
 pub fn add_household(name: Name) {
@@ -142,15 +144,31 @@ pub fn set_hours(machines: Machines, hours: Hours) {
 }
 
 pub fn slide_hours(machines: Machines, hours: Hours) {
-  change_in_run(:hours(machines), it => with_hours(it, machines, hours))
+  if with_hours(@home, machines, hours) == @home { return }
+  (id, passed) = (@home.id, @passed_reading)
+  continue_run(:hours(machines))
+  @passed_reading = @store.change(book => {
+    slid = with_hours((try book.find(id)).or_reading(passed), machines, hours)
+    book.put_household(slid)
+    if slid.has_reached_reading() { slid.reading } else { none }
+  })
 }
 
+// The hours are where they'll stay, so a reading that they've passed is closed. A run of keys
+// finishes an edit at each press, though it's all one step.
+pub fn finish_slide() { @passed_reading = none }
+
 pub fn type_reading(reading: Reading?) {
-  change_in_run(:reading, it => it.with_reading(reading).settled())
+  if @home.with_reading(reading).settled() == @home { return }
+  continue_run(:reading)
+  save_home(it => it.with_reading(reading))
 }
 
 // A control calls this as the focus leaves it, and as a new drag begins.
-pub fn end_run() { @running = none }
+pub fn end_run() {
+  finish_slide()
+  @running = none
+}
 
 pub fn switch_appliance(id: Int, is_on: Bool) {
   change_home(it => it.with_changed(Appliance { ..it.find(id) else return it, is_on }))

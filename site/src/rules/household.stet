@@ -71,6 +71,11 @@ pub fn Household.with_reading(self, reading: Reading?) -> Household {
   Household { ..self, reading }
 }
 
+// Gives the home this reading, unless it has one already.
+pub fn Household.or_reading(self, reading: Reading?) -> Household {
+  if @reading is none { @with_reading(reading) } else { self }
+}
+
 pub fn Appliance.trimmed(self) -> Appliance { Appliance { ..self, name: @name.trim() } }
 
 pub fn Appliance.energy(self, days: Days) -> Energy {

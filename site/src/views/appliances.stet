@@ -83,7 +83,10 @@ view ApplianceRow(appliance: Appliance, on.open) {
       aria-valuetext="{words.duration(appliance.hours)} a day"
       value={appliance.hours}
       on.input={desk.slide_hours(:only(appliance.id), value)}
+      on.change={desk.finish_slide()}
       on.pointerdown={desk.end_run()}
+      on.pointerup={desk.finish_slide()}
+      on.pointercancel={desk.finish_slide()}
       on.blur={desk.end_run()}
     />
     <span class="print-only daily">
@@ -98,7 +101,10 @@ view ApplianceRow(appliance: Appliance, on.open) {
         inputmode="decimal"
         aria-label="Hours a day of {appliance.name}"
         value={appliance.hours}
-        on.change={desk.slide_hours(:only(appliance.id), value)}
+        on.change={
+          desk.slide_hours(:only(appliance.id), value)
+          desk.finish_slide()
+        }
         on.blur={desk.end_run()}
       />
       "h"

@@ -198,3 +198,59 @@ test "the field follows another tab" {
     expect tab.value(field) == typed
   }
 }
+
+// The thumb is a rem wide, and its middle stops half of that short of each end.
+fn move_thumb(tab: BrowserTab, slider: Str, hours: F64) {
+  track = tab.bounding_box(slider)
+  tab.point_at(slider, 8.0 + (track.width - 16.0) * hours / 24.0, track.height / 2.0)
+}
+
+test "a drag closes a reading only if it ends at or above it" {
+  slider = each("Slide the hours of Air conditioner", "Hours of cooling")
+  tab = open_tab("/")
+  enter(tab, "474")
+  tab.type(slider, "8")
+  expect tab.has_text(css(".verdict"), "leave out 9 units")
+
+  move_thumb(tab, slider, 8.0)
+  tab.pointer_down()
+  move_thumb(tab, slider, 12.0)
+  expect tab.value(slider) == "12"
+  move_thumb(tab, slider, 8.0)
+  tab.pointer_up()
+  expect tab.has_text(css(".verdict"), "leave out 9 units") and saved_reading() == "474"
+
+  tab.pointer_down()
+  move_thumb(tab, slider, 12.0)
+  tab.pointer_up()
+  tab.press_in(slider, "home")
+  expect not is_offering(tab) and saved_reading() == ""
+}
+
+test "hours that are entered close a reading, though the focus stays in their control" {
+  control = each("Slide the hours of Air conditioner", "Hours a day of Air conditioner")
+  tab = open_tab("/")
+  enter(tab, "474")
+  for hours in ["8", "8.25", "7"] {
+    tab.type(control, hours)
+    tab.press("enter")
+    expect is_offering(tab) == (hours == "8")
+  }
+
+  tab.click("Undo")
+  expect tab.has_text(css(".verdict"), "leave out 45 units")
+}
+
+test "another tab's save in the middle of a drag doesn't close the reading" {
+  tab = open_tab("/")
+  enter(tab, "474")
+  move_thumb(tab, "Hours of cooling", 7.0)
+  tab.pointer_down()
+  move_thumb(tab, "Hours of cooling", 12.0)
+  saved = tab.stored(:local, "workbook") else panic("nothing was saved")
+  tab.store(:local, "workbook", saved.replace("Example: two ACs", "Flat 8"))
+  move_thumb(tab, "Hours of cooling", 8.0)
+  tab.pointer_up()
+  expect (tab.stored(:local, "workbook") else "").contains("Flat 8")
+  expect tab.has_text(css(".verdict"), "leave out 9 units") and saved_reading() == "474"
+}

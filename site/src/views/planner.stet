@@ -146,7 +146,10 @@ view Dial(machines: Machines) {
       aria-valuetext="{words.duration(@now)} a day"
       value={@now}
       on.input={desk.slide_hours(machines, value)}
+      on.change={desk.finish_slide()}
       on.pointerdown={desk.end_run()}
+      on.pointerup={desk.finish_slide()}
+      on.pointercancel={desk.finish_slide()}
       on.blur={desk.end_run()}
     />
     <div class="scale" aria-hidden="true">
