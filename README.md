@@ -23,6 +23,7 @@ With Node 22.15 or later:
 ## A reading from the meter
 
 - A reading above the list's units is *open*. It's saved with its household as it's typed, and stays through a reload, a copy or a visit to another household. Entering it is one step to undo, and a new one replaces it.
+- While it's open, no hours are suggested. The top figure and the cooling section say how many units are left out, on the handout too. The bars over the cooling's slider go as well, since their colors would give the hours away.
 - It closes when the missing units are added, when the field is emptied, or when a finished edit leaves the list at or above it. A drag is finished when it's let go, so one that passes the reading and ends below doesn't close it. Each press of an arrow key is a finished edit, and so is a drag that a reload cuts short.
 - A reading that's closed, or was never above the list, isn't saved. It stays in the field to compare with, but later cuts don't reopen it, and aren't offered as missing units.
 - Text that isn't a reading leaves the open one as it was.

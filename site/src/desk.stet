@@ -7,7 +7,7 @@ import storage
 import extra/undo
 import ./rules/cooling { Machines, with_hours }
 import ./rules/household { Appliance, Days, Hours, Household, Name, Reading }
-import ./rules/meter { missing_load }
+import ./rules/meter { missing_load, units_left_out }
 import ./rules/sharing { Statement }
 import ./rules/tariff_entry { TariffEntry }
 import ./rules/workbook { Workbook }
@@ -40,6 +40,7 @@ pub live tariff = @store.value.tariff
 pub live home = @store.value.household(@open_id.value).or_reading(@passed_reading)
 pub live statement = Statement(@tariff, @home)
 pub live bill = @statement.bill
+pub live left_out = units_left_out(@home)
 pub live is_unreadable = @store.is_unreadable
 pub live can_undo = @history.can_undo()
 pub live can_redo = @history.can_redo()

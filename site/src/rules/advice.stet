@@ -118,23 +118,27 @@ pub fn limits(tariff: Tariff, units: Units) -> List<Limit> {
   found
 }
 
-pub fn advise(tariff: Tariff, home: Household, machines: Machines, limit: Limit) -> Advice {
+// There's no advice while a reading is open.
+pub fn advise(tariff: Tariff, home: Household, machines: Machines, limit: Limit) -> Advice? {
   claim never panics
   claim terminates
-  claim result.limit == limit
-  claim is_most_hours(home, machines, limit.units, result.suggestion?.hours)
+  claim (result is none) == (home.reading is not none)
+  claim if result is some(advice) {
+    advice.limit == limit and is_most_hours(home, machines, limit.units, advice.suggestion?.hours)
+  }
 
   // A home that takes the suggestion is within the limit, and gets the bill that it was shown.
-  claim if result.suggestion is some(taken) {
+  claim if result?.suggestion is some(taken) {
     units_used(with_hours(home, machines, taken.hours)) <= limit.units
       and taken.bill == tariff.bill(with_hours(home, machines, taken.hours).units())
   }
 
   // What it's said to save or add is the difference between two whole bills.
-  claim if result.suggestion is some(taken) {
+  claim if result?.suggestion is some(taken) {
     taken.change == total_due(tariff, taken.bill.units) - total_due(tariff, units_used(home))
   }
 
+  if home.reading is not none { return none }
   hours = most_hours(home, machines, limit.units) else return Advice { limit, suggestion: none }
   bill = tariff.bill(units_at(home, machines, hours))
   change = bill.total() - tariff.bill(home.units()).total()

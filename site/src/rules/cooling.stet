@@ -80,6 +80,8 @@ pub fn units_at(home: Household, machines: Machines, hours: Hours) -> Units {
 // The longest time that keeps the home within the limit, or none if the rest of the home is over it
 // already.
 pub fn most_hours(home: Household, machines: Machines, limit: Units) -> Hours? {
+  // Hours that are worked out from too short a list would be too many for the real home.
+  proved require home.reading is none
   claim is_most_hours(home, machines, limit, result)
 
   prove every shorter: Int {

@@ -13,7 +13,7 @@ import ./bounds
 // There are no hours if the home would be over the cutoff with no cooling at all.
 pub data Target { cutoff: Units, hours: Hours? }
 
-// There's no target under a tariff whose bill never jumps.
+// There's no target under a tariff whose bill never jumps, or while a reading is open.
 pub data Headline { machine_count: Int, share: Paise, saving: Paise, target: Target? }
 
 // The statement is passed in since it's slow to make, and the page has it already.
@@ -59,6 +59,7 @@ fn saving_with_no_cooling(tariff: Tariff, home: Household) -> Paise {
 
 // The target is the next jump. A home that has none ahead is shown the way back under the last.
 spec fn is_right_target(tariff: Tariff, home: Household, answer: Target?) -> Bool {
+  if home.reading is not none { return answer is none }
   target = answer else return every at: Int { not jumps_after(tariff, at) }
   units = units_used(home)
   is_right_cutoff = if is_next_jump(tariff, units, none) {
@@ -80,6 +81,7 @@ fn target_for(tariff: Tariff, home: Household) -> Target? {
     }
   }
 
+  if home.reading is not none { return none }
   units = home.units()
   cutoff = next_jump(tariff, units) else try passed_jump(tariff, units)
   Target { cutoff, hours: most_hours(home, :all_cooling, cutoff) }

@@ -2,6 +2,20 @@
 // be too many for the real home.
 import ./household { Appliance, Household, Name, energy_per_unit }
 import ./household_spec { energy_used, total_used, units_for, units_used }
+import ./tariff { Units }
+
+// How many units of an open reading the list leaves out. It's 0 while a drag has passed the
+// reading.
+pub fn units_left_out(home: Household) -> Units? {
+  claim never panics
+  claim terminates
+  claim (result is none) == (home.reading is none)
+  claim if home.reading is some(open) and result is some(units) {
+    units == max(open - units_used(home), 0)
+  }
+
+  home.reading.map(open => max(open - home.units(), 0))
+}
 
 // A steady load that makes up the units of an open reading which the appliances don't explain.
 pub fn missing_load(home: Household, take name: Name) -> Appliance? {

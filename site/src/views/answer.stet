@@ -2,16 +2,26 @@
 import ../desk
 import ../rules/headline { headline_for }
 import ../words
+import ./meter_check { MeterLink }
 
 pub view Answer() {
   live figures = headline_for(desk.tariff, desk.home, desk.statement)
 
-  shown = @figures else return
+  if @figures is none and desk.left_out is none { return }
 
   <dl class="answer">
-    <div><dt>"Cooling's fair share"</dt><dd>{words.rupees(shown.share)}</dd></div>
-    <div><dt>"Saved with no cooling"</dt><dd>{words.rupees(shown.saving)}</dd></div>
-    if shown.target is some(target) {
+    if @figures is some(shown) {
+      <div><dt>"Cooling's fair share"</dt><dd>{words.rupees(shown.share)}</dd></div>
+      <div><dt>"Saved with no cooling"</dt><dd>{words.rupees(shown.saving)}</dd></div>
+    }
+    if desk.left_out is some(units) {
+      <div>
+        <dt>"No hours yet"</dt>
+        <dd>{words.units(units)} " " <small>"left out of the list"</small></dd>
+        <dd class="notes"><MeterLink/></dd>
+      </div>
+    }
+    if @figures is some(shown) and shown.target is some(target) {
       <div>
         <dt>"To be within {words.units(target.cutoff)}"</dt>
         <dd>

@@ -47,6 +47,7 @@ pub view MeterCheck() {
     <label>
       "Units on the printed bill"
       <input
+        id="reading"
         inputmode="numeric"
         value={edit @typed}
         on.input={save()}
@@ -60,6 +61,19 @@ pub view MeterCheck() {
       <p class="danger" role="alert">"Enter whole units, up to {words.grouped(max_reading)}."</p>
     }
   </section>
+}
+
+// Stands in for the hours while a reading is open.
+pub view MeterLink() {
+  <button
+    class="link screen-only"
+    on.click={
+      Window.scroll_into_view("meter")
+      Window.focus("reading")
+    }
+  >
+    "Go to the meter check"
+  </button>
 }
 
 view Verdict(reading: Reading) {

@@ -216,10 +216,13 @@ test "a drag closes a reading only if it ends at or above it" {
   tab.pointer_down()
   move_thumb(tab, slider, 12.0)
   expect tab.value(slider) == "12"
+  expect_no_hours(tab, "0 units")
   move_thumb(tab, slider, 8.0)
   tab.pointer_up()
   expect tab.has_text(css(".verdict"), "leave out 9 units") and saved_reading() == "474"
+  expect_no_hours(tab, "9 units")
 
+  move_thumb(tab, slider, 8.0)
   tab.pointer_down()
   move_thumb(tab, slider, 12.0)
   tab.pointer_up()
@@ -235,6 +238,7 @@ test "hours that are entered close a reading, though the focus stays in their co
     tab.type(control, hours)
     tab.press("enter")
     expect is_offering(tab) == (hours == "8")
+    if hours == "8" { expect_no_hours(tab, "9 units") } else { expect card_hours(tab)[1] == "6 h" }
   }
 
   tab.click("Undo")
@@ -253,4 +257,62 @@ test "another tab's save in the middle of a drag doesn't close the reading" {
   tab.pointer_up()
   expect (tab.stored(:local, "workbook") else "").contains("Flat 8")
   expect tab.has_text(css(".verdict"), "leave out 9 units") and saved_reading() == "474"
+}
+
+fn expect_no_hours(tab: BrowserTab, left_out: Str) {
+  expect tab.texts(css(".answer dt")).last() == "No hours yet"
+  expect tab.has_text(css(".answer"), "{left_out} left out of the list")
+  expect tab.texts(css("#cooling .left-out b")) == ["The list leaves out {left_out}"]
+  expect not tab.has_text(css(".answer"), "a day") and tab.count(css(".choice, .bars")) == 0
+}
+
+fn card_hours(tab: BrowserTab) -> List<Text> { tab.texts(css(".choice .hours strong")) }
+
+test "no hours are suggested until the units that are left out have been added" {
+  tab = open_tab("/")
+  figures = css(".total, .share .figure, .saving .figure, .reckoning dd")
+  before = tab.texts(figures)
+  enter(tab, "474")
+  expect_no_hours(tab, "45 units")
+  expect tab.texts(figures) == before and before[0] == "₹2,345.05 for 429 units"
+  expect tab.texts(css(".answer dd"))[..2] == ["₹1,097.52", "₹2,345.05"]
+  tab.reload()
+  expect_no_hours(tab, "45 units")
+  tab.type("Household", "Example: two ACs")
+  expect card_hours(tab) == ["15 min", "2 h 45 min", "7 h 45 min"]
+  tab.type("Household", "Example: one AC")
+  tab.click("More for this household")
+  tab.click("Make a copy")
+  tab.click("Save")
+  expect_no_hours(tab, "45 units")
+
+  tab.click("Add them as “Everything else”")
+  expect card_hours(tab)[..2] == ["Out of reach", "4 h 45 min"]
+  tab.click("Use the hours for 400 units")
+  expect tab.texts(css(".total")) == ["₹1,259.05 for 393 units"]
+  expect card_hours(tab) == ["Out of reach", "4 h 45 min"] and not is_offering(tab)
+  for _ in 0..2 { tab.click("Undo") }
+  expect_no_hours(tab, "45 units")
+}
+
+test "the handout says what's left out, and only the screen leads to the meter check" {
+  tab = open_tab("/")
+  tab.resize(390, 700)
+  enter(tab, "474")
+  for place in [".answer button", "#cooling .left-out button"] {
+    tab.click(css(place))
+    expect tab.is_focused(field) and 0.0 < tab.bounding_box(field).y < 680.0
+  }
+
+  tab.set_printing(true)
+  expect_no_hours(tab, "45 units")
+  expect not tab.has_text(css("main"), "Go to the meter check")
+}
+
+test "what's left out is said for a home with no cooling too" {
+  tab = open_tab("/")
+  tab.click("New household")
+  tab.click("Save")
+  enter(tab, "1")
+  expect_no_hours(tab, "1 unit")
 }

@@ -5,6 +5,7 @@ import ../rules/cooling { Machines, average_hours, in_hours, quarters_a_day, uni
 import ../rules/curve { tone_at }
 import ../rules/household { Appliance }
 import ../words
+import ./meter_check { MeterLink }
 
 pub view Planner() {
   var picked = Machines.all_cooling
@@ -15,6 +16,15 @@ pub view Planner() {
 
   <section class="card cooling" id="cooling" aria-labelledby="cooling-title">
     <h2 id="cooling-title">"How many hours of cooling?"</h2>
+    if desk.left_out is some(units) {
+      <p class="alert warning left-out">
+        <span>
+          <b>"The list leaves out {words.units(units)}"</b>
+          " that the printed bill shows, so no hours are suggested until that's put right. "
+          <MeterLink/>
+        </span>
+      </p>
+    }
     if @coolers.is_empty() {
       <p class="note">
         "Add an air conditioner or a cooler, and this will show how long it can run."
@@ -23,15 +33,18 @@ pub view Planner() {
       if @coolers.size > 1 {
         <Picker coolers={@coolers} chosen={@machines} on.pick={@picked = value}/>
       }
-      <p class="subject">{subject(@coolers.filter(it => @machines.include(it)))}</p>
-      if @watched.is_empty() {
-        <p class="note">"There's no jump or price step ahead."</p>
-      }
-      <ul>
-        for at, limit in @watched key at {
-          <Choice advice={advise(desk.tariff, desk.home, @machines, limit)} machines={@machines}/>
+      if desk.left_out is none {
+        <p class="subject">{subject(@coolers.filter(it => @machines.include(it)))}</p>
+        if @watched.is_empty() {
+          <p class="note">"There's no jump or price step ahead."</p>
         }
-      </ul>
+        <ul>
+          for at, limit in @watched key at {
+            advice = advise(desk.tariff, desk.home, @machines, limit) else continue
+            <Choice advice={advice} machines={@machines}/>
+          }
+        </ul>
+      }
       <Dial machines={@machines}/>
     }
   </section>
@@ -123,20 +136,29 @@ view Dial(machines: Machines) {
 
   <div class="dial screen-only">
     <p>
-      <span class="note">"The bill at every setting. Slide to try one."</span>
+      <span class="note">
+        if desk.left_out is none {
+          "The bill at every setting. Slide to try one."
+        } else {
+          "Slide to set the hours that it really runs."
+        }
+      </span>
       <b class="now">
         "Now {words.duration(@now)} a day" if not @is_even { " on average" }
       </b>
     </p>
-    <div class="bars" aria-hidden="true">
-      for at, bill in @bills key at {
-        <i
-          data-tone={tone_at(desk.tariff, bill.units).name}
-          class.beyond={in_hours(at) > @now}
-          style.height="{100.0 * F64(bill.total()) / F64(@tallest)}%"
-        ></i>
-      }
-    </div>
+    // The bars change color at the hours that would be suggested.
+    if desk.left_out is none {
+      <div class="bars" aria-hidden="true">
+        for at, bill in @bills key at {
+          <i
+            data-tone={tone_at(desk.tariff, bill.units).name}
+            class.beyond={in_hours(at) > @now}
+            style.height="{100.0 * F64(bill.total()) / F64(@tallest)}%"
+          ></i>
+        }
+      </div>
+    }
     <input
       type="range"
       min="0"
