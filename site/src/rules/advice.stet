@@ -1,7 +1,7 @@
 // The limits that a home should watch, and the hours of cooling that keep it within each.
 import ./advice_spec { is_named_rightly, is_next_jump, is_passed_jump, jumps_after }
-import ./cooling { Machines, most_hours, units_at, with_hours }
-import ./cooling_spec { is_most_hours }
+import ./cooling { LongMonth, Machines, in_long_month, most_hours, units_at, with_hours }
+import ./cooling_spec { is_most_hours, is_right_for_31_days }
 import ./household { Hours, Household }
 import ./household_spec { units_used }
 import ./tariff { Bill, Boundary, Paise, Tariff, Units, max_units }
@@ -15,7 +15,7 @@ pub data Limit { units: Units, kind: Kind }
 pub data Suggestion { hours: Hours, bill: Bill, change: Paise }
 
 // There's no suggestion if the home would be over the limit with no cooling at all.
-pub data Advice { limit: Limit, suggestion: Suggestion? }
+pub data Advice { limit: Limit, suggestion: Suggestion?, long_month: LongMonth }
 
 // The cutoffs at which the bill jumps. It needn't, since two bands may take off the same sum.
 fn jump_cutoffs(tariff: Tariff) -> List<Units> {
@@ -124,7 +124,15 @@ pub fn advise(tariff: Tariff, home: Household, machines: Machines, limit: Limit)
   claim terminates
   claim (result is none) == (home.reading is not none)
   claim if result is some(advice) {
-    advice.limit == limit and is_most_hours(home, machines, limit.units, advice.suggestion?.hours)
+    advice.limit == limit
+      and is_most_hours(home, machines, limit.units, advice.suggestion?.hours)
+      and is_right_for_31_days(
+        home,
+        machines,
+        limit.units,
+        advice.suggestion?.hours,
+        advice.long_month,
+      )
   }
 
   // A home that takes the suggestion is within the limit, and gets the bill that it was shown.
@@ -139,8 +147,10 @@ pub fn advise(tariff: Tariff, home: Household, machines: Machines, limit: Limit)
   }
 
   if home.reading is not none { return none }
-  hours = most_hours(home, machines, limit.units) else return Advice { limit, suggestion: none }
+  most = most_hours(home, machines, limit.units)
+  long_month = in_long_month(home, machines, limit.units, most)
+  hours = most else return Advice { limit, suggestion: none, long_month }
   bill = tariff.bill(units_at(home, machines, hours))
   change = bill.total() - tariff.bill(home.units()).total()
-  Advice { limit, suggestion: Suggestion { hours, bill, change } }
+  Advice { limit, suggestion: Suggestion { hours, bill, change }, long_month }
 }

@@ -1,5 +1,5 @@
 // How many hours a day the cooling can run before the home goes over a limit.
-import ./cooling_spec { is_most_hours, is_planned, units_if_run }
+import ./cooling_spec { is_most_hours, is_planned, is_right_for_31_days, units_if_run }
 import ./household { Appliance, Hours, Household, metered }
 import ./household_spec { energy_used, units_used }
 import ./tariff { Units }
@@ -104,6 +104,21 @@ pub fn most_hours(home: Household, machines: Machines, limit: Units) -> Hours? {
   }
 
   none
+}
+
+// What a 31-day month allows, beside the hours for the household's own month.
+pub type LongMonth = same | fewer(Hours) | out_of_reach
+
+pub fn in_long_month(home: Household, machines: Machines, limit: Units, own: Hours?) -> LongMonth {
+  proved require home.reading is none and is_most_hours(home, machines, limit, own)
+  claim is_right_for_31_days(home, machines, limit, own, result)
+
+  hours = most_hours(home.with_days(31), machines, limit)
+  if hours == own { return :same }
+  fewer = hours else return :out_of_reach
+  proof cooling_spec.more_days_use_more(home, machines, 0)
+  proof cooling_spec.more_days_use_more(home, machines, fewer.units)
+  :fewer(fewer)
 }
 
 // The one setting at which these machines would use what they do now, or just under it.

@@ -38,3 +38,18 @@ test "an average is weighted by watts" {
   expect average_hours(home(), :all_cooling) == 4.18  // 9,200 / 2,200.
   expect average_hours(home().without(0), :only(1)) == 0
 }
+
+fn for_31_days(given: Household, limit: Units) -> LongMonth {
+  if given.reading is not none { panic("a reading is open") }
+  in_long_month(given, :only(1), limit, most_hours(given, :only(1), limit))
+}
+
+// In 31 days the rest of the home uses 136.4 units, and each daily hour adds 37.2.
+test "a 31-day month is only mentioned where it allows less" {
+  expect for_31_days(home(), 400) == :fewer(7)
+  expect for_31_days(home().with_days(28), 400) == :fewer(7)
+  expect for_31_days(home(), 141) == :fewer(0)
+  expect for_31_days(home(), 136) == :out_of_reach
+  for limit in [131, 137, 2000] { expect for_31_days(home(), limit) == :same }
+  expect for_31_days(home().with_days(31), 400) == :same
+}

@@ -1,5 +1,5 @@
 // What a plan for the cooling means, said apart from the code that finds one. None of this runs.
-import ./cooling { Machines }
+import ./cooling { LongMonth, Machines }
 import ./household { Appliance, Hours, Household }
 import ./household_spec { energy_if_run, energy_used, units_for }
 
@@ -30,7 +30,30 @@ pub spec fn is_most_hours(home: Household, machines: Machines, limit: Int, answe
     and (every time in most.units + 25..=24_00 { units_if_run(home, machines, time) > limit })
 }
 
+// Whichever hours a resident is left with for a 31-day month are right for one, even when nothing
+// is added to those for their own month. Nothing is added unless it's less.
+pub spec fn is_right_for_31_days(
+  home: Household,
+  machines: Machines,
+  limit: Int,
+  own: Hours?,
+  answer: LongMonth,
+) -> Bool {
+  july = home.with_days(31)
+  match answer {
+    :same => is_most_hours(july, machines, limit, own)
+    :fewer(hours) =>
+      is_most_hours(july, machines, limit, hours) and own is some(more) and hours < more
+    :out_of_reach => is_most_hours(july, machines, limit, none) and own is not none
+  }
+}
+
 pub proof fn longer_uses_more(home: Household, machines: Machines, shorter: Int, longer: Int) {
   require shorter <= longer
   claim units_if_run(home, machines, shorter) <= units_if_run(home, machines, longer)
+}
+
+pub proof fn more_days_use_more(home: Household, machines: Machines, time: Int) {
+  require time >= 0
+  claim units_if_run(home, machines, time) <= units_if_run(home.with_days(31), machines, time)
 }

@@ -1,8 +1,8 @@
 // The three figures at the top of the page, which are for all of a home's cooling together.
 import ./advice { next_jump, passed_jump }
 import ./advice_spec { is_next_jump, is_passed_jump, jumps_after }
-import ./cooling { most_hours, units_at }
-import ./cooling_spec { is_most_hours, units_if_run }
+import ./cooling { LongMonth, in_long_month, most_hours, units_at }
+import ./cooling_spec { is_most_hours, is_right_for_31_days, units_if_run }
 import ./household { Hours, Household }
 import ./household_spec { energy_used, units_for, units_used }
 import ./sharing { Statement }
@@ -11,7 +11,7 @@ import ./tariff_spec { total_due }
 import ./bounds
 
 // There are no hours if the home would be over the cutoff with no cooling at all.
-pub data Target { cutoff: Units, hours: Hours? }
+pub data Target { cutoff: Units, hours: Hours?, long_month: LongMonth }
 
 // There's no target under a tariff whose bill never jumps, or while a reading is open.
 pub data Headline { machine_count: Int, share: Paise, saving: Paise, target: Target? }
@@ -68,7 +68,9 @@ spec fn is_right_target(tariff: Tariff, home: Household, answer: Target?) -> Boo
     is_next_jump(tariff, units, target.cutoff)
   }
 
-  is_right_cutoff and is_most_hours(home, :all_cooling, target.cutoff, target.hours)
+  is_right_cutoff
+    and is_most_hours(home, :all_cooling, target.cutoff, target.hours)
+    and is_right_for_31_days(home, :all_cooling, target.cutoff, target.hours, target.long_month)
 }
 
 fn target_for(tariff: Tariff, home: Household) -> Target? {
@@ -84,5 +86,6 @@ fn target_for(tariff: Tariff, home: Household) -> Target? {
   if home.reading is not none { return none }
   units = home.units()
   cutoff = next_jump(tariff, units) else try passed_jump(tariff, units)
-  Target { cutoff, hours: most_hours(home, :all_cooling, cutoff) }
+  hours = most_hours(home, :all_cooling, cutoff)
+  Target { cutoff, hours, long_month: in_long_month(home, :all_cooling, cutoff, hours) }
 }

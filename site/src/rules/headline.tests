@@ -15,12 +15,15 @@ fn shown(tariff: Tariff, given: Household) -> Headline {
 
 test "a home that's exactly on a cutoff is told how to stay within that one" {
   expect home(2.13).units() == 200
-  expect shown(delhi(), home(2.13)).target == Target { cutoff: 200, hours: some(2) }
-  expect shown(delhi(), home(2.14)).target == Target { cutoff: 400, hours: some(5.25) }
+  expect shown(delhi(), home(2.13)).target
+    == Target { cutoff: 200, hours: some(2), long_month: :same }
+  expect shown(delhi(), home(2.14)).target
+    == Target { cutoff: 400, hours: some(5.25), long_month: :same }
 }
 
 test "a home that's past every cutoff is shown the way back under the last" {
-  expect shown(delhi(), home(24)).target == Target { cutoff: 400, hours: some(5.25) }
+  expect shown(delhi(), home(24)).target
+    == Target { cutoff: 400, hours: some(5.25), long_month: :same }
 }
 
 test "cooling that's switched off costs and saves nothing, but is still planned" {
@@ -28,7 +31,7 @@ test "cooling that's switched off costs and saves nothing, but is still planned"
     machine_count: 2,
     share: 0,
     saving: 0,
-    target: Target { cutoff: 200, hours: some(2) },
+    target: Target { cutoff: 200, hours: some(2), long_month: :same },
   }
 }
 

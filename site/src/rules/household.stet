@@ -65,7 +65,11 @@ pub fn Household.with_id(self, id: Int) -> Household { Household { ..self, id } 
 
 pub fn Household.with_name(self, take name: Name) -> Household { Household { ..self, name } }
 
-pub fn Household.with_days(self, days: Days) -> Household { Household { ..self, days } }
+pub fn Household.with_days(self, days: Days) -> Household {
+  claim result.days == days and result.appliances == @appliances
+
+  Household { ..self, days }
+}
 
 pub fn Household.with_reading(self, reading: Reading?) -> Household {
   Household { ..self, reading }
