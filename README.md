@@ -20,6 +20,10 @@ With Node 22.15 or later:
     stet prove          # proves the claims
     stet release        # writes the site to site/dist
 
+## Longer months
+
+The hours, bills and buttons are for the household's own month, whose length is named with them. Where a 31-day month allows fewer hours, the top figure and each card give those too, or say that the limit is then out of reach. Where it allows the same, they add nothing.
+
 ## A reading from the meter
 
 - A reading above the list's units is *open*. It's saved with its household as it's typed, and stays through a reload, a copy or a visit to another household. Entering it is one step to undo, and a new one replaces it.

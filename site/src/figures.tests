@@ -37,6 +37,18 @@ fn cooling_ids(home: Household) -> List<Int> {
   home.appliances.filter(it => it.is_cooling).map(it => it.id)
 }
 
+// What's said of the home's own month, and of a 31-day one if that allows less.
+fn months_for(home: Household, ids: [Int], limit: Int, out_of_reach: Str) -> List<Text> {
+  var lines: List<Text> = ["in a {home.days}-day month"]
+  own = most_minutes(home.appliances, home.days, ids, limit) else return lines
+  match most_minutes(home.appliances, 31, ids, limit) {
+    some(minutes) => if minutes < own { lines.push("{time(minutes)} in a 31-day month") }
+    none => lines.push("{out_of_reach} in a 31-day month")
+  }
+
+  lines
+}
+
 fn check_bill(tab: BrowserTab, given: Tariff, home: Household) {
   units = units_of(home.appliances, home.days)
   expect shown(tab, ".total") == [bill_line(given, units)]
@@ -99,10 +111,11 @@ fn check_headline(tab: BrowserTab, given: Tariff, home: Household, lines: [shari
         some(minutes) => "{time(minutes)} a day{if is_one { "" } else { " each" }}"
         none => "Cut more than cooling"
       })
+      expected.append(months_for(home, ids, cutoff, "Out of reach"))
     }
   }
 
-  expect shown(tab, ".answer dt, .answer dd") == expected
+  expect shown(tab, ".answer :is(dt, dd:not(.notes), p)") == expected
 }
 
 // Each limit that should have a card, with its label.
@@ -131,6 +144,8 @@ fn check_plan(tab: BrowserTab, given: Tariff, home: Household, ids: [Int]) {
     == cards.map(((limit, label)) => "Within {counted(limit)} {label}")
 
   (hours, outcomes) = (shown(tab, ".choice .hours"), shown(tab, ".choice .outcome"))
+  expect shown(tab, ".choice :is(.month, .long-month)")
+    == cards.flat_map(card => months_for(home, ids, card.0, "{counted(card.0)} is out of reach"))
   for at, card in cards {
     minutes = most_minutes(home.appliances, home.days, ids, card.0) else {
       rest = units_of(run_for(home.appliances, ids, 0), home.days)

@@ -1,5 +1,5 @@
 // Money, units and hours as the page writes them.
-import ./rules/household { Energy, Hours, energy_per_unit }
+import ./rules/household { Days, Energy, Hours, energy_per_unit }
 import ./rules/tariff { Band, Paise, Percent }
 
 // Groups digits in the Indian way, as in 12,34,567.
@@ -44,6 +44,8 @@ pub fn duration(hours: Hours) -> Text {
   if minutes == 0 { return "{whole} h" }
   if whole == 0 { "{minutes} min" } else { "{whole} h {minutes} min" }
 }
+
+pub fn in_month(days: Days) -> Text { "in a {days}-day month" }
 
 // Writes a number that has two decimal places without its trailing zeros.
 pub fn trimmed(hundredths: Int) -> Text {

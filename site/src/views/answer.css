@@ -19,3 +19,4 @@ dd { margin: 0; font-size: clamp(1.05rem, 4.2vw, 1.5rem); font-weight: 700; font
 small { color: inherit; font-size: 0.8125rem; font-weight: 400; letter-spacing: 0 }
 .notes { font-size: 0.8125rem; font-weight: 400; letter-spacing: 0 }
 .notes :global(button) { color: inherit; font: inherit; text-decoration: underline }
+.notes p { margin: 0; font-size: inherit }

@@ -33,6 +33,14 @@ pub view Answer() {
             <small>"Cut more than cooling"</small>
           }
         </dd>
+        <dd class="notes">
+          <p class="month">{words.in_month(desk.home.days)}</p>
+          match target.long_month {
+            :same => {}
+            :fewer(hours) => <p class="long-month"><b>{words.duration(hours)}</b> " {words.in_month(31)}"</p>
+            :out_of_reach => <p class="long-month"><b>"Out of reach"</b> " {words.in_month(31)}"</p>
+          }
+        </dd>
       </div>
     }
   </dl>

@@ -14,7 +14,7 @@ ul {
   display: flex;
   flex-direction: column;
   gap: 0.25rem;
-  min-height: 10.5rem;
+  min-height: 14.5rem;
   margin: 0;
   padding: 0.85rem 1rem;
   border: 1px solid color-mix(in srgb, var(--zone) 30%, transparent);
@@ -27,9 +27,11 @@ h3 small { color: var(--muted-foreground); font-weight: 400 }
 .hours { color: var(--muted-foreground) }
 .hours strong { color: var(--foreground); font-size: 1.75rem; letter-spacing: -0.02em }
 .hours .muted { color: inherit; font-size: 1.35rem; line-height: 1.9 }
-.outcome { padding-bottom: 0.35rem }
+.month { margin-top: -0.4rem; color: var(--muted-foreground) }
+.outcome { box-sizing: content-box; min-height: 2lh; padding-bottom: 0.35rem }
 .outcome .change { display: block }
-.choice button { align-self: start; margin-top: auto }
+.choice button { align-self: start; margin-bottom: 0.35rem }
+.long-month { padding-top: 0.5rem; border-top: 1px solid color-mix(in srgb, var(--zone) 30%, transparent) }
 
 .dial { --thumb: 0.5rem; display: grid }
 .dial > p { display: flex; flex-wrap: wrap; gap: 0 1rem; justify-content: space-between }

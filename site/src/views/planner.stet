@@ -92,8 +92,18 @@ view Choice(advice: Advice, machines: Machines) {
       <Suggested suggestion={suggestion} limit={limit} machines={machines}/>
     } else {
       <p class="hours"><strong class="muted">"Out of reach"</strong></p>
+      <p class="month">{words.in_month(desk.home.days)}</p>
       <p class="outcome">
         "The rest of the home uses {words.units(units_at(desk.home, machines, 0))}."
+      </p>
+    }
+    match advice.long_month {
+      :same => {}
+      :fewer(hours) => <p class="long-month">
+        <b>{words.duration(hours)}</b> " {words.in_month(31)}"
+      </p>
+      :out_of_reach => <p class="long-month">
+        "{words.units(limit.units)} is " <b>"out of reach"</b> " {words.in_month(31)}"
       </p>
     }
   </li>
@@ -103,6 +113,7 @@ view Suggested(suggestion: Suggestion, limit: Limit, machines: Machines) {
   live is_taken = with_hours(desk.home, machines, suggestion.hours) == desk.home
 
   <p class="hours"><strong>{words.duration(suggestion.hours)}</strong> " a day"</p>
+  <p class="month">{words.in_month(desk.home.days)}</p>
   <p class="outcome">
     "{words.rupees(suggestion.bill.total())} for {words.units(suggestion.bill.units)}"
     if suggestion.change < 0 {

@@ -1,4 +1,8 @@
-import test_tabs { css, open_tab }
+import json
+import test_tabs { BrowserTab, css, open_tab }
+import ../rules/household { Appliance, Household }
+import ../rules/tariff { delhi }
+import ../rules/workbook { Workbook }
 
 with test_tabs
 
@@ -101,7 +105,8 @@ test "a cutoff that makes no jump isn't given as the next one" {
   tab.click("Save")
   tab.type("Hours of cooling", "0.25")
   expect tab.texts(css(".choice h3")) == ["Within 400 units Next jump"]
-  expect tab.texts(css(".answer div")).last() == "To be within 400 units 6 h a day"
+  expect tab.texts(css(".answer div")).last()
+    == "To be within 400 units 6 h a day in a 30-day month 5 h 45 min in a 31-day month"
   expect tab.texts(css(".standing"))
     == ["The home has 214 units to spare, and then unit 401 alone costs ₹808.45."]
 }
@@ -114,4 +119,65 @@ test "a home that's past the last step isn't told that every hour costs the same
   for row in reverse 1..=2 { tab.click("Remove band {row}") }
   tab.click("Save")
   expect tab.texts(css("#cooling > .note")) == ["There's no jump or price step ahead."]
+}
+
+// Each card's hours, with its months.
+fn months(tab: BrowserTab) -> List<Text> {
+  List.filled_by(tab.count(css(".choice")), at => {
+    tab.texts(css(".choice:nth-child({at + 1}) :is(strong, .month, .long-month)")).join(" | ")
+  })
+}
+
+test "each card gives the hours for 31 days too, on paper as well, and its button keeps to 30" {
+  tab = open_tab("/")
+  for is_printing in [true, false] {
+    tab.set_printing(is_printing)
+    expect months(tab) == [
+      "30 min | in a 30-day month | 15 min in a 31-day month",
+      "6 h | in a 30-day month | 5 h 45 min in a 31-day month",
+      "17 h 15 min | in a 30-day month | 16 h 30 min in a 31-day month",
+    ]
+    expect tab.has_text(css(".answer"), "5 h 45 min in a 31-day month")
+  }
+
+  tab.click("Use the hours for 400 units")
+  expect tab.value("Hours a day of Air conditioner") == "6.00"
+  tab.type("Days in the month", "31")
+  expect tab.texts(css(".total")) == ["₹2,150.70 for 406 units"]
+  expect months(tab) == [
+    "15 min | in a 31-day month",
+    "5 h 45 min | in a 31-day month",
+    "16 h 30 min | in a 31-day month",
+  ]
+}
+
+test "the hours for 31 days are for the machines that are picked, and only where they're fewer" {
+  tab = open_tab("/")
+  tab.type("Household", "Example: two ACs")
+  expect months(tab) == [
+    "15 min | in a 30-day month",
+    "2 h 45 min | in a 30-day month",
+    "7 h 45 min | in a 30-day month | 7 h 30 min in a 31-day month",
+  ]
+  tab.click("Only Bedroom AC")
+  expect months(tab)[..2] == [
+    "Out of reach | in a 30-day month",
+    "2 h 45 min | in a 30-day month | 2 h 30 min in a 31-day month",
+  ]
+}
+
+// The other things use 194.4 units in 30 days, and 200.88 in 31.
+test "a limit may be out of reach in 31 days alone" {
+  home = Household(1, "Flat 1").with_appliances([
+    Appliance { id: 1, name: "Cooler", watts: 200, hours: 2, is_cooling: true },
+    Appliance { id: 2, name: "Other things", watts: 270, hours: 24 },
+  ])
+  tab = open_tab("/")
+  tab.store(:local, "workbook", json.encode(Workbook(delhi(), home)))
+  expect months(tab) == [
+    "45 min | in a 30-day month | 200 units is out of reach in a 31-day month",
+    "24 h | in a 30-day month",
+  ]
+  tab.click("Use the hours for 200 units")
+  expect tab.texts(css(".answer p")) == ["in a 30-day month", "Out of reach in a 31-day month"]
 }
