@@ -37,7 +37,9 @@ pub view Answer() {
           <p class="month">{words.in_month(desk.home.days)}</p>
           match target.long_month {
             :same => {}
-            :fewer(hours) => <p class="long-month"><b>{words.duration(hours)}</b> " {words.in_month(31)}"</p>
+            :fewer(hours) => <p class="long-month">
+              <b>{words.duration(hours)}</b> " {words.in_month(31)}"
+            </p>
             :out_of_reach => <p class="long-month"><b>"Out of reach"</b> " {words.in_month(31)}"</p>
           }
         </dd>

@@ -1,4 +1,4 @@
-import test_tabs { css, open_tab }
+import test_tabs { BrowserTab, css, open_tab }
 
 with test_tabs
 
@@ -35,4 +35,30 @@ test "the hours name their month, and those for 31 days are added if they're few
   expect tab.texts(css(".answer p")) == ["in a 31-day month"]
   tab.type("Household", "Example: two ACs")
   expect tab.texts(css(".answer p")) == ["in a 30-day month"]
+}
+
+// Where no phrase wraps, no word can be left alone on a line.
+fn expect_whole_lines(tab: BrowserTab) {
+  for width in [1280, 1160, 1024, 740, 600, 412, 390, 360, 320] {
+    tab.resize(width, 700)
+    expect tab.bounding_boxes(css(".answer :is(dt, p, button)")).all(box => box.height < 28.0)
+    expect tab.bounding_boxes(figures).all(box => box.height < 40.0)
+    expect not tab.overflows_horizontally(css(".answer"))
+  }
+}
+
+test "no word of the top figure is left alone on a line, whatever it says" {
+  set_time_limit(120s)
+  (home, control, typed) = each(
+    ("Example: two ACs", "Days in the month", "30"),
+    ("Example: two ACs", "Days in the month", "28"),
+    ("Example: two ACs", "Hours of cooling", "24"),
+    ("Example: one AC", "Slide the hours of Water pump", "10.5"),
+    ("Example: one AC", "Slide the hours of Water pump", "12"),
+    ("Example: one AC", "Units on the printed bill", "6000"),
+  )
+  tab = open_tab("/")
+  tab.type("Household", home)
+  tab.type(control, typed)
+  expect_whole_lines(tab)
 }
