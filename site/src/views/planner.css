@@ -27,7 +27,7 @@ h3 small { color: var(--muted-foreground); font-weight: 400 }
 .hours { color: var(--muted-foreground) }
 .hours strong { color: var(--foreground); font-size: 1.75rem; letter-spacing: -0.02em }
 .hours .muted { color: inherit; font-size: 1.35rem; line-height: 1.9 }
-.month { margin-top: -0.4rem; color: var(--muted-foreground) }
+.choice .month { margin-top: -0.4rem; color: var(--muted-foreground) }
 .outcome { box-sizing: content-box; min-height: 2lh; padding-bottom: 0.35rem }
 .outcome .change { display: block }
 .choice button { align-self: start; margin-bottom: 0.35rem }
