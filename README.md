@@ -11,6 +11,8 @@ It's written in Stet, whose pages are experimental, and it has only been tried i
 3. Type the printed bill's units under **Check against the meter**, and add whatever the list leaves out.
 4. Read the shares, the savings and the hours of cooling. The ⋯ menu prints a handout.
 
+Removing a household asks first, by name, if it has any appliances. Escape drops a form without asking.
+
 Every change is saved at once. Undo takes back the last 100, until the page is reloaded or another tab saves. Undo and Redo show the household that they change. A drag of a slider counts as one, and so does a run of keys on one control for hours.
 
 With Node 22.15 or later:

@@ -1,4 +1,5 @@
 // A calculator that shares an electricity bill among a home's appliances.
+import widgets/dialog
 import widgets/tooltips
 import ./desk
 import ./views/answer { Answer }
@@ -34,6 +35,7 @@ view Page() {
     </div>
     <div class="results" key={desk.home.id}><Summary/><Planner/><Shares/></div>
     <WhyFair key={desk.home.id}/>
+    <dialog.ConfirmDialog/>
     <tooltips.Tooltips/>
   </main>
 }

@@ -52,6 +52,9 @@ task settle_on_household {
   open_household(@home.id)
 }
 
+// Hears of any save that another tab has just made, before a decision that depends on what's saved.
+pub fn catch_up() { @store.read_again() }
+
 fn snapshot() -> Snapshot { Snapshot { book: @store.value, open_id: @home.id } }
 
 fn begin_step() {
@@ -129,8 +132,7 @@ pub fn copy_household(name: Name) {
   )
 }
 
-pub fn remove_household() {
-  id = @home.id
+pub fn remove_household(id: Int) {
   begin_step()
   @store.change(book => book.remove_household(id))
   open_household(@households[0].id)

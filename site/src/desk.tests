@@ -50,6 +50,7 @@ test "undoing a removal brings the household back, and opens it" {
   tab.type("Household", "Example: desert cooler")
   tab.click("More for this household")
   tab.click("Remove this household")
+  tab.click("Remove")
   expect glance(tab) == "₹2,345.05 429 units"
   tab.click("Undo")
   expect glance(tab) == "₹569.25 210 units"
@@ -263,6 +264,7 @@ fn make(tab: BrowserTab, move: Move) {
     :remove_household => {
       tab.click("More for this household")
       tab.click("Remove this household")
+      tab.click("Remove")
     }
     :undo => tab.click("Undo")
     :redo => tab.click("Redo")

@@ -56,6 +56,7 @@ fn begin(tab: BrowserTab, deed: Deed) {
       pick(tab, "Rename")
       tab.type("Name", "Flat 9")
     }
+    :remove_household => pick(tab, "Remove this household")
     :edit_tariff => {
       tab.click("Edit the tariff")
       tab.type("Surcharges and tax, %", "10")
@@ -78,8 +79,7 @@ fn finish(tab: BrowserTab, deed: Deed) {
     :set_days => tab.type("Days in the month", "28")
     :type_reading => tab.type("Units on the printed bill", "2000")
     :add_missing => tab.click("Add them as “Everything else”")
-    :remove_appliance => tab.click("Remove")
-    :remove_household => pick(tab, "Remove this household")
+    :remove_appliance | :remove_household => tab.click("Remove")
     :undo => if tab.is_enabled("Undo") { tab.click("Undo") }
     :redo => if tab.is_enabled("Redo") { tab.click("Redo") }
     // A form may stop a press to point out what has changed.

@@ -34,7 +34,7 @@ pub view Toolbar() {
       <MenuItem on.click={@naming = :copy_of_this}>"Make a copy"</MenuItem>
       <MenuItem on.click={@naming = :rename}>"Rename"</MenuItem>
       <MenuItem on.click={print_handout()}>"Print a handout"</MenuItem>
-      <MenuItem class="danger" on.click={desk.remove_household()}>"Remove this household"</MenuItem>
+      <MenuItem class="danger" on.click={ask_to_remove()}>"Remove this household"</MenuItem>
     </Menu>
     <button
       class="ghost icon"
@@ -75,6 +75,29 @@ action print_handout() {
 
   await next_draw()
   Window.print()
+}
+
+action ask_to_remove() {
+  skip if running
+
+  id = desk.home.id
+  desk.catch_up()
+  if desk.home.id != id { return }
+  is_agreed = desk.home.appliances.is_empty()
+    or await dialog.confirm(
+      "Remove “{desk.home.name}”?",
+      detail: "Its appliances and their hours will go with it.",
+      accept: "Remove",
+      is_destructive: true,
+    )
+  if is_agreed { desk.remove_household(id) }
+}
+
+// Another tab has removed the household, and may give its id to the next.
+task drop_orphaned_question {
+  restart on desk.home.id
+
+  ask_to_remove.stop()
 }
 
 data NameEntry { name: Name }

@@ -1,4 +1,9 @@
+import json
 import test_tabs { BrowserTab, css, open_tab }
+import ../rules/household { Household }
+import ../rules/kinds { Kind }
+import ../rules/tariff { delhi }
+import ../rules/workbook { Workbook }
 
 with test_tabs
 
@@ -47,7 +52,11 @@ test "a copy can be changed without changing the original" {
 
 test "removing every household leaves an empty one" {
   tab = open_tab("/")
-  for _ in 0..3 { pick(tab, "Remove this household") }
+  for _ in 0..3 {
+    pick(tab, "Remove this household")
+    tab.click("Remove")
+  }
+
   expect tab.texts(css("#toolbar option")) == ["My home"]
 }
 
@@ -73,8 +82,43 @@ test "a tab whose household was removed doesn't jump to the next one that's adde
   (tab, other) = (open_tab("/"), open_tab("/"))
   for each_tab in [tab, other] { each_tab.type("Household", "Example: two ACs") }
   pick(other, "Remove this household")
+  other.click("Remove")
   expect tab.texts(css("#toolbar option:checked")) == ["Example: one AC"]
   pick(other, "Start a new one")
   other.click("Save")
   expect tab.texts(css("#toolbar option:checked")) == ["Example: one AC"]
+}
+
+test "removing a household asks by name, and Cancel or Escape keeps it" {
+  tab = open_tab("/")
+  pick(tab, "Remove this household")
+  expect tab.has_text(css("dialog"), "Remove “Example: one AC”?")
+  if each(true, false) { tab.click("Cancel") } else { tab.press("escape") }
+  expect tab.count(css("dialog")) == 0 and tab.count(css("#toolbar option")) == 3
+  expect tab.is_disabled("Undo")
+}
+
+test "a household with no appliances goes without asking" {
+  tab = open_tab("/")
+  tab.click("New household")
+  tab.click("Save")
+  pick(tab, "Remove this household")
+  expect tab.count(css("dialog")) == 0 and tab.count(css("#toolbar option")) == 3
+}
+
+test "it asks if another tab has only just given the household an appliance" {
+  tab = open_tab("/")
+  empty = Household(1, "Flat 1")
+  tab.store(:local, "workbook", json.encode(Workbook(delhi(), empty)))
+  theirs = Workbook(delhi(), empty.with_appliances([Kind.fridge.typical(1)]))
+  tab.store(:local, "workbook", json.encode(theirs), is_heard: false)
+  pick(tab, "Remove this household")
+  expect tab.has_text(css("dialog"), "Remove “Flat 1”?")
+}
+
+test "the question goes if another tab removes the household first" {
+  (tab, other) = (open_tab("/"), open_tab("/"))
+  for each_tab in [tab, other] { pick(each_tab, "Remove this household") }
+  other.click("Remove")
+  expect tab.count(css("dialog")) == 0 and tab.count(css("#toolbar option")) == 2
 }
