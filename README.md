@@ -34,6 +34,12 @@ The hours, bills and buttons are for the household's own month, whose length is 
 - A reading that's closed, or was never above the list, isn't saved. It stays in the field to compare with, but later cuts don't reopen it, and aren't offered as missing units.
 - Text that isn't a reading leaves the open one as it was.
 
+## Backups
+
+- **Download a backup** gives one file, with the tariff and every household.
+- **Open a backup** asks first, saying how many households it will replace and how many it brings, and is one step to undo.
+- A file that isn't a workbook, or breaks a rule that saved data has to keep, is refused with a message.
+
 ## The rules that it keeps
 
 ### Proved

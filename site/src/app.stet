@@ -4,6 +4,7 @@ import widgets/tooltips
 import ./desk
 import ./views/answer { Answer }
 import ./views/appliances { Appliances }
+import ./views/backup_card { BackupCard }
 import ./views/meter_check { MeterCheck }
 import ./views/planner { Planner }
 import ./views/shares { Shares }
@@ -31,7 +32,7 @@ view Page() {
       </p>
     }
     <div class="inputs">
-      <Appliances key={desk.home.id}/><MeterCheck key={desk.home.id}/><TariffCard/>
+      <Appliances key={desk.home.id}/><MeterCheck key={desk.home.id}/><TariffCard/><BackupCard/>
     </div>
     <div class="results" key={desk.home.id}><Summary/><Planner/><Shares/></div>
     <WhyFair key={desk.home.id}/>

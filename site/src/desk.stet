@@ -55,6 +55,11 @@ task settle_on_household {
 // Hears of any save that another tab has just made, before a decision that depends on what's saved.
 pub fn catch_up() { @store.read_again() }
 
+pub fn newest_book() -> Workbook {
+  catch_up()
+  @store.value
+}
+
 fn snapshot() -> Snapshot { Snapshot { book: @store.value, open_id: @home.id } }
 
 fn begin_step() {
@@ -112,6 +117,11 @@ pub fn set_tariff(form: calls.Edit<TariffEntry>) {
   if form_state.typed(form).finish() == @tariff { return }
   begin_step()
   @store.change(book => book.tariff = form.over(TariffEntry.of(book.tariff)).finish())
+}
+
+pub fn open_backup(book: Workbook) {
+  begin_step()
+  @store.set(book)
 }
 
 pub fn open_household(id: Int) {

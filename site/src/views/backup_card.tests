@@ -1,0 +1,132 @@
+import json
+import test_tabs { BrowserTab, css, open_tab }
+import ../rules/household { Household }
+import ../rules/workbook
+
+with test_tabs
+
+fn download(tab: BrowserTab) -> Text {
+  tab.click("Download a backup")
+  (tab.downloads().last() else panic("nothing was downloaded")).text()
+}
+
+fn choose(tab: BrowserTab, contents: [u8]) {
+  tab.add_file("backup.json", "application/json", contents)
+  tab.type(css("#backup input"), "backup.json")
+}
+
+fn set_fixed_charges(tab: BrowserTab, rupees: Str) {
+  tab.click("Edit the tariff")
+  tab.type("Fixed charges a month, ₹", rupees)
+  tab.click("Save")
+}
+
+fn names(tab: BrowserTab) -> List<Text> { tab.texts(css("#toolbar option")) }
+
+test "a backup brings back every household, its reading and the tariff, as one step" {
+  tab = open_tab("/")
+  tab.type("Units on the printed bill", "474")
+  (file, saved) = (download(tab), tab.stored(:local, "workbook"))
+  tab.type("Household", "Example: two ACs")
+  tab.click("More for this household")
+  tab.click("Remove this household")
+  tab.click("Remove")
+  set_fixed_charges(tab, "200")
+
+  choose(tab, file.bytes)
+  expect tab.has_text(css("dialog"), "Replace 2 households with 3 households from the backup?")
+  tab.click("Replace")
+  expect names(tab).size == 3 and tab.has_text(css("#tariff"), "₹150 a month")
+  expect tab.value("Units on the printed bill") == "474" and tab.count(css(".choice")) == 0
+  expect tab.stored(:local, "workbook") == saved
+  tab.click("Undo")
+  expect names(tab).size == 2 and tab.has_text(css("#tariff"), "₹200 a month")
+}
+
+test "a backup opens in another browser as what was downloaded, however large its ids are" {
+  tab = open_tab("/")
+  saved = json.encode(workbook.example())
+    .replace(`"id":8,`, `"id":-9223372036854775808,`)
+    .replace(`"id":3,"name":"Example: two ACs"`, `"id":9223372036854775805,"name":"फ़्लैट \"9\" 🏠"`)
+  tab.store(:local, "workbook", saved)
+  other = open_tab("/", browser: "other")
+  choose(other, download(tab).bytes)
+  other.click("Replace")
+  expect other.stored(:local, "workbook") == saved and names(other).last() == "फ़्लैट \"9\" 🏠"
+}
+
+test "a backup that's cancelled changes nothing, and can be chosen again" {
+  tab = open_tab("/")
+  file = download(tab)
+  tab.click("Iron is on")
+  saved = tab.stored(:local, "workbook")
+  choose(tab, file.bytes)
+  if each(true, false) { tab.click("Cancel") } else { tab.press("escape") }
+  expect tab.stored(:local, "workbook") == saved and tab.count(css("dialog")) == 0
+  tab.click("Undo")
+  expect tab.is_disabled("Undo")
+  choose(tab, file.bytes)
+  expect tab.count(css("dialog")) == 1
+}
+
+test "a file that isn't a workbook, or breaks a rule of one, is refused and changes nothing" {
+  tab = open_tab("/")
+  tab.type("Units on the printed bill", "474")
+  (good, saved) = (download(tab), tab.stored(:local, "workbook"))
+  var files: List<List<u8>> = [
+    [],
+    [0x89, 'P', 'N', 'G', 13, 10, 26, 10],
+    good.bytes[..good.size / 2],
+  ]
+  for text in ["null", "[]", `{}`] { files.push(text.bytes) }
+  for (right, wrong) in [
+    (`"id":2,"name":"Example`, `"id":1,"name":"Example`),
+    (`"id":2,"kind":"fan"`, `"id":1,"kind":"fan"`),
+    (`"cutoff":400`, `"cutoff":100`),
+    (`"days":30`, `"days":32`),
+    (`"reading":474`, `"reading":6001`),
+    (`"reading":474`, `"reading":429`),
+  ] {
+    expect good.contains(right)
+    files.push(good.replace(right, wrong).bytes)
+  }
+
+  for file in files {
+    choose(tab, file)
+    expect tab.has_text(css("#backup [role=alert]"), "“backup.json” isn't a backup")
+    expect tab.count(css("dialog")) == 0 and tab.stored(:local, "workbook") == saved
+
+    // A good file clears the message, so the next one has to bring it back.
+    choose(tab, good.bytes)
+    tab.click("Cancel")
+    expect tab.count(css("#backup [role=alert]")) == 0
+  }
+
+  tab.click("Undo")
+  expect tab.is_disabled("Undo")
+}
+
+fn with_flat_8() -> Text {
+  var theirs = workbook.example()
+  _ = theirs.add_household(Household(0, "Flat 8"))
+  json.encode(theirs)
+}
+
+test "a download has what another tab has only just saved" {
+  tab = open_tab("/")
+  tab.store(:local, "workbook", with_flat_8(), is_heard: false)
+  expect download(tab) == with_flat_8()
+}
+
+test "a household that another tab adds meanwhile is counted, and Undo brings it back" {
+  tab = open_tab("/")
+  choose(tab, download(tab).bytes)
+  is_heard = each(true, false)
+  tab.store(:local, "workbook", with_flat_8(), is_heard)
+  if not is_heard { tab.click("Replace") }
+  expect tab.has_text(css("dialog"), "Replace 4 households with 3 households")
+  tab.click("Replace")
+  expect names(tab).size == 3
+  tab.click("Undo")
+  expect names(tab).last() == "Flat 8"
+}
