@@ -4,7 +4,7 @@ import widgets/tooltips
 import ./desk
 import ./views/answer { Answer }
 import ./views/appliances { Appliances }
-import ./views/backup_card { BackupCard }
+import ./views/backup_card { BackupCard, UnreadableAlert }
 import ./views/meter_check { MeterCheck }
 import ./views/planner { Planner }
 import ./views/shares { Shares }
@@ -26,11 +26,7 @@ view Page() {
       <Answer/>
     </header>
     <Toolbar/>
-    if desk.is_unreadable {
-      <p class="alert warning" role="alert">
-        "What was saved in this browser couldn't be read, so these are the examples."
-      </p>
-    }
+    <UnreadableAlert/>
     <div class="inputs">
       <Appliances key={desk.home.id}/><MeterCheck key={desk.home.id}/><TariffCard/><BackupCard/>
     </div>

@@ -120,6 +120,7 @@ pub fn set_tariff(form: calls.Edit<TariffEntry>) {
 }
 
 pub fn open_backup(book: Workbook) {
+  if book == @store.value { return }
   begin_step()
   @store.set(book)
 }

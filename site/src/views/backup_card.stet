@@ -1,9 +1,10 @@
-// Copies the whole workbook to a file, and back.
+// Copies the whole workbook to a file and back, and hands over one that couldn't be read.
 import browser
 import icons { Icon }
 import uploads
 import widgets/dialog { AlertDialog }
 import ../desk
+import ../unread
 import ../rules/backup
 import ../rules/workbook { Workbook }
 
@@ -44,7 +45,32 @@ pub view BackupCard() {
         "“{name}” isn't a backup from this page, or it's damaged. Nothing was changed."
       </p>
     }
+    if not unread.set_aside.is_empty() {
+      <p class="note">"Something that was saved here couldn't be read, and was set aside."</p>
+    }
+    for at, text in unread.set_aside key at {
+      <button on.click={download_unread(text)}>
+        "Download what was set aside" if at > 0 { " ({at + 1})" }
+      </button>
+    }
   </section>
+}
+
+pub view UnreadableAlert() {
+  text = unread.in_place else return
+
+  <p class="alert warning" role="alert">
+    <span>
+      "What was saved in this browser couldn't be read, so these are the examples. "
+      <button class="link screen-only" on.click={download_unread(text)}>
+        "Download what was saved"
+      </button>
+    </span>
+  </p>
+}
+
+fn download_unread(text: Str) {
+  Files.download(File([text], "air-conditioner-unreadable.txt"))
 }
 
 fn download_backup() {

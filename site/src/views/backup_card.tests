@@ -5,8 +5,8 @@ import ../rules/workbook
 
 with test_tabs
 
-fn download(tab: BrowserTab) -> Text {
-  tab.click("Download a backup")
+fn download(tab: BrowserTab, button: Str = "Download a backup") -> Text {
+  tab.click(button)
   (tab.downloads().last() else panic("nothing was downloaded")).text()
 }
 
@@ -129,4 +129,55 @@ test "a household that another tab adds meanwhile is counted, and Undo brings it
   expect names(tab).size == 3
   tab.click("Undo")
   expect names(tab).last() == "Flat 8"
+}
+
+const as_saved = "Download what was saved"
+const as_set_aside = "Download what was set aside"
+
+test "a workbook that can't be read is offered as it is, before the next save and after" {
+  text = each(`{broken`, "", " \"फ़्लैट\"\r\n")
+  (tab, other) = (open_tab("/"), open_tab("/"))
+  tab.click("Lights is on")
+  expect tab.count(as_saved) == 0 and tab.count(as_set_aside) == 0
+  tab.store(:local, "workbook", text)
+  tab.reload()
+  expect download(tab, button: as_saved) == text
+
+  tab.click("Iron is on")
+  expect tab.count(as_saved) == 0 and download(tab, button: as_set_aside) == text
+  expect download(other, button: as_set_aside) == text
+  tab.click("Lights is on")
+  tab.reload()
+  expect download(tab, button: as_set_aside) == text
+}
+
+test "a backup takes the place of a workbook that can't be read, and sets that aside" {
+  tab = open_tab("/")
+  file = with_flat_8()
+  tab.store(:local, "workbook", `{broken`)
+  choose(tab, file.bytes)
+  tab.click("Replace")
+  expect tab.stored(:local, "workbook") == file and tab.count(css(".alert")) == 0
+  expect download(tab, button: as_set_aside) == `{broken`
+}
+
+test "one that can't be read and one that was set aside before it are both offered" {
+  tab = open_tab("/")
+  tab.store(:local, "workbook", "first")
+  tab.click("Iron is on")
+  tab.store(:local, "workbook", "second")
+  expect download(tab, button: as_saved) == "second"
+  expect download(tab, button: as_set_aside) == "first"
+  tab.click("Iron is on")
+  expect download(tab, button: as_set_aside) == "first"
+  expect download(tab, button: "{as_set_aside} (2)") == "second"
+}
+
+test "it's still offered if the browser has no room for the next save" {
+  tab = open_tab("/")
+  tab.store(:local, "workbook", `{broken`)
+  tab.set_storage_full(true)
+  tab.click("Iron is on")
+  expect tab.stored(:local, "workbook") == `{broken`
+  expect download(tab, button: as_saved) == `{broken`
 }
