@@ -120,8 +120,13 @@ pub fn set_tariff(form: calls.Edit<TariffEntry>) {
 }
 
 pub fn open_backup(book: Workbook) {
-  if book == @store.value { return }
-  begin_step()
+  if book != @store.value {
+    begin_step()
+  } else if @is_unreadable {
+    // The store skips a save of what it's showing, which would leave the unreadable text in place.
+    @store.change(it => _ = it.add_household(book.households[0]))
+  }
+
   @store.set(book)
 }
 

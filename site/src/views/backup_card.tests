@@ -153,7 +153,7 @@ test "a workbook that can't be read is offered as it is, before the next save an
 
 test "a backup takes the place of a workbook that can't be read, and sets that aside" {
   tab = open_tab("/")
-  file = with_flat_8()
+  file = each(with_flat_8(), json.encode(workbook.example()))
   tab.store(:local, "workbook", `{broken`)
   choose(tab, file.bytes)
   tab.click("Replace")
