@@ -32,6 +32,7 @@ h3 small { color: var(--muted-foreground); font-weight: 400 }
 .outcome .change { display: block }
 .choice button { align-self: start; margin-bottom: 0.35rem }
 .long-month { padding-top: 0.5rem; border-top: 1px solid color-mix(in srgb, var(--zone) 30%, transparent) }
+.long-month span { white-space: nowrap }
 
 .dial { --thumb: 0.5rem; display: grid }
 .dial > p { display: flex; flex-wrap: wrap; gap: 0 1rem; justify-content: space-between }

@@ -100,10 +100,10 @@ view Choice(advice: Advice, machines: Machines) {
     match advice.long_month {
       :same => {}
       :fewer(hours) => <p class="long-month">
-        <b>{words.duration(hours)}</b> " {words.in_month(31)}"
+        <b>{words.duration(hours)}</b> " " <span>{words.in_month(31)}</span>
       </p>
       :out_of_reach => <p class="long-month">
-        "{words.units(limit.units)} is " <b>"out of reach"</b> " {words.in_month(31)}"
+        "{words.units(limit.units)} is " <b>"out of reach"</b> " " <span>{words.in_month(31)}</span>
       </p>
     }
   </li>
