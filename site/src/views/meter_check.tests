@@ -1,4 +1,4 @@
-import test_tabs { BrowserTab, css, open_tab }
+import test_tabs { BrowserTab, css, open_blank_tab, open_tab }
 
 with test_tabs
 
@@ -315,4 +315,41 @@ test "what's left out is said for a home with no cooling too" {
   tab.click("Save")
   enter(tab, "1")
   expect_no_hours(tab, "1 unit")
+}
+
+test "a drag that begins past the reading is one edit, whichever control had the focus" {
+  set_time_limit(120s)
+  tab = open_tab("/")
+  tab.resize(1280, 1400)
+  tab.type(field, "474")
+  tab.focus(each(field, "Hours a day of Air conditioner", "Slide the hours of Iron"))
+  slider = each("Slide the hours of Air conditioner", "Hours of cooling")
+  move_thumb(tab, slider, 12.0)
+  tab.pointer_down()
+  expect tab.value(slider) == "12"
+  move_thumb(tab, slider, 8.0)
+  tab.pointer_up()
+  expect_no_hours(tab, "9 units")
+  tab.click("Undo")
+  expect_no_hours(tab, "45 units")
+  expect tab.value(slider) == "7"
+}
+
+test "a finger's drag closes a reading only if it ends at or above it" {
+  tab = open_blank_tab()
+  tab.add_touch_screen()
+  tab.visit("/")
+  tab.type(field, "474")
+  slider = "Slide the hours of Air conditioner"
+  track = tab.bounding_box(slider)
+  last = each(0.3, 0.5)
+  tab.finger_down(slider, track.width * 0.3, track.height / 2.0)
+  for place in [0.5, 0.8, last] {
+    tab.finger_move(slider, track.width * place, track.height / 2.0)
+  }
+
+  expect is_offering(tab) == (last == 0.3) and tab.count(css(".choice")) == 0
+  tab.finger_up()
+  expect (tab.count(css(".choice")) == 0) == (last == 0.3)
+  expect tab.value(slider) == if last == 0.3 { "6.75" } else { "12" }
 }
