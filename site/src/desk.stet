@@ -25,6 +25,8 @@ var history = undo.History<Snapshot>.new(100)
 // which would otherwise push every earlier step out of the history.
 var running: Run? = none
 
+var is_dragging = false
+
 // The open reading, while a drag that hasn't been let go has the list at or above it. That can't be
 // saved, so it's held here, and saved again if the drag comes back below it.
 var passed_reading: Reading? = none
@@ -65,6 +67,11 @@ fn snapshot() -> Snapshot { Snapshot { book: @store.value, open_id: @home.id } }
 fn begin_step() {
   @history.record(snapshot())
   end_run()
+}
+
+fn end_run() {
+  @running = none
+  @passed_reading = none
 }
 
 fn forget_history() {
@@ -173,20 +180,25 @@ pub fn slide_hours(machines: Machines, hours: Hours) {
   })
 }
 
+pub fn begin_drag() {
+  end_run()
+  @is_dragging = true
+}
+
 // The hours are where they'll stay, so a reading that they've passed is closed. A run of keys
 // finishes an edit at each press, though it's all one step.
-pub fn finish_slide() { @passed_reading = none }
+pub fn finish_slide() {
+  @is_dragging = false
+  @passed_reading = none
+}
+
+// A control only loses the focus to a slider once the drag's first move has been made.
+pub fn leave_control() { if not @is_dragging { end_run() } }
 
 pub fn type_reading(reading: Reading?) {
   if @home.with_reading(reading).settled() == @home { return }
   continue_run(:reading)
   save_home(it => it.with_reading(reading))
-}
-
-// A control calls this as the focus leaves it, and as a new drag begins.
-pub fn end_run() {
-  finish_slide()
-  @running = none
 }
 
 pub fn switch_appliance(id: Int, is_on: Bool) {

@@ -84,10 +84,10 @@ view ApplianceRow(appliance: Appliance, on.open) {
       value={appliance.hours}
       on.input={desk.slide_hours(:only(appliance.id), value)}
       on.change={desk.finish_slide()}
-      on.pointerdown={desk.end_run()}
+      on.pointerdown={desk.begin_drag()}
       on.pointerup={desk.finish_slide()}
       on.pointercancel={desk.finish_slide()}
-      on.blur={desk.end_run()}
+      on.blur={desk.leave_control()}
     />
     <span class="print-only daily">
       if appliance.is_on { {words.duration(appliance.hours)} } else { "Off" }
@@ -105,7 +105,7 @@ view ApplianceRow(appliance: Appliance, on.open) {
           desk.slide_hours(:only(appliance.id), value)
           desk.finish_slide()
         }
-        on.blur={desk.end_run()}
+        on.blur={desk.leave_control()}
       />
       "h"
     </label>

@@ -25,7 +25,7 @@ pub view MeterCheck() {
   }
 
   fn end_entry() {
-    desk.end_run()
+    desk.leave_control()
     @earlier = desk.home.reading
   }
 

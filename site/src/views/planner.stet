@@ -180,10 +180,10 @@ view Dial(machines: Machines) {
       value={@now}
       on.input={desk.slide_hours(machines, value)}
       on.change={desk.finish_slide()}
-      on.pointerdown={desk.end_run()}
+      on.pointerdown={desk.begin_drag()}
       on.pointerup={desk.finish_slide()}
       on.pointercancel={desk.finish_slide()}
-      on.blur={desk.end_run()}
+      on.blur={desk.leave_control()}
     />
     <div class="scale" aria-hidden="true">
       for hour in 0..=24 by 4 { <span>"{hour} h"</span> }
