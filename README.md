@@ -10,10 +10,11 @@ It's written in Stet, whose pages are experimental, and it has only been tried i
 2. Start a new household, add its main appliances and set their hours. The watts that are offered are rough, so correct any that you know.
 3. Type the printed bill's units under **Check against the meter**, and add whatever the list leaves out.
 4. Read the shares, the savings and the hours of cooling. The ⋯ menu prints a handout.
+5. Press **Download a backup** from time to time, since the only other copy is in this browser.
 
 Removing a household asks first, by name, if it has any appliances. Escape drops a form without asking.
 
-Every change is saved at once. Undo takes back the last 100, until the page is reloaded or another tab saves. Undo and Redo show the household that they change. A drag of a slider counts as one, and so does a run of keys on one control for hours.
+Every change is saved at once. Undo takes back the last 100, until the page is reloaded or another tab saves. A drag of a slider counts as one, and so does a run of keys on one control for hours. Undo and Redo show the household that they change.
 
 With Node 22.15 or later:
 
@@ -33,6 +34,7 @@ The hours, bills and buttons are for the household's own month, whose length is 
 - It closes when the missing units are added, when the field is emptied, or when a finished edit leaves the list at or above it. A drag is finished when it's let go, so one that passes the reading and ends below doesn't close it. Each press of an arrow key is a finished edit, and so is a drag that a reload cuts short.
 - A reading that's closed, or was never above the list, isn't saved. It stays in the field to compare with, but later cuts don't reopen it, and aren't offered as missing units.
 - Text that isn't a reading leaves the open one as it was.
+- A workbook that was saved before readings were kept opens with none.
 
 ## Backups
 
@@ -50,42 +52,44 @@ These hold for every tariff and household that the forms allow.
 - **The shares and the fixed charges add up to the bill,** to the paisa.
 - **A share is the appliance's added cost, averaged over every order of adding the appliances,** to within a paisa. The code takes a shortcut, which is proved equal to going through the orders one by one. No share is negative, and an appliance that uses nothing gets none.
 - **A saving is the bill less a fresh bill without that appliance,** with the steps, the subsidy and any waiver all worked out again. It's never negative, and never more than the bill.
-- **Suggested hours never take the home over their cutoff,** and nor does any shorter time. A quarter of an hour more would, if the day has room for it. There's no suggestion only when the rest of the home is over the cutoff already. A suggestion's "less than now" is the difference between two whole bills.
+- **Suggested hours never take the home over their cutoff,** and nor does any shorter time. A quarter of an hour more would, if the day has room for it. Unless a reading is open, there's no suggestion only when the rest of the home is over the cutoff already. A suggestion's "less than now" is the difference between two whole bills.
+- **Hours for a 31-day month never take the home over their limit in 31 days,** and a quarter of an hour more would. They're given only if they're fewer. Where nothing is added, the household's own hours are right for 31 days too, and a limit is called out of reach only if it is.
+- **No hours are worked out for a home whose reading is open,** for a card or for the top figure. Keeping it open during a drag, and hiding the bars, are only tested.
+- **A workbook never holds a reading that its list has reached,** and saving a household keeps any that it hasn't. Which controls enter and empty one is only tested.
 - **A plan is for everything that's marked as cooling, or for the one machine that was picked.** Taking it changes no other appliance.
 - **The three figures at the top keep the same rules.** The share is the cooling's shares added together, and the saving is a fresh bill with no cooling. The hours are for the next jump, or for the last one if the home has passed them all.
 - **Every jump in the bill is listed, and nothing else is called one.** A jump is a unit that adds more than its full price. Each limit is rightly named as passed, next, later or a price step, no jump lies within the units that a home has to spare, and a jump's size is the difference between two whole bills.
 - **An appliance uses its watts × count × hours × days, or nothing if it's off.** That's a separate definition, and the rules above are proved against it.
 - **The bill agrees with a separate definition that prices one unit at a time,** and using less never costs more. Each point of the chart is such a bill. Its stretches reach from no units to the end of the axis, and none runs across a cutoff.
 - **A tariff is accepted just when** its steps and cutoffs rise, and its subsidy never gets better.
-- **No two appliances in a home have the same id, and no two households do.** So editing or removing one changes that one alone. A copy of a household has the same appliances.
-- **The load that's offered for missing units** brings the home to exactly the meter's reading, and isn't counted as cooling.
-- **The bill, shares, savings, limits, hours, top figures, missing load, chart's points and costs in any one order are always worked out,** with no overflow and no endless loop. The proof leaves out running out of memory or stack, though sharing goes only one call deeper for each appliance. The rules on accepting a tariff and on editing are proved only for calls that return.
+- **No two appliances in a home have the same id, and no two households do.** So editing or removing one changes that one alone. A copy of a household has the same appliances and open reading.
+- **The load that's offered for missing units** brings the home to exactly the meter's reading, and isn't counted as cooling. There's none without an open reading.
+- **A backup's text reads back as exactly the workbook that it was written from.** Downloading it, choosing it and asking first are only tested.
+- **The household that's picked for Undo or Redo to show is one that it changes or brings back,** if there's any. Opening it is only tested.
+- **The bill, shares, savings, limits, hours, top figures, missing load, chart's points and costs in any one order are always worked out,** with no overflow and no endless loop. The proof leaves out running out of memory or stack, though sharing goes only one call deeper for each appliance. Adding, changing or removing an appliance or a household never panics either, whatever the ids are. The rules on accepting a tariff and on backups are proved only for calls that return.
 
 ### Checked as it runs
 
-What's saved in the browser is checked each time that it's read. If it breaks a limit, has a tariff that would be refused or uses an id twice, the page says that it couldn't be read, and shows the examples. The next save keeps the old text under `workbook.unread`.
+What's saved in the browser is checked each time that it's read, and so is a backup. It can't be read if it breaks a limit, has a tariff that would be refused, uses an id twice or has a reading that its list has reached. A backup is then refused. For what's saved, the page says so and shows the examples, and the next save keeps the old text under `workbook.unread`.
 
 ### Only tested
 
 The proofs stop at site/src/rules/. None says that a view passes a rule the right home, or prints what it gets back.
 
-- The figures on the page, and what the suggestions' buttons do. figures.tests generates homes and tariffs, and compares the bill, the sentence under it, each saving, the top figures and every card with a plain calculator. It presses every suggestion, for all machines and for each alone, and checks that it sets the hours on its card. It compares the shares with the proved code's.
+- The figures on the page, and what the suggestions' buttons do. figures.tests generates homes and tariffs, and compares the bill, the sentence under it, each saving, the top figures and every card, for 31 days too, with a plain calculator. It presses every suggestion, for all machines and for each alone, and checks that it sets the hours on its card. It compares the shares with the proved code's.
 - That the browser's JavaScript gives the proved answers, up to a full home at the forms' limits.
 - The charts' scales and colors, the "Now" hours by the slider, the list that can be reordered, and the wording of figures.
 - The forms, including the sorting of a tariff's rows, and saving, Undo and the handout.
-- That one tab doesn't erase another's work. two_tabs.tests races each way of saving against a save that hasn't been heard yet. A browser has no lock on its storage, so two saves within a few milliseconds can still lose one.
+- That a refused or cancelled backup changes nothing, that unreadable text can be downloaded, and that removing a household asks first.
+- That no line of the top figure wraps, at nine widths from 320 to 1280 pixels.
+- That one tab doesn't erase another's work. two_tabs.tests races each kind of edit against a save that hasn't been heard yet.
 
 Nothing here can check that the hours and watts are true of the real home.
 
-## Questions for the owner
+## Limits
 
-The first two are ways in which a resident who follows the suggested hours can still go over.
-
-1. **Should hours be planned for a 31-day month?** They're for the household's month, which is 30 days at first. The example's 6 hours give 393 units and ₹1,259.05, but in 31 days they give 406 units and ₹2,150.70. Planning for 31 would be safer, and would give slightly fewer hours.
-2. **Should the hours allow for units that the meter shows and the list leaves out?** They don't until those are added as an appliance, which a full list can't take. The reading isn't saved, and the handout has no warning. The alternative is to save it, and count the difference.
-3. **Should removing a household ask first?** It doesn't, so once Undo has ended it's gone. Escape likewise drops a form without asking.
-4. **Should there be a file to download as a backup?** The only copy is in the browser. If any part of it can't be read, all of it is set aside, and the page has no way to get it back.
-5. **Should a later band be allowed a higher limit at a lower percentage?** "100% off up to ₹600" and then "50% off up to ₹800" is refused, though at the example's prices using less would still never cost more. The alternative is to compare the bills on each side of the cutoff.
+- **A later band can't have a higher limit,** even at a lower percentage. So "100% off up to ₹600" and then "50% off up to ₹800" is refused.
+- **Two tabs that save within a few milliseconds can lose an edit,** since a browser has no lock on its storage.
 
 ## What the brief left open
 
@@ -102,7 +106,7 @@ The first two are ways in which a resident who follows the suggested hours can s
 ## The code
 
 - site/src/rules/ has the calculations and their claims, and no page. Start with sharing.stet and cooling.stet. The files that end in `_spec` hold the definitions that the code is proved against, and bounds.stet shows that the sums fit.
-- site/src/desk.stet has the state, and site/src/views/ has a file for each part of the page.
+- site/src/desk.stet has the state, unread.stet finds what couldn't be read, and site/src/views/ has a file for each part of the page.
 - site/src/plain.tests is the calculator that the page is compared with. Like the `_spec` files, it repeats the rules on purpose, so don't merge it with the code.
 
-It uses Stet's look, data table, sortable list, undo, dialogs, menus, tooltips and icons. The charts are its own, since there's no part for them. It leaves out three parts that might have fitted: toasts, since the toolbar has Undo; the combobox, since the fourteen kinds of appliance fit on one screen; and tabs, since the results need to stay in sight while a slider moves.
+It uses Stet's look, data table, sortable list, undo, dialogs, menus, tooltips, file button and icons. The charts are its own, since there's no part for them. It leaves out three parts that might have fitted: toasts, since the toolbar has Undo; the combobox, since the fourteen kinds of appliance fit on one screen; and tabs, since the results need to stay in sight while a slider moves.
