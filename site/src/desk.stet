@@ -193,7 +193,9 @@ pub fn finish_slide() {
 }
 
 // A control only loses the focus to a slider once the drag's first move has been made.
-pub fn leave_control() { if not @is_dragging { end_run() } }
+pub fn leave_control() {
+  if not @is_dragging { end_run() }
+}
 
 pub fn type_reading(reading: Reading?) {
   if @home.with_reading(reading).settled() == @home { return }

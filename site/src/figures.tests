@@ -111,6 +111,7 @@ fn check_headline(tab: BrowserTab, given: Tariff, home: Household, lines: [shari
         some(minutes) => "{time(minutes)} a day{if is_one { "" } else { " each" }}"
         none => "Cut more than cooling"
       })
+
       expected.append(months_for(home, ids, cutoff, "Out of reach"))
     }
   }

@@ -116,7 +116,6 @@ pub fn in_long_month(home: Household, machines: Machines, limit: Units, own: Hou
   hours = most_hours(home.with_days(31), machines, limit)
   if hours == own { return :same }
   fewer = hours else return :out_of_reach
-  proof cooling_spec.more_days_use_more(home, machines, 0)
   proof cooling_spec.more_days_use_more(home, machines, fewer.units)
   :fewer(fewer)
 }

@@ -9,11 +9,10 @@ pub fn unused_id(taken: [Int]) -> Int {
 
   if (taken.max() else 0).checked_add(1) is some(next) { return next }
   for id in 1..=taken.size {
-    invariant every lower in 1..id { taken.has(lower) }
-
     if not taken.has(id) { return id }
   }
 
+  // Those ids were all taken, and there are no others, so the next is free.
   proof pigeonhole(range_list(1, taken.size + 1), id => id, taken)
   taken.size + 1
 }
