@@ -10,9 +10,10 @@ It's written in Stet, whose pages are experimental, and it has only been tried i
 2. Start a new household, add its main appliances and set their hours. The watts that are offered are rough, so correct any that you know.
 3. Type the printed bill's units under **Check against the meter**, and add whatever the list leaves out.
 4. Read the shares, the savings and the hours of cooling. The ⋯ menu prints a handout.
-5. Press **Download a backup** from time to time, since the only other copy is in this browser.
+5. Press **Keep this month**, change what's different on the next bill, and read **Why did the bill change?**
+6. Press **Download a backup** from time to time, since the only other copy is in this browser.
 
-Removing a household asks first, by name, if it has any appliances. Escape drops a form without asking.
+Removing a household asks first, by name, if it has any appliances or kept months. Escape drops a form without asking.
 
 Every change is saved at once. Undo takes back the last 100, until the page is reloaded or another tab saves. A drag of a slider counts as one, and so does a run of keys on one control for hours. Undo and Redo show the household that they change.
 
@@ -30,11 +31,32 @@ The hours, bills and buttons are for the household's own month, whose length is 
 ## A reading from the meter
 
 - A reading above the list's units is *open*. It's saved with its household as it's typed, and stays through a reload, a copy or a visit to another household. Entering it is one step to undo, and a new one replaces it.
-- While it's open, no hours are suggested. The top figure and the cooling section say how many units are left out, on the handout too. The bars over the cooling's slider go as well, since their colors would give the hours away.
-- It closes when the missing units are added, when the field is emptied, or when a finished edit leaves the list at or above it. A drag is finished when it's let go, so one that passes the reading and ends below doesn't close it. Each press of an arrow key is a finished edit, and so is a drag that a reload cuts short.
+- While it's open, no hours are suggested. The top figure and the cooling section say how many units are left out, on the handout too. The bars over the cooling's slider go as well, since their colors would give the hours away. Nothing says that the home has units to spare, and the month can't be kept.
+- It closes when the missing units are added, when the field is emptied, when a kept month is brought back, or when a finished edit leaves the list at or above it. A drag is finished when it's let go, so one that passes the reading and ends below doesn't close it. Each press of an arrow key is a finished edit, and so is a drag that a reload cuts short.
 - A reading that's closed, or was never above the list, isn't saved. It stays in the field to compare with, but later cuts don't reopen it, and aren't offered as missing units.
 - Text that isn't a reading leaves the open one as it was.
 - A workbook that was saved before readings were kept opens with none.
+
+## Kept months
+
+- **Keep this month** asks for a name, and keeps the household's appliances, days and tariff as they stand. A kept month never changes unless it's replaced.
+- A household can keep 12, which are listed in the order kept. A blank name or a thirteenth month is refused with a message.
+- Using a name again, ignoring case and outer spaces, asks before replacing that month in its place. It takes the new spelling, and counts as the month last kept.
+- **Bring back** puts a month's appliances and days in place of the present ones, and empties the reading, open or closed. The tariff stays.
+- Keeping, removing and bringing back are each one step to undo.
+- Kept months stay through a reload, a copy and a backup. Older workbooks and backups open with none.
+
+## Why did the bill change?
+
+- It compares any two of the kept months and Now. At first, after keeping a month, and if a compared month is removed, it goes from the month last kept to Now. Picking the month that's on the other side swaps the two.
+- It shows both bills line by line, with each difference. The changes in units and in the bill are given to the nearest percent, with a half rounded away from zero, unless they're from zero.
+- The changes are each appliance whose daily energy differs, the month's length and the tariff. An appliance that's absent or off uses none. It stays the same one when it's renamed, edited or brought back, and one that's added is never taken for one that was removed.
+- If more than eight appliances changed, the seven whose daily energy changed most keep their lines, and the rest are one change, "Other appliances". Ties go by the second month's list, and then the first's.
+- A change's part is what it adds to the bill, leaving out fixed charges, averaged over every order of making the changes. It may be negative, and the largest comes first, ignoring sign.
+- Fixed charges have their own line. So a tariff that differs only in those is listed with a part of ₹0.
+- A compared month is marked on the chart if its tariff is the present one, and the chart grows to show it.
+- While a reading is open, a comparison with Now says how many units are left out, in place of its figures. Two kept months can still be compared.
+- The handout prints the comparison that's showing, if any.
 
 ## Backups
 
