@@ -50,7 +50,7 @@ pub fn with_hours(home: Household, machines: Machines, hours: Hours) -> Househol
   claim never panics
   claim terminates
   claim result.id == home.id and result.name == home.name and result.days == home.days
-  claim result.reading == home.reading
+  claim result.reading == home.reading and result.months == home.months
   claim result.appliances.size == home.appliances.size
   claim every at, was in home.appliances {
     result.appliances[at]

@@ -1,12 +1,14 @@
 // Three made-up homes for a first visit, each of which meets the tariff in a different place.
 import ./household { Appliance, Household }
 import ./kinds { Kind }
+import ./tariff { delhi }
 
 pub fn households() -> List<Household> { [one_ac(), desert_cooler(), two_acs()] }
 
 fn one_ac() -> Household {
-  Household(1, "Example: one AC").with_appliances([
-    Appliance { ..Kind.air_conditioner.typical(1), hours: 7 },
+  cooling = Kind.air_conditioner.typical(1)
+  earlier = Household(1, "Example: one AC").with_appliances([
+    Appliance { ..cooling, hours: 5 },
     Kind.fan.typical(2),
     Kind.fridge.typical(3),
     Kind.pump.typical(4),
@@ -15,6 +17,9 @@ fn one_ac() -> Household {
     Kind.washer.typical(7),
     Kind.iron.typical(8),
   ])
+
+  kept = earlier.with_kept("Last month", delhi(), false) catch _ { panic("a new home has room") }
+  kept.with_changed(Appliance { ..cooling, hours: 7 })
 }
 
 fn desert_cooler() -> Household {

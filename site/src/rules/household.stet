@@ -3,7 +3,8 @@ import json { Json }
 import ./household_spec { energies_used, energy_used, total_used, units_for, units_used }
 import ./ids
 import ./kinds { Kind }
-import ./tariff { Units }
+import ./months { Months, Refusal }
+import ./tariff { Tariff, Units }
 
 // Sharing a bill takes twice as long for each appliance, and this many can follow a slider.
 pub const max_appliances = 12
@@ -43,6 +44,7 @@ pub type Household {
   pub readonly appliances: Appliances = [],
   // The units on a printed bill, while they're open: the appliances haven't yet come to that many.
   pub reading: Reading? = none,
+  pub readonly months: Months = Months(),
 }
   // Planning, editing and removing all find an appliance by its id, so no two may share one.
   claim every i in 0..@appliances.size {
@@ -63,15 +65,21 @@ pub fn Household.with_appliances(self, take appliances: Appliances) -> Household
 
 pub fn Household.with_id(self, id: Int) -> Household { Household { ..self, id } }
 
-pub fn Household.with_name(self, take name: Name) -> Household { Household { ..self, name } }
+pub fn Household.with_name(self, take name: Name) -> Household {
+  claim result.months == @months
+
+  Household { ..self, name }
+}
 
 pub fn Household.with_days(self, days: Days) -> Household {
-  claim result.days == days and result.appliances == @appliances
+  claim result.days == days and result.appliances == @appliances and result.months == @months
 
   Household { ..self, days }
 }
 
 pub fn Household.with_reading(self, reading: Reading?) -> Household {
+  claim result.months == @months
+
   Household { ..self, reading }
 }
 
@@ -86,6 +94,12 @@ pub fn Appliance.energy(self, days: Days) -> Energy {
   claim result == energy_used(self, days)
 
   if @is_on { @watts * @count * @hours.units * days } else { 0 }
+}
+
+pub fn Appliance.daily_energy(self) -> Energy {
+  claim result == energy_used(self, 1)
+
+  if @is_on { @watts * @count * @hours.units } else { 0 }
 }
 
 // A part of a unit counts as a whole one, since the meter may tick over within the month.
@@ -178,8 +192,15 @@ pub fn Household.with_added(self, appliance: Appliance) -> Household? {
       and grown.appliances == @appliances + [added]
   }
 
+  // It's never taken for an appliance that was removed, but is still in a kept month.
+  claim if result is some(grown) and grown.appliances.last() is some(added) {
+    every month in @months.kept {
+      every kept in month.appliances { kept.id != added.id }
+    }
+  }
+
   if @is_full() { return none }
-  id = ids.unused_id(@appliances.map(other => other.id))
+  id = ids.unused_id(@appliances.map(other => other.id) + @months.appliance_ids())
   Household { ..self, appliances: @appliances + [Appliance { ..appliance, id }] }
 }
 
@@ -194,6 +215,32 @@ pub fn Household.with_removed(self, id: Int) -> Household {
   claim if every was in @appliances { was.id != id } { result == self }
 
   Household { ..self, appliances: @appliances.filter(appliance => appliance.id != id) }
+}
+
+pub fn Household.with_kept(self, name: Name, tariff: Tariff, may_replace: Bool) -> Household
+    fails Refusal {
+  claim if succeeds { result == Household { ..self, months: result.months } }
+
+  Household { ..self, months: @months.with_kept(name, self, tariff, may_replace) }
+}
+
+pub fn Household.with_month_removed(self, name: Str) -> Household {
+  Household { ..self, months: @months.with_removed(name) }
+}
+
+// The home with a kept month's appliances and days, if it still has that month.
+pub fn Household.with_brought_back(self, name: Str) -> Household {
+  claim result.id == @id and result.name == @name and result.months == @months
+  claim every month in @months.kept {
+    if month.name == name {
+      result.appliances == month.appliances and result.days == month.days and result.reading is none
+    }
+  }
+
+  claim if every month in @months.kept { month.name != name } { result == self }
+
+  month = @months.find(name) else return self
+  Household { ..self, appliances: month.appliances, days: month.days, reading: none }
 }
 
 // Numbers a name if it's taken, so that a second fridge is offered as "Fridge 2".

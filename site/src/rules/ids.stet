@@ -6,6 +6,9 @@ pub fn unused_id(taken: [Int]) -> Int {
   claim never panics
   claim terminates
   claim not taken.has(result)
+  claim if every id in taken { id < Int.max_value() } {
+    every id in taken { id < result }
+  }
 
   if (taken.max() else 0).checked_add(1) is some(next) { return next }
   for id in 1..=taken.size {

@@ -98,6 +98,7 @@ pub fn Workbook.add_household(edit self, like: Household) -> Int {
     and added.name == like.name
     and added.days == like.days
     and added.appliances == like.appliances
+    and added.months == like.months
     and added.reading == like.settled().reading
 
   id = @unused_id()
