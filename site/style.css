@@ -72,7 +72,7 @@ section.card > :not(dialog), .card p, form .note { margin-block: 0 }
   .inputs, .results { display: contents }
   main > header, #toolbar, main > .alert { order: -2 }
   #summary { order: -1 }
-  #meter, #tariff, #backup, #why-fair { order: 1 }
+  #meter, #months, #tariff, #backup, #why-fair { order: 1 }
 }
 
 @media screen {

@@ -5,6 +5,7 @@ import ./desk
 import ./views/answer { Answer }
 import ./views/appliances { Appliances }
 import ./views/backup_card { BackupCard, UnreadableAlert }
+import ./views/kept_months { KeptMonths }
 import ./views/meter_check { MeterCheck }
 import ./views/planner { Planner }
 import ./views/shares { Shares }
@@ -28,7 +29,11 @@ view Page() {
     <Toolbar/>
     <UnreadableAlert/>
     <div class="inputs">
-      <Appliances key={desk.home.id}/><MeterCheck key={desk.home.id}/><TariffCard/><BackupCard/>
+      <Appliances key={desk.home.id}/>
+      <MeterCheck key={desk.home.id}/>
+      <KeptMonths key={desk.home.id}/>
+      <TariffCard/>
+      <BackupCard/>
     </div>
     <div class="results" key={desk.home.id}><Summary/><Planner/><Shares/></div>
     <WhyFair key={desk.home.id}/>

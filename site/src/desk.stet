@@ -222,3 +222,13 @@ pub fn add_missing_load(name: Name) {
 }
 
 pub fn remove_appliance(id: Int) { change_home(it => it.with_removed(id)) }
+
+// This fails with a `months.Refusal`, which may come from what another tab has only just saved.
+pub fn keep_month(name: Name, may_replace: Bool) {
+  _ = @home.with_kept(name, @tariff, may_replace)
+  id = @home.id
+  begin_step()
+  @store.change(book => if book.find(id) is some(newest) {
+    book.put_household(newest.with_kept(name, book.tariff, may_replace))
+  })
+}

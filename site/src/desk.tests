@@ -124,7 +124,7 @@ test "a workbook that was saved by an earlier version still opens" {
   tab.store(:local, "workbook", saved)
   tab.reload()
   expect glance(tab) == "₹908.55 326 units" and tab.count(css(".alert")) == 0
-  expect tab.value("Units on the printed bill") == ""
+  expect tab.value("Units on the printed bill") == "" and tab.count(css(".kept")) == 0
 }
 
 test "a switch doesn't erase what another tab has just saved in the same household" {

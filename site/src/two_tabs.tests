@@ -25,6 +25,7 @@ type Deed =
   | rename_household
   | remove_household
   | edit_tariff
+  | keep_month
   | undo
   | redo
 
@@ -60,6 +61,10 @@ fn begin(tab: BrowserTab, deed: Deed) {
     :edit_tariff => {
       tab.click("Edit the tariff")
       tab.type("Surcharges and tax, %", "10")
+    }
+    :keep_month => {
+      tab.click("Keep this month")
+      tab.type("Name", "June")
     }
     :add_missing => tab.type("Units on the printed bill", "2000")
     :redo => tab.click("Undo")

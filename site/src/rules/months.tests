@@ -1,6 +1,8 @@
+import ./backup
 import ./examples
 import ./kinds { Kind }
 import ./tariff { delhi }
+import ./workbook { Workbook }
 
 fn flat() -> Household {
   Household(1, "Flat 1").with_appliances([Kind.fridge.typical(1), Kind.iron.typical(2)])
@@ -53,4 +55,12 @@ test "an added appliance never has the id of one in a kept month" {
     else panic("no room")
   expect swapped.appliances.map(it => it.id) == [1, 3]
   expect back.appliances.map(it => it.id) == [1, 2, 4]
+}
+
+test "months that share a name, or a month that uses an id twice, can't be read" {
+  home = keeping(flat(), ["March", "April"]).with_removed(2)
+  text = backup.text_of(Workbook(delhi(), home))
+  expect backup.book_in(text) is not none
+  expect backup.book_in(text.replace("April", " MARCH")) is none
+  expect backup.book_in(text.replace(`"id":2,`, `"id":1,`)) is none
 }

@@ -55,6 +55,18 @@ test "a backup opens in another browser as what was downloaded, however large it
   expect other.stored(:local, "workbook") == saved and names(other).last() == "फ़्लैट \"9\" 🏠"
 }
 
+test "a backup from before months were kept opens with none" {
+  file = """
+    \{"tariff":\{"steps":[],"top_rate":4.50,"surcharge":0,"fixed":0,"bands":[]},
+    "households":[\{"id":1,"name":"Flat 7","days":31,"appliances":[],"reading":null}]}
+    """
+  tab = open_tab("/")
+  expect tab.count(css(".kept")) == 1
+  choose(tab, file.bytes)
+  tab.click("Replace")
+  expect names(tab) == ["Flat 7"] and tab.count(css(".kept")) == 0
+}
+
 test "a backup that's cancelled changes nothing, and can be chosen again" {
   tab = open_tab("/")
   file = download(tab)
@@ -86,6 +98,8 @@ test "a file that isn't a workbook, or breaks a rule of one, is refused and chan
     (`"days":30`, `"days":32`),
     (`"reading":474`, `"reading":6001`),
     (`"reading":474`, `"reading":429`),
+    (`"Last month","days":30`, `"Last month","days":27`),
+    (`"name":"Last month"`, `"name":" "`),
   ] {
     expect good.contains(right)
     files.push(good.replace(right, wrong).bytes)

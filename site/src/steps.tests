@@ -1,0 +1,23 @@
+// Steps that the tests of kept months and of comparing them both take.
+import test_tabs { BrowserTab, css }
+
+pub fn keep(tab: BrowserTab, name: Str) {
+  tab.click("Keep this month")
+  tab.type("Name", name)
+  tab.click("Save")
+}
+
+pub fn set_hours(tab: BrowserTab, appliance: Str, hours: Str) {
+  tab.type("Slide the hours of {appliance}", hours)
+}
+
+pub fn set_charges(tab: BrowserTab, surcharge: Str, fixed: Str) {
+  tab.click("Edit the tariff")
+  tab.type("Surcharges and tax, %", surcharge)
+  tab.type("Fixed charges a month, ₹", fixed)
+  tab.click("Save")
+}
+
+pub fn kept(tab: BrowserTab) -> List<Text> { tab.texts(css(".kept > div")) }
+
+pub fn bill(tab: BrowserTab) -> Text { tab.texts(css(".total"))[0] }

@@ -1,0 +1,121 @@
+import json
+import test_tabs { BrowserTab, css, open_tab }
+import ../rules/tariff { delhi }
+import ../rules/workbook
+import ../steps { keep, kept, set_charges, set_hours }
+
+with test_tabs
+
+const last_month = "Last month ₹1,048.45 for 357 units"
+const reading = "Units on the printed bill"
+
+fn pick(tab: BrowserTab, item: Str) {
+  tab.click("More for this household")
+  tab.click(item)
+}
+
+test "months are listed in the order kept, and keeping one is a step to undo" {
+  tab = open_tab("/")
+  expect kept(tab) == [last_month]
+  keep(tab, " June ")
+  set_hours(tab, "Air conditioner", "6")
+  keep(tab, "August")
+  expect kept(tab) == [last_month, "June ₹2,345.05 for 429 units", "August ₹1,259.05 for 393 units"]
+  tab.click("Undo")
+  expect kept(tab).size == 2 and steps.bill(tab) == "₹1,259.05 for 393 units"
+  tab.type("Household", "Example: two ACs")
+  expect kept(tab).is_empty()
+}
+
+test "a blank name is refused" {
+  tab = open_tab("/")
+  keep(tab, each("", "  ", "\u{a0}"))
+  expect tab.texts(css(".field-error")) == ["Enter a name."]
+  tab.click("Cancel")
+  expect kept(tab) == [last_month] and tab.is_disabled("Undo")
+}
+
+test "using a name again asks first, and replaces that month in its place" {
+  tab = open_tab("/")
+  set_hours(tab, "Air conditioner", "0.5")
+  keep(tab, "March")
+  set_hours(tab, "Air conditioner", "7")
+  keep(tab, " march ")
+  expect tab.has_text(css("dialog.confirm"), "Replace “March”?")
+  tab.click(css("dialog.confirm button", text: "Cancel"))
+  expect kept(tab) == [last_month, "March ₹0 for 195 units"]
+  tab.click("Save")
+  tab.click("Replace")
+  expect kept(tab) == [last_month, "march ₹2,345.05 for 429 units"]
+  expect tab.count(css("dialog")) == 0
+  tab.click("Undo")
+  expect kept(tab) == [last_month, "March ₹0 for 195 units"]
+}
+
+test "with twelve kept, a new name is refused and an old one can still be replaced" {
+  set_time_limit(120s)
+  tab = open_tab("/")
+  for number in 2..=12 { keep(tab, "Month {number}") }
+  keep(tab, "Month 13")
+  expect tab.has_text(css("dialog [role=alert]"), "A household can keep 12 months.")
+  tab.type("Name", "LAST MONTH")
+  tab.click("Save")
+  tab.click("Replace")
+  expect kept(tab).size == 12 and kept(tab)[0] == "LAST MONTH ₹2,345.05 for 429 units"
+}
+
+test "a month can't be kept while a reading is open, even one that another tab has just entered" {
+  why = "can't be kept while the list leaves out units"
+  tab = open_tab("/")
+  tab.type(reading, "474")
+  expect tab.is_disabled("Keep this month") and tab.has_text(css("#months"), why)
+  theirs = tab.stored(:local, "workbook") else panic("nothing was saved")
+  tab.type(reading, "")
+  expect not tab.has_text(css("#months"), why)
+
+  tab.click("Keep this month")
+  tab.type("Name", "June")
+  tab.store(:local, "workbook", theirs, is_heard: each(true, false))
+  tab.click("Save")
+  expect tab.has_text(css("dialog [role=alert]"), why) and kept(tab) == [last_month]
+}
+
+test "a name that another tab has only just used is asked about too" {
+  tab = open_tab("/")
+  tab.click("Keep this month")
+  tab.type("Name", "June")
+  var theirs = workbook.example()
+  theirs.put_household(theirs.households[0].with_days(28).with_kept("JUNE", delhi(), false))
+  tab.store(:local, "workbook", json.encode(theirs), is_heard: false)
+  tab.click("Save")
+  expect tab.has_text(css("dialog.confirm"), "Replace “JUNE”?")
+  expect tab.stored(:local, "workbook") == json.encode(theirs)
+}
+
+test "the question about replacing goes if another tab removes the household" {
+  (tab, other) = (open_tab("/"), open_tab("/"))
+  keep(tab, "Last month")
+  pick(other, "Remove this household")
+  other.click("Remove")
+  expect tab.count(css("dialog")) == 0 and kept(tab).is_empty()
+}
+
+test "a kept month outlasts a new tariff, a reload, a copy and a backup" {
+  tab = open_tab("/")
+  tab.type("Days in the month", "31")
+  set_charges(tab, "40", "200")
+  expect steps.bill(tab) == "₹2,691.30 for 443 units" and kept(tab) == [last_month]
+  tab.reload()
+  expect kept(tab) == [last_month]
+  pick(tab, "Make a copy")
+  tab.click("Save")
+  expect tab.value("Household") == "4" and kept(tab) == [last_month]
+
+  tab.click("Download a backup")
+  other = open_tab("/", browser: "other")
+  other.add_file("backup.json", "application/json", tab.downloads()[0].text().bytes)
+  other.type(css("#backup input"), "backup.json")
+  other.click("Replace")
+  other.type("Household", "Example: one AC 2")
+  expect steps.bill(other) == "₹2,691.30 for 443 units" and kept(other) == [last_month]
+}
