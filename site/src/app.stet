@@ -30,7 +30,7 @@ view Page() {
     <UnreadableAlert/>
     <div class="inputs">
       <Appliances key={desk.home.id}/>
-      <MeterCheck key={desk.home.id}/>
+      <MeterCheck key={(desk.home.id, desk.times_brought_back)}/>
       <KeptMonths key={desk.home.id}/>
       <TariffCard/>
       <BackupCard/>

@@ -31,6 +31,9 @@ var is_dragging = false
 // saved, so it's held here, and saved again if the drag comes back below it.
 var passed_reading: Reading? = none
 
+// Bringing a month back also empties a closed reading, which only the meter's field holds.
+pub var times_brought_back = 0
+
 // Undo would erase what another tab has saved, so that ends the history.
 live store = storage.slot("workbook", workbook.example(), on.outside_change: forget_history())
 
@@ -231,4 +234,11 @@ pub fn keep_month(name: Name, may_replace: Bool) {
   @store.change(book => if book.find(id) is some(newest) {
     book.put_household(newest.with_kept(name, book.tariff, may_replace))
   })
+}
+
+pub fn remove_month(name: Name) { change_home(it => it.with_month_removed(name)) }
+
+pub fn bring_back(name: Name) {
+  change_home(it => it.with_brought_back(name))
+  @times_brought_back += 1
 }

@@ -26,6 +26,8 @@ type Deed =
   | remove_household
   | edit_tariff
   | keep_month
+  | remove_month
+  | bring_back
   | undo
   | redo
 
@@ -85,6 +87,8 @@ fn finish(tab: BrowserTab, deed: Deed) {
     :type_reading => tab.type("Units on the printed bill", "2000")
     :add_missing => tab.click("Add them as “Everything else”")
     :remove_appliance | :remove_household => tab.click("Remove")
+    :remove_month => tab.click("Remove Last month")
+    :bring_back => tab.click("Bring back Last month")
     :undo => if tab.is_enabled("Undo") { tab.click("Undo") }
     :redo => if tab.is_enabled("Redo") { tab.click("Redo") }
     // A form may stop a press to point out what has changed.

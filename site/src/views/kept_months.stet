@@ -42,6 +42,21 @@ view MonthRow(month: Month) {
       " "
       <small>"{words.rupees(bill.total())} for {words.units(bill.units)}"</small>
     </div>
+    <button
+      class="small"
+      aria-label="Bring back {month.name}"
+      on.click={desk.bring_back(month.name)}
+    >
+      "Bring back"
+    </button>
+    <button
+      class="ghost icon small"
+      aria-label="Remove {month.name}"
+      data-tip="Remove"
+      on.click={desk.remove_month(month.name)}
+    >
+      <Icon name={icons.x}/>
+    </button>
   </li>
 }
 

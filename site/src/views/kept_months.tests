@@ -119,3 +119,51 @@ test "a kept month outlasts a new tariff, a reload, a copy and a backup" {
   other.type("Household", "Example: one AC 2")
   expect steps.bill(other) == "₹2,691.30 for 443 units" and kept(other) == [last_month]
 }
+
+test "removing a month leaves the others and the home, and is a step to undo" {
+  tab = open_tab("/")
+  keep(tab, "June")
+  tab.click("Remove Last month")
+  expect kept(tab) == ["June ₹2,345.05 for 429 units"]
+  expect steps.bill(tab) == "₹2,345.05 for 429 units"
+  tab.click("Undo")
+  expect kept(tab) == [last_month, "June ₹2,345.05 for 429 units"]
+}
+
+fn hours_and_days(tab: BrowserTab) -> (Text, Text) {
+  (tab.value("Hours a day of Air conditioner"), tab.value("Days in the month"))
+}
+
+test "bringing a month back gives its appliances and days but not its tariff, as one step" {
+  tab = open_tab("/")
+  keep(tab, "June")
+  tab.click("Use the hours for 400 units")
+  tab.type("Days in the month", "31")
+  set_charges(tab, "30", "200")
+  tab.click("Bring back June")
+  expect hours_and_days(tab) == ("7.00", "30") and steps.bill(tab) == "₹2,395.05 for 429 units"
+  expect kept(tab) == [last_month, "June ₹2,345.05 for 429 units"]
+  tab.click("Undo")
+  expect hours_and_days(tab) == ("6.00", "31") and tab.has_text(css("#tariff"), "₹200 a month")
+}
+
+test "bringing a month back closes an open reading, and Undo opens it again" {
+  tab = open_tab("/")
+  set_hours(tab, "Air conditioner", "6")
+  tab.type(reading, "474")
+  expect tab.count(css(".choice")) == 0
+  tab.click("Bring back Last month")
+  expect tab.value(reading) == "" and steps.bill(tab) == "₹1,048.45 for 357 units"
+  expect tab.count(css(".choice")) > 0
+  tab.click("Undo")
+  expect hours_and_days(tab) == ("6.00", "30") and tab.value(reading) == "474"
+  expect tab.count(css(".choice")) == 0
+}
+
+test "it empties the field of a reading that the month reaches, or that was closed already" {
+  tab = open_tab("/")
+  set_hours(tab, "Air conditioner", each("2", "5", "7"))
+  tab.type(reading, "300")
+  tab.click("Bring back Last month")
+  expect tab.value(reading) == "" and tab.count(css(".verdict")) == 0
+}

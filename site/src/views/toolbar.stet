@@ -83,10 +83,15 @@ action ask_to_remove() {
   id = desk.home.id
   desk.catch_up()
   if desk.home.id != id { return }
-  is_agreed = desk.home.appliances.is_empty()
+  kept = desk.home.months.kept.size
+  is_agreed = (desk.home.appliances.is_empty() and kept == 0)
     or await dialog.confirm(
       "Remove “{desk.home.name}”?",
-      detail: "Its appliances and their hours will go with it.",
+      detail: if kept == 0 {
+        "Its appliances and their hours will go with it."
+      } else {
+        "Its {kept.with_noun("kept month", "kept months")} will go with it, and so will any appliances."
+      },
       accept: "Remove",
       is_destructive: true,
     )

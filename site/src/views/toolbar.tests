@@ -4,6 +4,7 @@ import ../rules/household { Household }
 import ../rules/kinds { Kind }
 import ../rules/tariff { delhi }
 import ../rules/workbook { Workbook }
+import ../steps
 
 with test_tabs
 
@@ -104,6 +105,17 @@ test "a household with no appliances goes without asking" {
   tab.click("Save")
   pick(tab, "Remove this household")
   expect tab.count(css("dialog")) == 0 and tab.count(css("#toolbar option")) == 3
+}
+
+test "a household with no appliances asks if it has a kept month" {
+  tab = open_tab("/")
+  tab.click("New household")
+  tab.click("Save")
+  steps.keep(tab, "Empty")
+  pick(tab, "Remove this household")
+  expect tab.has_text(css("dialog"), "Its 1 kept month will go with it")
+  tab.click("Cancel")
+  expect steps.kept(tab) == ["Empty ₹0 for 0 units"]
 }
 
 test "it asks if another tab has only just given the household an appliance" {
