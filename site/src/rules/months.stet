@@ -1,7 +1,7 @@
 // The months that a household has kept. Only this file can make or change one.
 import json { Json }
 import unicode
-import ./household { Appliances, Days, Household, Name, metered }
+import ./household { Appliance, Appliances, Days, Energy, Household, Name, metered }
 import ./household_spec { units_for }
 import ./ids
 import ./months_spec { daily_total }
@@ -33,7 +33,9 @@ pub fn Month.new(take name: Name, home: Household, take tariff: Tariff) -> Month
   Month { name, days: home.days, appliances: home.appliances, tariff, serial: 0 }
 }
 
-pub fn Month.daily_energy(self) -> household.Energy {
+pub fn Month.find(self, id: Int) -> Appliance? { @appliances.first_where(it => it.id == id) }
+
+pub fn Month.daily_energy(self) -> Energy {
   claim result == daily_total(self)
 
   @appliances.sum(appliance => appliance.daily_energy())
