@@ -1,6 +1,7 @@
 // A slow, plain calculator for the page tests to compare with. It's written from README.md, and
 // calls nothing in rules/ or words.stet, so that a slip there can't change both sides of a test.
 import ./rules/household { Appliance, Time }
+import ./rules/months { Month }
 import ./rules/tariff { Tariff }
 
 pub fn units_of(appliances: [Appliance], days: Int) -> Int {
@@ -48,6 +49,51 @@ pub fn run_for(appliances: [Appliance], ids: [Int], minutes: Int) -> List<Applia
 pub fn most_minutes(appliances: [Appliance], days: Int, ids: [Int], limit: Int) -> Int? {
   times = List.filled_by(97, quarters => quarters * 15)
   times.filter(minutes => units_of(run_for(appliances, ids, minutes), days) <= limit).max()
+}
+
+// A home and its tariff, with some of the changes made.
+data Setting { appliances: List<Appliance>, days: Int, tariff: Tariff }
+type Swap = appliance(id: Int) | days | tariff
+
+fn swapped(setting: Setting, swap: Swap, to: Month) -> Setting {
+  match swap {
+    :appliance(id) => Setting {
+      ..setting,
+      appliances: setting.appliances.filter(it => it.id != id) + to.appliances.filter(it => it.id == id),
+    }
+    :days => Setting { ..setting, days: to.days }
+    :tariff => Setting { ..setting, tariff: to.tariff }
+  }
+}
+
+fn usage_in(setting: Setting) -> Int {
+  receipt_for(setting.tariff, units_of(setting.appliances, setting.days))[..3].sum()
+}
+
+// Any of the changes that are left is as likely as another to come next.
+fn average_added(own: Swap, setting: Setting, left: [Swap], to: Month) -> F64 {
+  var total = F64(usage_in(swapped(setting, own, to)) - usage_in(setting))
+  for next in left {
+    total += average_added(own, swapped(setting, next, to), left.filter(it => it != next), to)
+  }
+
+  total / F64(left.size + 1)
+}
+
+// Each change's name and its part in paise, by trying every order. It's only for a few changes.
+pub fn parts_between(from: Month, to: Month) -> List<(Text, F64)> {
+  var swaps = Map<Swap, Text>()
+  for appliance in to.appliances + from.appliances {
+    // Over 100,000 days, no difference in energy is rounded away.
+    was = units_of(from.appliances.filter(it => it.id == appliance.id), 100_000)
+    now = units_of(to.appliances.filter(it => it.id == appliance.id), 100_000)
+    if was != now { _ = swaps.get_or_insert(:appliance(appliance.id), appliance.name) }
+  }
+
+  if from.days != to.days { swaps[:days] = "The month's length" }
+  if from.tariff != to.tariff { swaps[:tariff] = "The tariff" }
+  start = Setting { appliances: from.appliances, days: from.days, tariff: from.tariff }
+  swaps.map((own, name) => (name, average_added(own, start, swaps.keys().filter(it => it != own), to)))
 }
 
 // The rest are the page's wording, less its commas.
