@@ -72,7 +72,9 @@ section.card > :not(dialog), .card p, form .note { margin-block: 0 }
   .inputs, .results { display: contents }
   main > header, #toolbar, main > .alert { order: -2 }
   #summary { order: -1 }
-  #meter, #months, #tariff, #backup, #why-fair { order: 1 }
+  #meter, #months { order: 1 }
+  #why-changed { order: 2 }
+  #tariff, #backup, #why-fair { order: 3 }
 }
 
 @media screen {

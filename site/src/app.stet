@@ -12,6 +12,7 @@ import ./views/shares { Shares }
 import ./views/summary { Summary }
 import ./views/tariff_card { TariffCard }
 import ./views/toolbar { Toolbar }
+import ./views/why_changed { WhyChanged }
 import ./views/why_fair { WhyFair }
 
 view Page() {
@@ -35,7 +36,7 @@ view Page() {
       <TariffCard/>
       <BackupCard/>
     </div>
-    <div class="results" key={desk.home.id}><Summary/><Planner/><Shares/></div>
+    <div class="results" key={desk.home.id}><Summary/><Planner/><Shares/><WhyChanged/></div>
     <WhyFair key={desk.home.id}/>
     <dialog.ConfirmDialog/>
     <tooltips.Tooltips/>

@@ -1,5 +1,6 @@
 // Money, units and hours as the page writes them.
 import ./rules/household { Days, Energy, Hours, energy_per_unit }
+import ./rules/pairing { Side }
 import ./rules/tariff { Band, Paise, Percent }
 
 // Groups digits in the Indian way, as in 12,34,567.
@@ -46,6 +47,13 @@ pub fn duration(hours: Hours) -> Text {
 }
 
 pub fn in_month(days: Days) -> Text { "in a {days}-day month" }
+
+pub fn side(compared: Side) -> Text {
+  match compared {
+    :now => "Now"
+    :kept(name) => if name.equals_no_case_ascii("Now") { "{name} (kept)" } else { name }
+  }
+}
 
 // Writes a number that has two decimal places without its trailing zeros.
 pub fn trimmed(hundredths: Int) -> Text {

@@ -2,6 +2,7 @@
 import editing { Draft }
 import icons { Icon }
 import widgets/dialog { AlertDialog, Dialog }
+import ../comparing
 import ../desk
 import ../rules/household { Name }
 import ../rules/months { Month, Refusal, max_months }
@@ -72,6 +73,7 @@ view KeepDialog(on.close) {
       return
     }
 
+    comparing.start_over()
     on.close()
   }
 

@@ -1,0 +1,86 @@
+import test_tabs { BrowserTab, css, open_tab }
+import ../steps { keep, set_hours }
+
+with test_tabs
+
+fn gist(tab: BrowserTab) -> Text { tab.texts(css(".gist"))[0] }
+
+fn sides(tab: BrowserTab) -> List<Text> { tab.texts(css(".sides option:checked")) }
+
+fn bills(tab: BrowserTab) -> List<Text> {
+  tab.texts(css(".two-bills :is(th, td)")).chunks(4).map(cells => cells.join(" | "))
+}
+
+test "the first visit compares last month with now" {
+  tab = open_tab("/")
+  expect gist(tab) == "From Last month to Now, the units rose 20% and the bill rose 124%."
+  expect bills(tab) == [
+    "Item | Last month | Now | Difference",
+    "Units | 357 | 429 | rose 72",
+    "Energy | ₹1,306.50 | ₹1,688.50 | rose ₹382.00",
+    "Surcharges | ₹391.95 | ₹506.55 | rose ₹114.60",
+    "Less subsidy | ₹800.00 | ₹0.00 | fell ₹800.00",
+    "Fixed charges | ₹150.00 | ₹150.00 | same",
+    "The bill | ₹1,048.45 | ₹2,345.05 | rose ₹1,296.60",
+  ]
+}
+
+test "picking the month that's on the other side swaps the two" {
+  tab = open_tab("/")
+  if each(true, false) { tab.type("From", "Now") } else { tab.type("To", "Last month") }
+  expect gist(tab) == "From Now to Last month, the units fell 17% and the bill fell 55%."
+  expect bills(tab)[0] == "Item | Now | Last month | Difference"
+  expect bills(tab)[6] == "The bill | ₹2,345.05 | ₹1,048.45 | fell ₹1,296.60"
+  expect tab.is_disabled("Undo")
+}
+
+test "with no month kept, it says how to start" {
+  tab = open_tab("/")
+  if each(true, false) {
+    tab.type("Household", "Example: two ACs")
+  } else {
+    tab.click("Remove Last month")
+  }
+
+  expect tab.has_text(css("#why-changed"), "press “Keep this month”") and sides(tab).is_empty()
+}
+
+test "a picked pair stays through edits, until a month is kept or one of the two is removed" {
+  tab = open_tab("/")
+  keep(tab, "June")
+  expect gist(tab) == "From June to Now, the units didn't change and the bill didn't change."
+  tab.type("To", "Last month")
+  set_hours(tab, "Air conditioner", "6")
+  tab.click("Undo")
+  expect sides(tab) == ["June", "Last month"]
+  keep(tab, "July")
+  expect sides(tab) == ["July", "Now"]
+  tab.type("To", "June")
+  tab.click("Remove June")
+  expect sides(tab) == ["July", "Now"]
+}
+
+test "a replaced month is the one last kept, after a reload too" {
+  tab = open_tab("/")
+  keep(tab, "June")
+  keep(tab, "Last month")
+  tab.click("Replace")
+  expect sides(tab) == ["Last month", "Now"]
+  tab.reload()
+  expect sides(tab) == ["Last month", "Now"]
+}
+
+test "a bill that rose from nothing is given no percentage" {
+  tab = open_tab("/")
+  set_hours(tab, "Air conditioner", "0.5")
+  keep(tab, "March")
+  set_hours(tab, "Air conditioner", "7")
+  expect gist(tab) == "From March to Now, the units rose 120% and the bill rose from ₹0."
+}
+
+test "a month that's kept as “Now” is told apart from the present" {
+  tab = open_tab("/")
+  keep(tab, "now")
+  set_hours(tab, "Air conditioner", "5")
+  expect gist(tab) == "From now (kept) to Now, the units fell 17% and the bill fell 55%."
+}
