@@ -21,3 +21,11 @@ pub fn set_charges(tab: BrowserTab, surcharge: Str, fixed: Str) {
 pub fn kept(tab: BrowserTab) -> List<Text> { tab.texts(css(".kept > div")) }
 
 pub fn bill(tab: BrowserTab) -> Text { tab.texts(css(".total"))[0] }
+
+// Each change's part, in paise.
+pub fn parts(tab: BrowserTab) -> List<Int> {
+  tab.texts(css(".part .sum")).map(text => {
+    digits = text.replace("−", "-").replace("₹", "").replace(",", "").replace(".", "")
+    digits.to_int() else panic("{text} isn't an amount")
+  })
+}

@@ -1,5 +1,5 @@
 // Money, units and hours as the page writes them.
-import ./rules/household { Days, Energy, Hours, energy_per_unit }
+import ./rules/household { Appliance, Days, Energy, Hours, energy_per_unit }
 import ./rules/pairing { Side }
 import ./rules/tariff { Band, Paise, Percent }
 
@@ -37,6 +37,11 @@ pub fn units(count: Int) -> Text {
 pub fn in_units(energy: Energy) -> Text {
   tenths = (energy * 10 + energy_per_unit / 2) / energy_per_unit
   "{grouped(tenths / 10)}.{tenths % 10}"
+}
+
+pub fn rating(appliance: Appliance) -> Text {
+  watts = "{grouped(appliance.watts)} W"
+  if appliance.count == 1 { watts } else { "{appliance.count} × {watts}" }
 }
 
 // Minutes are rounded down, so a time is never shown as longer than it is.

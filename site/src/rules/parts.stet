@@ -23,11 +23,12 @@ fn Midway.cost(self, from: Month, to: Month) -> Paise {
   if @has_new_tariff { to.tariff.bill(units).usage() } else { from.tariff.bill(units).usage() }
 }
 
-// Each part is rounded down, and the part of a paisa that's left is carried to the next.
+// What's left of a paisa is carried from each part to the next. Starting with half of one rounds the
+// running total to the nearest, so that rises and falls are treated alike.
 pub fn fair_parts(from: Month, to: Month, changes: [Change]) -> List<Paise> {
   orders = order_count(changes.size)
   start = Midway { daily: from.daily_energy() }
-  var parts = List<Paise>(), carried = 0
+  var parts = List<Paise>(), carried = orders / 2
   for at, own in changes {
     others = changes[..at] + changes[at + 1..]
     added = cost_over_groups(from, to, start.after(own), others, 0, 0)

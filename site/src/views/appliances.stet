@@ -56,16 +56,10 @@ pub view Appliances() {
 }
 
 view ApplianceRow(appliance: Appliance, on.open) {
-  live rating = if appliance.count == 1 {
-    "{words.grouped(appliance.watts)} W"
-  } else {
-    "{appliance.count} × {words.grouped(appliance.watts)} W"
-  }
-
   <li class="appliance" class.cooling={appliance.is_cooling} class.off={not appliance.is_on}>
     <span class="tile"><KindIcon kind={appliance.kind}/></span>
     <button class="plain name" aria-label="Edit {appliance.name}" on.click={on.open()}>
-      <b>{appliance.name}</b><small>{@rating}</small><Icon name={icons.pencil}/>
+      <b>{appliance.name}</b><small>{words.rating(appliance)}</small><Icon name={icons.pencil}/>
     </button>
     <input
       type="checkbox"

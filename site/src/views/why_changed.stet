@@ -5,6 +5,7 @@ import ../rules/comparison { Comparison, percent_change }
 import ../rules/months { Month }
 import ../rules/pairing { Side }
 import ../words
+import ./change_lines { ChangeLines }
 import ./two_bills { TwoBills }
 
 pub view WhyChanged() {
@@ -48,6 +49,7 @@ view Figures(from: Month, to: Month, names: (Text, Text)) {
     <b>"the bill {trend(before.total(), after.total(), "₹0")}"</b> "."
   </p>
   <TwoBills before={before} after={after} names={names}/>
+  <ChangeLines compared={@compared} from={from} to={to}/>
 }
 
 fn trend(before: Int, after: Int, zero: Str) -> Text {
