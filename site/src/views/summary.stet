@@ -34,7 +34,8 @@ view Standing() {
       </b>
       ". "
     }
-    if next_jump(desk.tariff, units) is some(cutoff) {
+    // The units that an open reading leaves out may have used up whatever seems to be spare.
+    if desk.left_out is none and next_jump(desk.tariff, units) is some(cutoff) {
       "The home has " <b>"{words.units(cutoff - units)} to spare"</b>
       ", and then unit {words.grouped(cutoff + 1)} alone costs {words.rupees(jump_after(desk.tariff, cutoff))}."
     }

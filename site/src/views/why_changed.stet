@@ -6,17 +6,33 @@ import ../rules/months { Month }
 import ../rules/pairing { Side }
 import ../words
 import ./change_lines { ChangeLines }
+import ./meter_check { MeterLink }
 import ./two_bills { TwoBills }
 
 pub view WhyChanged() {
-  <section class="card" id="why-changed" aria-labelledby="why-changed-title">
+  <section
+    class="card"
+    class.screen-only={comparing.pair is none}
+    id="why-changed"
+    aria-labelledby="why-changed-title"
+  >
     <h2 id="why-changed-title">"Why did the bill change?"</h2>
     if comparing.pair is some(pair) and comparing.from is some(from) and comparing.to is some(to) {
-      <div class="sides">
+      <div class="sides screen-only">
         <Picker label="From" chosen={pair.from} on.pick={comparing.pick(pair.with_from(value))}/>
         <Picker label="To" chosen={pair.to} on.pick={comparing.pick(pair.with_to(value))}/>
       </div>
-      <Figures from={from} to={to} names={(words.side(pair.from), words.side(pair.to))}/>
+      if pair.has_now() and desk.left_out is some(units) {
+        <p class="alert warning">
+          <span>
+            <b>"The list leaves out {words.units(units)}"</b>
+            " that the printed bill shows, so {words.side(pair.from)} and {words.side(pair.to)} can't be compared until that's put right. "
+            <MeterLink/>
+          </span>
+        </p>
+      } else {
+        <Figures from={from} to={to} names={(words.side(pair.from), words.side(pair.to))}/>
+      }
     } else {
       <p class="note">
         "To compare two bills, set the home up as it was for the first and press “Keep this month”. Then change whatever was different for the second."

@@ -84,3 +84,36 @@ test "a month that's kept as “Now” is told apart from the present" {
   set_hours(tab, "Air conditioner", "5")
   expect gist(tab) == "From now (kept) to Now, the units fell 17% and the bill fell 55%."
 }
+
+test "while a reading is open, a comparison with Now gives no figures, and nothing is to spare" {
+  tab = open_tab("/")
+  keep(tab, "June")
+  set_hours(tab, "Air conditioner", "6")
+  expect tab.has_text(css("main"), "7 units to spare")
+  tab.type("Units on the printed bill", "474")
+  expect not tab.has_text(css("main"), "to spare")
+  for (from, to) in [("Last month", "Now"), ("Now", "June")] {
+    tab.type("From", from)
+    tab.type("To", to)
+    expect tab.has_text(css("#why-changed"), "The list leaves out 81 units")
+    expect not tab.has_text(css("#why-changed"), "₹")
+  }
+
+  tab.type("From", "Last month")
+  expect gist(tab) == "From Last month to June, the units rose 20% and the bill rose 124%."
+  expect not tab.has_text(css("#why-changed"), "leaves out")
+}
+
+test "the handout has the comparison that's showing, if any, and none of its controls" {
+  tab = open_tab("/")
+  tab.type("From", "Now")
+  tab.set_printing(true)
+  expect tab.is_visible("Why did the bill change?") and tab.is_visible(css(".two-bills"))
+  expect gist(tab).starts_with("From Now to Last month") and tab.is_visible(css(".part .lane"))
+  expect not tab.is_visible(css(".sides")) and not tab.is_visible("Keep this month")
+  tab.set_printing(false)
+  tab.type("Household", "Example: two ACs")
+  expect tab.is_visible("Why did the bill change?")
+  tab.set_printing(true)
+  expect not tab.is_visible("Why did the bill change?")
+}
