@@ -1,7 +1,7 @@
 // Which two months are compared.
 import ./household { Household, Name }
 import ./months { Month }
-import ./tariff { Tariff }
+import ./tariff { Bill, Tariff }
 
 pub type Side = now | kept(Name)
 pub data Pair { from: Side, to: Side }
@@ -39,4 +39,21 @@ pub fn Side.month(self, home: Household, tariff: Tariff) -> Month? {
     :now => Month("Now", home, tariff)
     :kept(name) => home.months.find(name)
   }
+}
+
+pub data Mark { name: Name, bill: Bill, is_first: Bool }
+
+// The kept months to mark on this tariff's chart. Now needs no mark, since the home has its own.
+pub fn Pair.marks(self, home: Household, tariff: Tariff) -> List<Mark> {
+  // No mark is off the curve.
+  claim every mark in result { mark.bill == tariff.bill(mark.bill.units) }
+
+  var marks = List<Mark>()
+  for at, side in [@from, @to] {
+    if side is :kept(name) and home.months.find(name) is some(month) and month.tariff == tariff {
+      marks.push(Mark { name, bill: month.bill(), is_first: at == 0 })
+    }
+  }
+
+  marks
 }

@@ -81,6 +81,13 @@ figcaption { display: flex; flex-wrap: wrap; gap: 0 1rem }
 .key.bill::before { border-top: 3px solid var(--foreground) }
 .key.full::before { border-top: 1.5px dashed }
 
+/* A kept month's mark is hollow and is named below, so that it can be close to the home or on it. */
+.month-mark, .month-key::before { border: 2px solid var(--foreground); rotate: 45deg }
+.month-mark.second, .month-key.second::before { rotate: none }
+.month-mark { position: absolute; width: 1.1rem; height: 1.1rem; box-shadow: 0 0 0 1px var(--card); translate: -50% 50%; pointer-events: none }
+.month-key { flex-basis: 100%; color: var(--foreground); overflow-wrap: anywhere }
+.month-key::before { content: ""; display: inline-block; box-sizing: border-box; width: 0.7rem; height: 0.7rem; margin-inline: 0.275rem 0.675rem }
+
 @media print {
   .plot { height: 16rem }
 }

@@ -1,11 +1,20 @@
 // The bill drawn against consumption. The drawing is in units and paise and stretches to fit, so
 // the labels are ordinary text laid over it, which stays readable at any width.
+import ../comparing
 import ../desk
 import ../rules/curve { Curve, Zone, tone_at, units_axis }
+import ../rules/pairing { Mark }
 import ../rules/tariff { Units }
 import ../words
 
-live across = units_axis(desk.tariff, desk.bill.units)
+live marks: List<Mark> = if comparing.pair is some(pair) {
+  pair.marks(desk.home, desk.tariff)
+} else {
+  []
+}
+
+live farthest = max(desk.bill.units, @marks.map(mark => mark.bill.units).max() else 0)
+live across = units_axis(desk.tariff, @farthest)
 live drawn = Curve(desk.tariff, @across)
 
 pub view Chart() {
@@ -39,6 +48,14 @@ pub view Chart() {
       <Axes/>
       <Lines/>
       <Marker units={desk.bill.units} is_home={true} is_labelled={@probed is none}/>
+      for mark in @marks key mark.is_first {
+        <div
+          class="month-mark"
+          class.second={not mark.is_first}
+          style.left="{@across.percent(mark.bill.units)}%"
+          style.bottom="{@drawn.up.percent(mark.bill.total())}%"
+        ></div>
+      }
       <div aria-live="polite">
         if @probed is some(units) {
           <Marker units={min(units, @across.end)} is_home={false} is_labelled={true}/>
@@ -49,6 +66,12 @@ pub view Chart() {
       <span class="key bill">"The bill"</span>
       if not desk.tariff.bands.is_empty() { <span class="key full">"With no subsidy"</span> }
       <span class="end">"Units a month"</span>
+      for mark in @marks key mark.is_first {
+        <span class="month-key" class.second={not mark.is_first}>
+          <b>{words.side(:kept(mark.name))}</b>
+          ", {words.rupees(mark.bill.total())} for {words.units(mark.bill.units)}"
+        </span>
+      }
     </figcaption>
   </figure>
 }

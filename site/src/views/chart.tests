@@ -1,4 +1,5 @@
 import test_tabs { BrowserTab, css, open_tab }
+import ../steps
 
 with test_tabs
 
@@ -73,4 +74,30 @@ test "the subsidy's shading goes out along the bill, and back along the full pri
   outline = open_tab("/").attribute(css("[data-tone=some_left] .subsidy"), "points") else ""
   expect outline.starts_with("201,542.92 ") and outline.ends_with(" 201,935.85")
   expect outline.contains(" 400,1300 400,2100 ")
+}
+
+test "the compared months are marked, while their tariff is the present one" {
+  tab = open_tab("/")
+  expect tab.texts(css(".month-key")) == ["Last month, ₹1,048.45 for 357 units"]
+  expect middle_of(tab, ".month-mark").ends_with(",26") and tab.count(css(".marker.home")) == 1
+  expect (tab.attribute(css(".month-mark"), "style") else "").contains("left: 59.5%")
+
+  steps.set_charges(tab, "40", "200")
+  expect tab.count(css(".month-mark")) == 0 and tab.count(css(".month-key")) == 0
+  steps.keep(tab, "June")
+  tab.type("To", "Last month")
+  expect tab.texts(css(".month-key")) == ["June, ₹2,563.90 for 429 units"]
+}
+
+test "the axes grow to keep a compared month in view, and no other" {
+  tab = open_tab("/")
+  steps.set_hours(tab, "Air conditioner", "24")
+  steps.keep(tab, "June")
+  steps.set_hours(tab, "Air conditioner", "7")
+  tab.type("To", "Last month")
+  expect tab.texts(css(".tick")).last() == "1,200" and tab.count(css(".month-mark")) == 2
+  expect middle_of(tab, ".month-mark:not(.second)") == "87,77"
+  expect middle_of(tab, ".month-mark.second") == "30,10"
+  tab.type("From", "Now")
+  expect tab.texts(css(".tick")).last() == "600" and tab.count(css(".month-mark")) == 1
 }
