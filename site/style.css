@@ -88,6 +88,7 @@ section.card > :not(dialog), .card p, form .note { margin-block: 0 }
   main > header { gap: 0.5rem }
   section.card { gap: 0.5rem; align-content: start; padding: 0.75rem; break-inside: avoid }
   .results { display: contents }
+  #why-changed { order: 2 }
   .inputs { display: grid; grid-template-columns: 1fr 1fr; order: 1; gap: 0.75rem; break-inside: avoid }
 
   #toolbar, #meter, #why-fair, .screen-only, input, label, .segmented, .card > button, button.small {

@@ -36,7 +36,7 @@ view Page() {
       <TariffCard/>
       <BackupCard/>
     </div>
-    <div class="results" key={desk.home.id}><Summary/><Planner/><Shares/><WhyChanged/></div>
+    <div class="results" key={desk.home.id}><Summary/><Planner/><WhyChanged/><Shares/></div>
     <WhyFair key={desk.home.id}/>
     <dialog.ConfirmDialog/>
     <tooltips.Tooltips/>

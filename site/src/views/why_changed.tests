@@ -117,3 +117,17 @@ test "the handout has the comparison that's showing, if any, and none of its con
   tab.set_printing(true)
   expect not tab.is_visible("Why did the bill change?")
 }
+
+test "long names and large bills fit any window, down to a small phone" {
+  tab = open_tab("/")
+  set_hours(tab, "Iron", "24")
+  set_hours(tab, "Water pump", "24")
+  keep(tab, "M".repeat(40))
+  tab.click("Bring back Last month")
+  for width in [1280, 1024, 660, 490, 390, 320] {
+    tab.resize(width, 700)
+    for part in ["html", "#months", "#why-changed", ".two-bills :has(> table)"] {
+      expect not tab.overflows_horizontally(css(part))
+    }
+  }
+}
