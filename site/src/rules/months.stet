@@ -50,14 +50,12 @@ pub fn Month.bill(self) -> Bill {
   @tariff.bill(metered(@daily_energy() * @days))
 }
 
-fn are_alike(name: Str, other: Str) -> Bool { unicode.name_key(name) == unicode.name_key(other) }
-
 pub type MonthList = List<Month> where it.size <= max_months
 
 pub type Months { pub readonly kept: MonthList = [] }
-  // A month is found by its name, so no two differ only in case or outer spaces.
+  // A month is found by its name, so no two may share one.
   claim every i in 0..@kept.size {
-    every j in 0..i { not are_alike(@kept[i].name, @kept[j].name) }
+    every j in 0..i { @kept[i].name != @kept[j].name }
   }
 
 pub Months is Json
@@ -84,6 +82,13 @@ pub fn Months.appliance_ids(self) -> List<Int> {
   @kept.flat_map(month => month.appliances.map(appliance => appliance.id))
 }
 
+// Where the month with this name is, ignoring case and outer spaces. A hand-edited workbook may
+// have several, and then one that's spelled the same comes first.
+fn Months.place_of(self, name: Str) -> Size? {
+  if @kept.find_where(month => month.name == name) is some(at) { return at }
+  @kept.find_where(month => unicode.name_key(month.name) == unicode.name_key(name))
+}
+
 // `name_taken` has the name as the kept month spells it.
 pub type Refusal = open_reading | no_room | name_taken(Name)
 
@@ -95,18 +100,14 @@ pub fn Months.with_kept(
   tariff: Tariff,
   may_replace: Bool,
 ) -> Months fails Refusal {
-  spec is_taken = any month in @kept { are_alike(month.name, name) }
-  claim succeeds == (home.reading is none and if is_taken { may_replace } else { @kept.size < 12 })
+  spec place = @place_of(name)
+  claim succeeds
+    == (home.reading is none and if place is none { @kept.size < 12 } else { may_replace })
   claim if succeeds {
-    result.kept.size == @kept.size + (if is_taken { 0 } else { 1 })
-      and (is_taken or result.kept[@kept.size].is_copy_of(name, home, tariff))
-      and every at, was in @kept {
-        if are_alike(was.name, name) {
-          result.kept[at].is_copy_of(name, home, tariff)
-        } else {
-          result.kept[at] == was
-        }
-      }
+    at = place else @kept.size
+    result.kept.size == max(@kept.size, at + 1)
+      and result.kept[at].is_copy_of(name, home, tariff)
+      and every other, was in @kept { other == at or result.kept[other] == was }
   }
 
   // Only a hand-edited workbook can have a serial with none above it.
@@ -116,7 +117,7 @@ pub fn Months.with_kept(
 
   if home.reading is not none { fail Refusal.open_reading }
   month = Month { ..Month(name, home, tariff), serial: ids.unused_id(@kept.map(it => it.serial)) }
-  if @kept.find_where(it => are_alike(it.name, name)) is some(at) {
+  if @place_of(name) is some(at) {
     if not may_replace { fail Refusal.name_taken(@kept[at].name) }
     var changed = self
     changed.kept[at] = month

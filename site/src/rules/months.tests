@@ -61,6 +61,13 @@ test "months that share a name, or a month that uses an id twice, can't be read"
   home = keeping(flat(), ["March", "April"]).with_removed(2)
   text = backup.text_of(Workbook(delhi(), home))
   expect backup.book_in(text) is not none
-  expect backup.book_in(text.replace("April", " MARCH")) is none
+  expect backup.book_in(text.replace("April", "March")) is none
   expect backup.book_in(text.replace(`"id":2,`, `"id":1,`)) is none
+}
+
+test "of two months whose names were made alike by hand, the one that's spelled the same is replaced" {
+  text = backup.text_of(Workbook(delhi(), keeping(flat(), ["March", "April"])))
+  book = backup.book_in(text.replace("April", "MARCH")) else panic("it wasn't read")
+  home = book.households[0].with_days(31).with_kept("MARCH", delhi(), true)
+  expect home.months.kept.map(month => month.days) == [30, 31]
 }
