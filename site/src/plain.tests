@@ -59,7 +59,8 @@ fn swapped(setting: Setting, swap: Swap, to: Month) -> Setting {
   match swap {
     :appliance(id) => Setting {
       ..setting,
-      appliances: setting.appliances.filter(it => it.id != id) + to.appliances.filter(it => it.id == id),
+      appliances: setting.appliances.filter(it => it.id != id)
+        + to.appliances.filter(it => it.id == id),
     }
     :days => Setting { ..setting, days: to.days }
     :tariff => Setting { ..setting, tariff: to.tariff }
@@ -87,13 +88,17 @@ pub fn parts_between(from: Month, to: Month) -> List<(Text, F64)> {
     // Over 100,000 days, no difference in energy is rounded away.
     was = units_of(from.appliances.filter(it => it.id == appliance.id), 100_000)
     now = units_of(to.appliances.filter(it => it.id == appliance.id), 100_000)
-    if was != now { _ = swaps.get_or_insert(:appliance(appliance.id), appliance.name) }
+    if was != now {
+      _ = swaps.get_or_insert(:appliance(appliance.id), appliance.name)
+    }
   }
 
   if from.days != to.days { swaps[:days] = "The month's length" }
   if from.tariff != to.tariff { swaps[:tariff] = "The tariff" }
   start = Setting { appliances: from.appliances, days: from.days, tariff: from.tariff }
-  swaps.map((own, name) => (name, average_added(own, start, swaps.keys().filter(it => it != own), to)))
+  swaps.map(
+    (own, name) => (name, average_added(own, start, swaps.keys().filter(it => it != own), to))
+  )
 }
 
 // The rest are the page's wording, less its commas.

@@ -1,7 +1,9 @@
 // Two months' bills, and the difference between them shared among what changed.
 import ./changes { Change, changes_between }
+import ./changes_spec { is_real }
 import ./months { Month }
 import ./parts { fair_parts }
+import ./parts_spec { is_fair }
 import ./tariff { Bill, Paise }
 
 pub data Part { change: Change, amount: Paise }
@@ -17,11 +19,28 @@ pub type Comparison {
       - (@before.energy + @before.surcharge - @before.subsidy + @before.fixed)
 
 pub fn Comparison.new(from: Month, to: Month) -> Comparison {
+  claim never panics except ["deep recursion"]
+  claim terminates
+  claim result.before == from.bill() and result.after == to.bill()
+  spec listed = result.parts.map(part => part.change)
+  claim listed == changes_between(from, to)
+  claim every at, part in result.parts { is_fair(from, to, listed, at, part.amount) }
+
+  // Whatever didn't change gets no part.
+  claim every part in result.parts { is_real(from, to, part.change) }
+
   changes = changes_between(from, to)
   amounts = fair_parts(from, to, changes)
   var parts = List<Part>()
-  for at, change in changes { parts.push(Part { change, amount: amounts[at] }) }
+  for at, change in changes {
+    invariant parts.map(part => part.change) == changes[..at]
+    invariant parts.map(part => part.amount) == amounts[..at]
 
+    parts.push(Part { change, amount: amounts[at] })
+  }
+
+  prove parts.sum(part => part.amount) == amounts.sum()
+  proof parts_spec.all_changes_lead_there(from, to, changes)
   Comparison { before: from.bill(), after: to.bill(), parts }
 }
 

@@ -2,7 +2,7 @@
 import json { Json }
 import unicode
 import ./household { Appliance, Appliances, Days, Energy, Household, Name, metered }
-import ./household_spec { units_for }
+import ./household_spec { total_used, units_for }
 import ./ids
 import ./months_spec { daily_total }
 import ./tariff { Bill, Tariff }
@@ -29,6 +29,9 @@ pub Month is Json
 pub fn Month.new(take name: Name, home: Household, take tariff: Tariff) -> Month {
   claim result.days == home.days and result.appliances == home.appliances
   claim result.name == name and result.tariff == tariff
+
+  // So its bill is the one that the page was showing.
+  claim daily_total(result) * result.days == total_used(home)
 
   Month { name, days: home.days, appliances: home.appliances, tariff, serial: 0 }
 }

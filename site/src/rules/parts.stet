@@ -1,15 +1,29 @@
 // Each change's part in the difference between two bills: what it adds, averaged over every order
 // of making the changes. orders.stet does the same for appliances, but only ever adds energy.
-import ./changes { Change }
+import ./bounds { can_be_summed, max_midway_cost, max_midway_daily, stays_in_range }
+import ./changes { Change, max_changes }
+import ./changes_spec { shift_in }
 import ./household { metered }
 import ./months { Month }
+import ./months_spec { daily_total }
 import ./orders { order_count }
+import ./orders_spec { factorial }
+import ./parts_spec {
+  Stage, added_by_all, added_by_each, added_in_all_orders, cost_at, first_stage, is_fair, then,
+  weighed,
+}
 import ./tariff { Paise }
 
 // A month that's on the way from the first to the second.
 data Midway { daily: Int, has_new_days: Bool = false, has_new_tariff: Bool = false }
 
+spec fn Midway.stage(self) -> Stage {
+  Stage { daily: @daily, has_new_days: @has_new_days, has_new_tariff: @has_new_tariff }
+}
+
 fn Midway.after(self, change: Change) -> Midway {
+  claim result.stage() == then(@stage(), change)
+
   Midway {
     daily: @daily + change.shift(),
     has_new_days: @has_new_days or change is :days,
@@ -19,27 +33,62 @@ fn Midway.after(self, change: Change) -> Midway {
 
 // A fresh bill, less its fixed charges.
 fn Midway.cost(self, from: Month, to: Month) -> Paise {
+  require 0 <= @daily <= max_midway_daily
+  claim never panics
+  claim terminates
+  claim result == cost_at(from, to, @stage()) and 0 <= result <= max_midway_cost
+
   units = metered(@daily * if @has_new_days { to.days } else { from.days })
   if @has_new_tariff { to.tariff.bill(units).usage() } else { from.tariff.bill(units).usage() }
 }
 
-// What's left of a paisa is carried from each part to the next. Starting with half of one rounds the
-// running total to the nearest, so that rises and falls are treated alike.
+// What's left of a paisa is carried from each part to the next. Starting with half of one rounds
+// the running total to the nearest, so that rises and falls are treated alike.
 pub fn fair_parts(from: Month, to: Month, changes: [Change]) -> List<Paise> {
+  proved require changes.size <= max_changes and stays_in_range(daily_total(from), changes)
+  claim never panics except ["deep recursion"]
+  claim terminates
+  claim result.size == changes.size and result.sum() == added_by_all(from, to, changes)
+  claim every at, part in result { is_fair(from, to, changes, at, part) }
+
+  proof bounds.orders_fit(changes.size)
   orders = order_count(changes.size)
-  start = Midway { daily: from.daily_energy() }
   var parts = List<Paise>(), carried = orders / 2
   for at, own in changes {
+    invariant 0 <= carried < orders
+    invariant parts.sum() * orders + carried == orders / 2 + added_by_each(from, to, changes, at)
+    invariant parts.size == at and every i, part in parts { is_fair(from, to, changes, i, part) }
+
     others = changes[..at] + changes[at + 1..]
-    added = cost_over_groups(from, to, start.after(own), others, 0, 0)
-      - cost_over_groups(from, to, start, others, 0, 0)
-    due = carried + added
+    proof bounds.any_may_come_first(daily_total(from), changes, at)
+    proof parts_spec.added_follows_energy(from, to, own, first_stage(from), others)
+    due = carried + added_over_orders(from, to, own, others)
     parts.push(due.floor_div(orders))
     carried = due.floor_mod(orders)
   }
 
+  proof parts_spec.averages_add_up(from, to, changes)
   parts
 }
+
+// What a change adds to the cost in each order of itself and the others, all added up.
+fn added_over_orders(from: Month, to: Month, own: Change, others: [Change]) -> Int {
+  proved require others.size < max_changes and stays_in_range(daily_total(from), others)
+  proved require stays_in_range(daily_total(from) + shift_in(own), others)
+  proved require can_be_summed(own)
+  claim never panics except ["deep recursion"]
+  claim terminates
+  claim result == added_in_all_orders(from, to, own, first_stage(from), others)
+  claim result.abs() <= 512 * max_group_cost
+
+  proof parts_spec.groups_cover_all_orders(from, to, own, first_stage(from), others)
+  start = Midway { daily: from.daily_energy() }
+  cost_over_groups(from, to, start.after(own), others, 0, 0)
+    - cost_over_groups(from, to, start, others, 0, 0)
+}
+
+// A group's cost is counted at most 9! times, and there are at most 512 groups.
+const max_group_cost = 362_880 * max_midway_cost
 
 // All that matters to one change is which others came before it. So this puts each undecided one
 // before it and then after it, and counts the cost once for every order of the two sides.
@@ -51,9 +100,17 @@ fn cost_over_groups(
   before: Size,
   after: Size,
 ) -> Int {
-  last = undecided.last()
-    else return order_count(before) * order_count(after) * made.cost(from, to)
+  proved require before + after + undecided.size < max_changes
+  proved require stays_in_range(made.daily, undecided)
+  claim never panics except ["deep recursion"]
+  claim terminates
+  claim result == weighed(from, to, made.stage(), undecided, before, after)
+  claim 0 <= result <= pow2(undecided.size) * max_group_cost
+
+  proof bounds.both_sides_fit(before, after)
+  last = undecided.last() else return order_count(before) * order_count(after) * made.cost(from, to)
   rest = undecided[..undecided.size - 1]
+  proof bounds.any_may_come_first(made.daily, undecided, rest.size)
   cost_over_groups(from, to, made.after(last), rest, before + 1, after)
     + cost_over_groups(from, to, made, rest, before, after + 1)
 }

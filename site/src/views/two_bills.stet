@@ -35,5 +35,7 @@ pub view TwoBills(before: Bill, after: Bill, names: (Text, Text)) {
   ]
   live table = data_table.table(@rows, row => row.line, @columns)
 
-  <div class="two-bills"><data_table.Table table={@table} label="The two bills" cards={false}/></div>
+  <div class="two-bills">
+    <data_table.Table table={@table} label="The two bills" cards={false}/>
+  </div>
 }
