@@ -52,8 +52,6 @@ pub proof fn any_may_come_first(daily: Int, changes: [Change], at: Int) {
   require 0 <= at < changes.size and stays_in_range(daily, changes)
   claim stays_in_range(daily, changes.without(at))
   claim stays_in_range(daily + shift_in(changes[at]), changes.without(at))
-
-  sum_le(changes.without(at), it => -shift_in(it), fall_in)
 }
 
 pub proof fn both_sides_fit(before: Int, after: Int) {

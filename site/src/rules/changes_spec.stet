@@ -96,18 +96,6 @@ proof fn used_as_listed(month: Month) {
   claim every it in month.appliances { daily_use(month, it.id) == energy_used(it, 1) }
 }
 
-proof fn unchanged_can_go(from: Month, to: Month, all: [ApplianceChange]) {
-  require every change in all { is_true_of(from, to, change) }
-  require all.all_distinct(change => change.appliance().id)
-  require every id: Int {
-    if has_id(from, id) or has_id(to, id) {
-      any change in all { change.appliance().id == id }
-    }
-  }
-
-  claim are_all_changes(from, to, all.filter(change => change.shift() != 0))
-}
-
 pub spec fn is_change_into(now: Appliance, from: Month, change: ApplianceChange) -> Bool {
   change.appliance() == now
     and change.shift() == energy_used(now, 1) - daily_use(from, now.id)
@@ -142,12 +130,9 @@ pub proof fn all_are_listed(
   claim are_all_changes(from, to, (present + removed).filter(change => change.shift() != 0))
 
   used_as_listed(to)
-  used_as_listed(from)
-  prove every change in present { is_true_of(from, to, change) }
   prove every change in removed { is_true_of(from, to, change) }
   prove present.all_distinct(change => change.appliance().id)
   prove removed.all_distinct(change => change.appliance().id)
-  prove (present + removed).all_distinct(change => change.appliance().id)
   prove every id: Int {
     if has_id(to, id) {
       any change in present { change.appliance().id == id }
@@ -159,8 +144,6 @@ pub proof fn all_are_listed(
       any change in removed { change.appliance().id == id }
     }
   }
-
-  unchanged_can_go(from, to, present + removed)
 }
 
 pub proof fn shifts_add_up(
@@ -188,9 +171,5 @@ pub proof fn real_when_grouped(from: Month, to: Month, lines: [Change]) {
   require every one in lines.flat_map(members) { is_real_for(from, to, one) }
   claim every line in lines {
     if line is :appliance(_) | :others(_) { is_real(from, to, line) }
-  }
-
-  prove every line in lines {
-    every one in members(line) { lines.flat_map(members).has(one) }
   }
 }
