@@ -3,6 +3,9 @@
 import json
 import test_tabs { BrowserTab, css, open_blank_tab }
 import ./plain { counted, in_paise, money, most_minutes, run_for, time, total_for, units_of }
+import ./steps
+import ./rules/comparison { Comparison }
+import ./rules/months { Month }
 import ./rules/household { Appliance, Count, Days, Hours, Household, Watts }
 import ./rules/sharing { Statement }
 import ./rules/tariff { Amount, Band, Boundary, Fraction, Rate, Step, Tariff, delhi }
@@ -300,4 +303,63 @@ test "a full home that's just under every limit is priced to the paisa" {
   band = Band { cutoff: 10_000, percent: 99.99, cap: some(99_999.99), waives_fixed: true }
   given = Tariff([Step { up_to: 9999, rate: 49.97 }], 49.99, 99.99, 99_999.99, [band])
   check_page(given, home_of(loads, 31))
+}
+
+// Opens the later home with the earlier one kept, and compares both bills with the plain ones.
+fn open_comparing(earlier: Household, was: Tariff, later: Household, given: Tariff) -> BrowserTab {
+  kept = earlier.with_kept("Earlier", was, false)
+  tab = open_with(given, kept.with_appliances(later.appliances).with_days(later.days))
+  for (column, home, priced) in [(2, earlier, was), (3, later, given)] {
+    units = units_of(home.appliances, home.days)
+    lines = plain.receipt_for(priced, units).map(it => it.abs()) + [total_for(priced, units)]
+    expect shown(tab, ".two-bills td:nth-child({column})") == ["{units}"] + lines.map(in_paise)
+  }
+
+  tab
+}
+
+test "the parts on the page are a plain calculator's, and add up with the fixed charges" (
+  loads: ([Load; 3], [Load; 2]),
+  days: (Days, Days),
+  charges: (Rate, Fraction, Amount),
+  terms: SomeTerms,
+) {
+  set_time_limit(20m)
+  (earlier, later) = (home_of(loads.0, days.0), home_of(loads.1, days.1))
+  given = Tariff([], charges.0, charges.1, charges.2, bands_of(terms, later))
+  tab = open_comparing(earlier, delhi(), later, given)
+  due = plain.parts_between(Month("Earlier", earlier, delhi()), Month("Now", later, given))
+  (names, parts) = (shown(tab, ".part .what b"), steps.parts(tab))
+  expect names.sorted() == due.map(it => it.0).sorted()
+  for (name, exact) in due {
+    expect (F64(parts[names.find(name) else panic("{name} has no line")]) - exact).abs() < 1.0
+  }
+
+  expect parts.map(it => it.abs()) == parts.map(it => it.abs()).sorted().reversed()
+  before = plain.receipt_for(delhi(), units_of(earlier.appliances, earlier.days))
+  after = plain.receipt_for(given, units_of(later.appliances, later.days))
+  expect parts.sum() + after[3] - before[3] == after.sum() - before.sum()
+  expect shown(tab, ".fixed .sum, .altogether b").map(text => text.replace("+", ""))
+    == [after[3] - before[3], after.sum() - before.sum()].map(in_paise)
+}
+
+// The sums over all the orders are past 2^53, so this too checks the browser's arithmetic.
+test "ten changes between two homes near every limit are shared to the paisa" {
+  set_time_limit(120s)
+  earlier = home_of(
+    List.filled_by(12, at => Load {
+      watts: 9999 - 7 * at,
+      count: 20,
+      hours: 23.99,
+      is_cooling: false,
+      is_on: true,
+    }),
+    29,
+  )
+  later = earlier.with_days(31)
+    .with_appliances(earlier.appliances.map(it => Appliance { ..it, id: it.id + 100, count: 19 }))
+  (was, given) = (Tariff([], 49.97, 99.99, 0, []), Tariff([], 43.21, 87.65, 99_999.99, []))
+  tab = open_comparing(earlier, was, later, given)
+  due = Comparison(Month("Earlier", earlier, was), Month("Now", later, given)).largest_first()
+  expect due.size == 10 and steps.parts(tab) == due.map(part => part.amount)
 }
