@@ -42,7 +42,12 @@ test "using a name again asks first, and replaces that month in its place" {
   set_hours(tab, "Air conditioner", "7")
   keep(tab, " march ")
   expect tab.has_text(css("dialog.confirm"), "Replace “March”?")
-  tab.click(css("dialog.confirm button", text: "Cancel"))
+  if each(true, false) {
+    tab.click(css("dialog.confirm button", text: "Cancel"))
+  } else {
+    tab.press("escape")
+  }
+
   expect kept(tab) == [last_month, "March ₹0 for 195 units"]
   tab.click("Save")
   tab.click("Replace")
