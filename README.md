@@ -1,6 +1,6 @@
 # What the Air Conditioner Costs
 
-A page for a residents' association whose members' electricity bills doubled after a little more use. It draws the bill against consumption, gives each appliance's fair share and the saving from switching it off, and says how many daily hours of cooling keep a home within each subsidy cutoff.
+A page for a residents' association whose members' electricity bills doubled after a little more use. It draws the bill against consumption, gives each appliance's fair share and the saving from switching it off, and says how many daily hours of cooling keep a home within each subsidy cutoff. It keeps a household's months, and shares the difference between two bills among what changed.
 
 It's written in Stet, whose pages are experimental, and it has only been tried in Chromium. There's no server, and what you enter stays in your browser.
 
@@ -52,11 +52,11 @@ The hours, bills and buttons are for the household's own month, whose length is 
 - It shows both bills line by line, with each difference. The changes in units and in the bill are given to the nearest percent, with a half rounded away from zero, unless they're from zero.
 - The changes are each appliance whose daily energy differs, the month's length and the tariff. An appliance that's absent or off uses none. It stays the same one when it's renamed, edited or brought back, and one that's added is never taken for one that was removed.
 - If more than eight appliances changed, the seven whose daily energy changed most keep their lines, and the rest are one change, "Other appliances". Ties go by the second month's list, and then the first's.
-- A change's part is what it adds to the bill, leaving out fixed charges, averaged over every order of making the changes. It may be negative, and the largest comes first, ignoring sign.
+- A change's part is what it adds to the bill, leaving out fixed charges, averaged over every order of making the changes. It may be negative, and the largest comes first, ignoring sign. So that they add up, a part may be a paisa from its nearest figure.
 - Fixed charges have their own line. So a tariff that differs only in those is listed with a part of ₹0.
 - A compared month is marked on the chart if its tariff is the present one, and the chart grows to show it.
 - While a reading is open, a comparison with Now says how many units are left out, in place of its figures. Two kept months can still be compared.
-- The handout prints the comparison that's showing, if any.
+- The handout prints the comparison that's showing, if any, at its end.
 
 ## Backups
 
@@ -84,26 +84,34 @@ These hold for every tariff and household that the forms allow.
 - **An appliance uses its watts × count × hours × days, or nothing if it's off.** That's a separate definition, and the rules above are proved against it.
 - **The bill agrees with a separate definition that prices one unit at a time,** and using less never costs more. Each point of the chart is such a bill. Its stretches reach from no units to the end of the axis, and none runs across a cutoff.
 - **A tariff is accepted just when** its steps and cutoffs rise, and its subsidy never gets better.
-- **No two appliances in a home have the same id, and no two households do.** So editing or removing one changes that one alone. A copy of a household has the same appliances and open reading.
+- **No two appliances in a home have the same id, and no two households do.** So editing or removing one changes that one alone. A copy of a household has the same appliances, kept months and open reading.
 - **The load that's offered for missing units** brings the home to exactly the meter's reading, and isn't counted as cooling. There's none without an open reading.
+- **A kept month is the home and tariff as they stood, and no edit changes it.** That covers adding, editing and removing an appliance, the hours, days, name and reading, and keeping, removing or bringing back another month. It has its own copy of the tariff. Keeping is refused just when a reading is open, the name is taken and replacing wasn't agreed, or it would be a thirteenth. Which names count as the same, and asking first, are only tested.
+- **Bringing a month back** gives the home its appliances and days, and no open reading. Emptying the field is only tested.
+- **An added appliance never has the id of one in a kept month,** and months are matched by those ids.
+- **The parts and the change in fixed charges add up to the difference between the two bills,** to the paisa.
+- **Whatever didn't change gets no part,** and each thing that did is counted once. Up to eight appliances have a line each. Of more, seven do, and none of the rest changed more than they did. How ties go is only tested.
+- **A part is what the change adds, averaged over every order of making the changes,** to within a paisa. Its shortcut too is proved equal to going through the orders. An appliance that uses less is never blamed for a rise, and one that uses more is never thanked for a fall.
+- **The parts are sorted largest first, and a percentage is the nearest one.** A kept month's mark is a bill under the present tariff, so it's on the curve.
 - **A backup's text reads back as exactly the workbook that it was written from.** Downloading it, choosing it and asking first are only tested.
 - **The household that's picked for Undo or Redo to show is one that it changes or brings back,** if there's any. Opening it is only tested.
-- **The bill, shares, savings, limits, hours, top figures, missing load, chart's points and costs in any one order are always worked out,** with no overflow and no endless loop. The proof leaves out running out of memory or stack, though sharing goes only one call deeper for each appliance. Adding, changing or removing an appliance or a household never panics either, whatever the ids are. The rules on accepting a tariff and on backups are proved only for calls that return.
+- **The bill, shares, savings, limits, hours, top figures, missing load, chart's points, costs in any one order and a comparison's parts are always worked out,** with no overflow and no endless loop. The proof leaves out running out of memory or stack, though sharing goes only one call deeper for each appliance or change. Adding, changing or removing an appliance or a household never panics either, whatever the ids are. The rules on accepting a tariff, on backups, on keeping, removing and bringing back a month, and on sorting, percentages and marks are proved only for calls that return.
 
 ### Checked as it runs
 
-What's saved in the browser is checked each time that it's read, and so is a backup. It can't be read if it breaks a limit, has a tariff that would be refused, uses an id twice or has a reading that its list has reached. A backup is then refused. For what's saved, the page says so and shows the examples, and the next save keeps the old text under `workbook.unread`.
+What's saved in the browser is checked each time that it's read, and so is a backup. It can't be read if it breaks a limit, has a tariff that would be refused, uses an id or a month's name twice, or has a reading that its list has reached. A backup is then refused. For what's saved, the page says so and shows the examples, and the next save keeps the old text under `workbook.unread`.
 
 ### Only tested
 
 The proofs stop at site/src/rules/. None says that a view passes a rule the right home, or prints what it gets back.
 
 - The figures on the page, and what the suggestions' buttons do. figures.tests generates homes and tariffs, and compares the bill, the sentence under it, each saving, the top figures and every card, for 31 days too, with a plain calculator. It presses every suggestion, for all machines and for each alone, and checks that it sets the hours on its card. It compares the shares with the proved code's.
-- That the browser's JavaScript gives the proved answers, up to a full home at the forms' limits.
+- The comparison on the page: which two months it shows, what it says of each change, its bars, which months are marked, and holding back its figures and the spare units while a reading is open. figures.tests generates pairs of months, and compares both bills and every part with a plain calculator that tries each order.
+- That the browser's JavaScript gives the proved answers, up to a full home and ten changes at the forms' limits.
 - The charts' scales and colors, the "Now" hours by the slider, the list that can be reordered, and the wording of figures.
 - The forms, including the sorting of a tariff's rows, and saving, Undo and the handout.
 - That a refused or cancelled backup changes nothing, that unreadable text can be downloaded, and that removing a household asks first.
-- That no line of the top figure wraps, at nine widths from 320 to 1280 pixels.
+- That no line of the top figure wraps, at nine widths from 320 to 1280 pixels, and that the kept months and the comparison fit at six.
 - That one tab doesn't erase another's work. two_tabs.tests races each kind of edit against a save that hasn't been heard yet.
 
 Nothing here can check that the hours and watts are true of the real home.
@@ -111,6 +119,7 @@ Nothing here can check that the hours and watts are true of the real home.
 ## Limits
 
 - **A later band can't have a higher limit,** even at a lower percentage. So "100% off up to ₹600" and then "50% off up to ₹800" is refused.
+- **A browser's storage is about 5 MB,** which is some 200 households that each have 12 appliances and 12 months. The page says when a change couldn't be saved.
 - **Two tabs that save within a few milliseconds can lose an edit,** since a browser has no lock on its storage.
 
 ## What the brief left open
@@ -127,8 +136,8 @@ Nothing here can check that the hours and watts are true of the real home.
 
 ## The code
 
-- site/src/rules/ has the calculations and their claims, and no page. Start with sharing.stet and cooling.stet. The files that end in `_spec` hold the definitions that the code is proved against, and bounds.stet shows that the sums fit.
-- site/src/desk.stet has the state, unread.stet finds what couldn't be read, and site/src/views/ has a file for each part of the page.
+- site/src/rules/ has the calculations and their claims, and no page. Start with sharing.stet, cooling.stet and comparison.stet. The files that end in `_spec` hold the definitions that the code is proved against, and bounds.stet shows that the sums fit.
+- site/src/desk.stet has the state, comparing.stet has the two months that are compared, unread.stet finds what couldn't be read, and site/src/views/ has a file for each part of the page.
 - site/src/plain.tests is the calculator that the page is compared with. Like the `_spec` files, it repeats the rules on purpose, so don't merge it with the code.
 
 It uses Stet's look, data table, sortable list, undo, dialogs, menus, tooltips, file button and icons. The charts are its own, since there's no part for them. It leaves out three parts that might have fitted: toasts, since the toolbar has Undo; the combobox, since the fourteen kinds of appliance fit on one screen; and tabs, since the results need to stay in sight while a slider moves.
