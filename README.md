@@ -4,6 +4,10 @@ A page for a residents' association whose members' electricity bills doubled aft
 
 It's written in Stet, whose pages are experimental, and it has only been tried in Chromium. There's no server, and what you enter stays in your browser.
 
+## A question for the owner
+
+**Should a timer's hours ever be rounded up?** The ticket asks for the nearest time that the timer can be set to, and SPEC.md says that suggested hours never push a home over their cutoff. Whenever the nearest time is the longer one, it does just that. "Example: one AC" reaches 200 units at about 40 minutes, and the nearest whole hour would use 213 units and turn a free bill into ₹578.02. So the page keeps SPEC.md's rule, and gives the shorter time, which there is 0 h. It does the same for a price step, whose card also promises to stay within its limit. All seven of the ticket's cases come out as written.
+
 ## Using it
 
 1. Press **Edit the tariff**, and copy the price steps, surcharges, fixed charges and subsidy from a recent bill. The tariff that's there at first is an example in the shape of Delhi's, and not an official one.
@@ -27,6 +31,15 @@ With Node 22.15 or later:
 ## Longer months
 
 The hours, bills and buttons are for the household's own month, whose length is named with them. Where a 31-day month allows fewer hours, the top figure and each card give those too, or say that the limit is then out of reach. Where it allows the same, they add nothing.
+
+## Timer steps
+
+- **Timer steps,** in the cooling section, is 15 minutes, 30 minutes or 1 hour. It belongs to the household, and covers all of its cooling. New households, the examples, and older workbooks and backups have 15 minutes.
+- A suggestion is the longest time, from 0 to 24 hours, that the timer can be set to and that keeps the home within the limit. That's the nearest one to the time at which the home would reach the limit, unless the nearest would take it over.
+- That goes for the top figure and each card, for all machines or one, and for the 31-day hours, which are added only where they still differ. A card's units, bill, difference from now and button are for the time that it shows. A limit that's out of reach stays so.
+- The handout has the same hours, and names a step that's longer than 15 minutes.
+- Choosing a step changes no appliance's hours, which can be typed or slid as finely as ever. So it never changes the bill, the shares or the savings.
+- It's one step to undo, and stays through a reload, a copy and a backup. It isn't part of a kept month, so bringing one back leaves it as it is, and it's never a change in a comparison.
 
 ## A reading from the meter
 
