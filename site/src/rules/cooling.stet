@@ -1,10 +1,10 @@
 // How many hours a day the cooling can run before the home goes over a limit.
-import ./cooling_spec { is_most_hours, is_planned, is_right_for_31_days, units_if_run }
+import ./cooling_spec { can_be_set, is_most_hours, is_planned, is_right_for_31_days, units_if_run }
 import ./household { Appliance, Hours, Household, metered }
 import ./household_spec { energy_used, units_used }
 import ./tariff { Units }
 
-// Hours are suggested in quarters, which someone can set on a timer.
+// Every step of a timer is a whole number of quarters of an hour.
 pub const quarters_a_day = 96
 
 pub type Quarters = Int where 0 <= it <= quarters_a_day
@@ -51,6 +51,7 @@ pub fn with_hours(home: Household, machines: Machines, hours: Hours) -> Househol
   claim terminates
   claim result.id == home.id and result.name == home.name and result.days == home.days
   claim result.reading == home.reading and result.months == home.months
+  claim result.timer_step == home.timer_step
   claim result.appliances.size == home.appliances.size
   claim every at, was in home.appliances {
     result.appliances[at]
@@ -77,8 +78,8 @@ pub fn units_at(home: Household, machines: Machines, hours: Hours) -> Units {
   metered(home.appliances.sum(appliance => machines.set(appliance, hours).energy(home.days)))
 }
 
-// The longest time that keeps the home within the limit, or none if the rest of the home is over it
-// already.
+// The longest time on the home's timer that keeps it within the limit, or none if the rest of the
+// home is over that already. The next time up may be nearer to the limit, but it's always past it.
 pub fn most_hours(home: Household, machines: Machines, limit: Units) -> Hours? {
   // Hours that are worked out from too short a list would be too many for the real home.
   proved require home.reading is none
@@ -97,9 +98,12 @@ pub fn most_hours(home: Household, machines: Machines, limit: Units) -> Hours? {
   }
 
   for quarters in reverse 0..quarters_a_day + 1 {
-    // The last time that was tried was too long, so the first one that fits is the longest.
-    invariant quarters > quarters_a_day or units_if_run(home, machines, quarters * 25) > limit
+    // The times that were tried were too long, so the first one that fits is the longest.
+    invariant every time in quarters * 25..=24_00 {
+      if can_be_set(home.timer_step, time) { units_if_run(home, machines, time) > limit }
+    }
 
+    if quarters % home.timer_step.quarters != 0 { continue }
     if units_at(home, machines, in_hours(quarters)) <= limit { return in_hours(quarters) }
   }
 

@@ -1,3 +1,5 @@
+import ./timer { TimerStep }
+
 // Each hour a day of the first machine is 36 units a month, and of the second 30. The fridge
 // uses 72.
 fn home() -> Household {
@@ -52,4 +54,29 @@ test "a 31-day month is only mentioned where it allows less" {
   expect for_31_days(home(), 136) == :out_of_reach
   for limit in [131, 137, 2000] { expect for_31_days(home(), limit) == :same }
   expect for_31_days(home().with_days(31), 400) == :same
+}
+
+test "hours are ones that the timer can be set to" {
+  (step, one, both) = each((TimerStep.half_hour, 7_00, 4_50), (TimerStep.hour, 7_00, 4_00))
+  timed = home().with_timer_step(step)
+  expect most_hours(timed, :only(1), 400)?.units == some(one)
+  expect most_hours(timed, :all_cooling, 400)?.units == some(both)
+  expect most_hours(timed, :only(1), 2000) == some(24)
+  expect most_hours(timed, :only(1), 132) == some(0)
+  expect most_hours(timed, :only(1), 131) is none
+}
+
+// The home reaches 384 units at 7 hours, 402 at 7.5 and 420 at 8.
+test "halfway goes to the shorter time, and so does past halfway, since the longer is over" {
+  hourly = home().with_timer_step(:hour)
+  for limit in [384, 401, 402, 403, 419] { expect most_hours(hourly, :only(1), limit) == some(7) }
+  expect most_hours(hourly, :only(1), 420) == some(8)
+  expect most_hours(hourly, :only(1), 995) == some(23)  // All day is 996 units.
+}
+
+test "a 31-day month is only mentioned where the timer can tell the difference" {
+  hourly = home().with_timer_step(:hour)
+  expect for_31_days(hourly, 400) == :same
+  expect for_31_days(hourly, 396) == :fewer(6)  // In 31 days, 7 hours is 397 units.
+  expect for_31_days(hourly, 136) == :out_of_reach
 }

@@ -2,6 +2,7 @@
 import ./cooling { LongMonth, Machines }
 import ./household { Appliance, Hours, Household }
 import ./household_spec { energy_if_run, energy_used, units_for }
+import ./timer { TimerStep }
 
 // A plan is for everything that's marked as cooling, even if it's off, or else for one appliance.
 pub spec fn is_planned(machines: Machines, appliance: Appliance) -> Bool {
@@ -17,17 +18,32 @@ pub spec fn units_if_run(home: Household, machines: Machines, daily_hundredths: 
   }))
 }
 
+// A timer counts from nothing, in steps of this many hundredths of an hour.
+pub spec fn hundredths_in(step: TimerStep) -> Int {
+  match step {
+    :quarter_hour => 25
+    :half_hour => 50
+    :hour => 100
+  }
+}
+
+pub spec fn can_be_set(step: TimerStep, daily_hundredths: Int) -> Bool {
+  daily_hundredths % hundredths_in(step) == 0
+}
+
 // Whether this is the right answer to "how long can they run within the limit?"
 pub spec fn is_most_hours(home: Household, machines: Machines, limit: Int, answer: Hours?) -> Bool {
   // There's no suggestion only when the rest of the home is over the limit already.
   most = answer else return units_if_run(home, machines, 0) > limit
 
-  // It's a whole number of quarters, so that hours and minutes can say it exactly.
-  most.units % 25 == 0
+  // The timer can be set to it, and so hours and minutes can say it exactly.
+  can_be_set(home.timer_step, most.units)
     // Neither the suggestion nor any shorter time takes the home over.
     and (every time in 0..=most.units { units_if_run(home, machines, time) <= limit })
-    // It isn't timid either: a quarter of an hour more would be too much.
-    and (every time in most.units + 25..=24_00 { units_if_run(home, machines, time) > limit })
+    // It isn't timid either: one more step of the timer would be too much.
+    and (every time in most.units + hundredths_in(home.timer_step)..=24_00 {
+      units_if_run(home, machines, time) > limit
+    })
 }
 
 // Whichever hours a resident is left with for a 31-day month are right for one, even when nothing

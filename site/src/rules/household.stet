@@ -5,6 +5,7 @@ import ./ids
 import ./kinds { Kind }
 import ./months { Months, Refusal }
 import ./tariff { Tariff, Units }
+import ./timer { TimerStep }
 
 // Sharing a bill takes twice as long for each appliance, and this many can follow a slider.
 pub const max_appliances = 12
@@ -45,6 +46,8 @@ pub type Household {
   // The units on a printed bill, while they're open: the appliances haven't yet come to that many.
   pub reading: Reading? = none,
   pub readonly months: Months = Months(),
+  // Only the hours that are suggested keep to this. An appliance's own can be anything.
+  pub timer_step: TimerStep = :quarter_hour,
 }
   // Planning, editing and removing all find an appliance by its id, so no two may share one.
   claim every i in 0..@appliances.size {
@@ -73,6 +76,7 @@ pub fn Household.with_name(self, take name: Name) -> Household {
 
 pub fn Household.with_days(self, days: Days) -> Household {
   claim result.days == days and result.appliances == @appliances and result.months == @months
+  claim result.timer_step == @timer_step
 
   Household { ..self, days }
 }
@@ -81,6 +85,12 @@ pub fn Household.with_reading(self, reading: Reading?) -> Household {
   claim result.months == @months
 
   Household { ..self, reading }
+}
+
+pub fn Household.with_timer_step(self, timer_step: TimerStep) -> Household {
+  claim result.timer_step == timer_step and Household { ..result, timer_step: @timer_step } == self
+
+  Household { ..self, timer_step }
 }
 
 // Gives the home this reading, unless it has one already.
@@ -231,6 +241,7 @@ pub fn Household.with_month_removed(self, name: Str) -> Household {
 // The home with a kept month's appliances and days, if it still has that month.
 pub fn Household.with_brought_back(self, name: Str) -> Household {
   claim result.id == @id and result.name == @name and result.months == @months
+  claim result.timer_step == @timer_step
   claim every month in @months.kept {
     if month.name == name {
       result.appliances == month.appliances and result.days == month.days and result.reading is none

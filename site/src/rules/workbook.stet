@@ -99,6 +99,7 @@ pub fn Workbook.add_household(edit self, like: Household) -> Int {
     and added.days == like.days
     and added.appliances == like.appliances
     and added.months == like.months
+    and added.timer_step == like.timer_step
     and added.reading == like.settled().reading
 
   id = @unused_id()
