@@ -10,6 +10,7 @@ import ./rules/household { Appliance, Days, Hours, Household, Name, Reading }
 import ./rules/meter { missing_load, units_left_out }
 import ./rules/sharing { Statement }
 import ./rules/tariff_entry { TariffEntry }
+import ./rules/timer { TimerStep }
 import ./rules/workbook { Workbook }
 
 // Undo and Redo open the household that they change. If there's none, as with the tariff, they open
@@ -167,6 +168,8 @@ pub fn remove_household(id: Int) {
 pub fn rename_household(name: Name) { change_home(it => it.with_name(name)) }
 
 pub fn set_days(days: Days) { change_home(it => it.with_days(days)) }
+
+pub fn set_timer_step(step: TimerStep) { change_home(it => it.with_timer_step(step)) }
 
 pub fn set_hours(machines: Machines, hours: Hours) {
   change_home(it => with_hours(it, machines, hours))

@@ -1,3 +1,6 @@
+header { display: flex; flex-wrap: wrap; gap: 0.5rem 1rem; align-items: center; justify-content: space-between }
+.timer { display: flex; gap: 0.5rem; align-items: center; white-space: nowrap }
+.timer select { width: auto }
 .subject { color: var(--muted-foreground) }
 .segmented { flex-wrap: wrap; justify-self: start; max-width: 100% }
 

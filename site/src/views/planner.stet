@@ -4,6 +4,7 @@ import ../rules/advice { Advice, Kind, Limit, Suggestion, advise, limits }
 import ../rules/cooling { Machines, average_hours, in_hours, quarters_a_day, units_at, with_hours }
 import ../rules/curve { tone_at }
 import ../rules/household { Appliance }
+import ../rules/timer { TimerStep }
 import ../words
 import ./meter_check { MeterLink }
 
@@ -15,7 +16,10 @@ pub view Planner() {
   live watched = limits(desk.tariff, desk.bill.units)
 
   <section class="card cooling" id="cooling" aria-labelledby="cooling-title">
-    <h2 id="cooling-title">"How many hours of cooling?"</h2>
+    <header>
+      <h2 id="cooling-title">"How many hours of cooling?"</h2>
+      <Timer/>
+    </header>
     if desk.left_out is some(units) {
       <p class="alert warning left-out">
         <span>
@@ -48,6 +52,20 @@ pub view Planner() {
       <Dial machines={@machines}/>
     }
   </section>
+}
+
+view Timer() {
+  chosen = desk.home.timer_step
+
+  <label class="timer">
+    "Timer steps"
+    <select value={chosen} on.change={desk.set_timer_step(value)}>
+      for step in TimerStep.all { <option value={step.name}>{step.label}</option> }
+    </select>
+  </label>
+  if chosen != :quarter_hour {
+    <p class="print-only">"The timer moves in steps of {chosen.label}."</p>
+  }
 }
 
 fn subject(chosen: [Appliance]) -> Text {
@@ -158,7 +176,7 @@ view Dial(machines: Machines) {
         "Now {words.duration(@now)} a day" if not @is_even { " on average" }
       </b>
     </p>
-    // The bars change color at the hours that would be suggested.
+    // Where the bars change color would give the hours away.
     if desk.left_out is none {
       <div class="bars" aria-hidden="true">
         for at, bill in @bills key at {

@@ -1,5 +1,6 @@
 import json
 import test_tabs { BrowserTab, css, open_tab }
+import ../steps
 import ../rules/household { Appliance, Household }
 import ../rules/tariff { delhi }
 import ../rules/workbook { Workbook }
@@ -180,4 +181,110 @@ test "a limit may be out of reach in 31 days alone" {
   ]
   tab.click("Use the hours for 200 units")
   expect tab.texts(css(".answer p")) == ["in a 30-day month", "Out of reach in a 31-day month"]
+}
+
+fn open_home(name: Str) -> BrowserTab {
+  tab = open_tab("/")
+  tab.type("Household", name)
+  tab
+}
+
+fn top_figure(tab: BrowserTab) -> Text { tab.texts(css(".answer div:last-child"))[0] }
+
+test "a longer step changes the hours on the cards and at the top, but not the bill" {
+  tab = open_home("Example: desert cooler")
+  expect tab.texts(css(".choice strong")) == ["12 h 15 min", "24 h"]
+  tab.type("Timer steps", "1 hour")
+  expect steps.bill(tab) == "₹569.25 for 210 units"
+  expect tab.value("Hours a day of Desert cooler") == "14.00"
+  expect months(tab)
+    == ["12 h | in a 30-day month | 11 h in a 31-day month", "24 h | in a 30-day month"]
+  expect tab.texts(css(".outcome"))[0] == "₹0 for 198 units, ₹569.25 less than now"
+
+  tab.click("Use the hours for 200 units")
+  expect tab.value("Hours a day of Desert cooler") == "12.00"
+  expect top_figure(tab)
+    == "To be within 200 units 12 h a day in a 30-day month 11 h in a 31-day month"
+}
+
+test "a half-hour step may land exactly on the limit" {
+  tab = open_home("Example: desert cooler")
+  steps.set_hours(tab, "Ceiling fans", "13")
+  tab.type("Timer steps", "30 minutes")
+  expect months(tab)[0] == "11 h 30 min | in a 30-day month | 10 h 30 min in a 31-day month"
+  expect tab.texts(css(".outcome"))[0] == "₹0 for 200 units, ₹583.87 less than now"
+}
+
+test "the handout has the same hours as the screen" {
+  tab = open_home("Example: one AC")
+  tab.type("Days in the month", "31")
+  steps.set_hours(tab, "Ceiling fans", "7")
+  expect top_figure(tab) == "To be within 400 units 6 h 15 min a day in a 31-day month"
+  tab.type("Timer steps", "1 hour")
+  for is_printing in [false, true] {
+    tab.set_printing(is_printing)
+    expect steps.bill(tab) == "₹2,294.35 for 423 units"
+    expect top_figure(tab) == "To be within 400 units 6 h a day in a 31-day month"
+    expect tab.texts(css(".choice strong")) == ["1 h", "6 h", "17 h"]
+    expect tab.texts(css(".outcome"))[1] == "₹1,218.10 for 386 units, ₹1,076.25 less than now"
+    expect tab.is_visible("The timer moves in steps of 1 hour.") == is_printing
+  }
+}
+
+test "the handout names only a longer step, and has no control for it" {
+  tab = open_tab("/")
+  expect tab.texts(css(".timer option")) == ["15 minutes", "30 minutes", "1 hour"]
+  tab.set_printing(true)
+  expect not tab.screen().lower_ascii().contains("timer")
+  tab.set_printing(false)
+  tab.type("Timer steps", "30 minutes")
+  tab.set_printing(true)
+  expect tab.is_visible("The timer moves in steps of 30 minutes.")
+  expect not tab.is_visible("Timer steps")
+}
+
+test "with a longer step, the hours for 31 days are added only where they still differ" {
+  tab = open_home("Example: two ACs")
+  steps.set_hours(tab, "Ceiling fans", "16")
+  expect months(tab)[2] == "7 h 15 min | in a 30-day month | 7 h in a 31-day month"
+  tab.type("Timer steps", "1 hour")
+  expect months(tab) == [
+    "0 h | in a 30-day month | 200 units is out of reach in a 31-day month",
+    "2 h | in a 30-day month",
+    "7 h | in a 30-day month",
+  ]
+  expect tab.has_text(css(".subject"), "each of these 2 machines")
+  expect tab.texts(css(".outcome"))[1].starts_with("₹1,066 for 360 units,")
+  expect tab.texts(css(".outcome"))[2].starts_with("₹5,184.25 for 765 units,")
+}
+
+test "the step covers one machine too, and a limit that's out of reach stays so" {
+  tab = open_home("Example: two ACs")
+  tab.type("Days in the month", "31")
+  steps.set_hours(tab, "Ceiling fans", "16")
+  tab.type("Timer steps", "1 hour")
+  tab.click("Only Hall AC")
+  expect tab.texts(css(".choice strong")) == ["Out of reach", "Out of reach", "6 h"]
+  expect tab.texts(css(".outcome"))[2].starts_with("₹5,327.90 for 782 units,")
+  tab.click("Use the hours for 800 units")
+  expect tab.value("Hours a day of Hall AC") == "6.00"
+  expect tab.value("Hours a day of Bedroom AC") == "8.00"
+}
+
+// The home reaches 200 units at 40 minutes, and 800 at 17 h 20 min. With the fans on for 6 hours,
+// it reaches 400 at 6 h 55 min, and 800 just after 18 h.
+test "the nearest time isn't given if it would take the home over its limit" {
+  tab = open_tab("/")
+  tab.type("Timer steps", "30 minutes")
+  expect tab.texts(css(".choice strong")) == ["30 min", "6 h", "17 h"]
+  tab.type("Timer steps", "1 hour")
+  expect tab.texts(css(".choice strong")) == ["0 h", "6 h", "17 h"]
+  tab.type("Hours of cooling", "1")
+  expect steps.bill(tab) == "₹578.02 for 213 units"
+
+  steps.set_hours(tab, "Ceiling fans", "6")
+  tab.type("Hours of cooling", "7")
+  expect steps.bill(tab) == "₹2,125.35 for 403 units"
+  expect top_figure(tab) == "To be within 400 units 6 h a day in a 30-day month"
+  expect tab.texts(css(".choice strong")) == ["1 h", "6 h", "18 h"]
 }
