@@ -1,4 +1,4 @@
-// Steps that the tests of kept months and of comparing them both take.
+// Steps that several of the page's tests take.
 import test_tabs { BrowserTab, css }
 
 pub fn keep(tab: BrowserTab, name: Str) {
@@ -21,6 +21,8 @@ pub fn set_charges(tab: BrowserTab, surcharge: Str, fixed: Str) {
 pub fn kept(tab: BrowserTab) -> List<Text> { tab.texts(css(".kept > div")) }
 
 pub fn bill(tab: BrowserTab) -> Text { tab.texts(css(".total"))[0] }
+
+pub fn timer(tab: BrowserTab) -> Text { tab.texts(css(".timer option:checked"))[0] }
 
 // Each change's part, in paise.
 pub fn parts(tab: BrowserTab) -> List<Int> {

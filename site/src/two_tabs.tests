@@ -15,6 +15,7 @@ type Deed =
   | slide_hours
   | slide_cooling
   | set_days
+  | set_timer_step
   | type_reading
   | add_missing
   | add_appliance
@@ -84,6 +85,7 @@ fn finish(tab: BrowserTab, deed: Deed) {
     :slide_hours => tab.type("Slide the hours of Iron", "2")
     :slide_cooling => tab.type("Hours of cooling", "2")
     :set_days => tab.type("Days in the month", "28")
+    :set_timer_step => tab.type("Timer steps", "1 hour")
     :type_reading => tab.type("Units on the printed bill", "2000")
     :add_missing => tab.click("Add them as “Everything else”")
     :remove_appliance | :remove_household => tab.click("Remove")

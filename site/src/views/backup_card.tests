@@ -1,5 +1,6 @@
 import json
 import test_tabs { BrowserTab, css, open_tab }
+import ../steps
 import ../rules/household { Household }
 import ../rules/workbook
 
@@ -67,6 +68,39 @@ test "a backup from before months were kept opens with none" {
   expect names(tab) == ["Flat 7"] and tab.count(css(".kept")) == 0
 }
 
+test "a backup brings each household's timer step to another browser" {
+  tab = open_tab("/")
+  tab.type("Household", "Example: desert cooler")
+  tab.type("Timer steps", "1 hour")
+  other = open_tab("/", browser: "other")
+  choose(other, download(tab).bytes)
+  other.click("Replace")
+  other.type("Household", "Example: desert cooler")
+  expect steps.timer(other) == "1 hour" and other.texts(css(".choice strong"))[0] == "12 h"
+  other.type("Household", "Example: one AC")
+  expect steps.timer(other) == "15 minutes"
+}
+
+test "a workbook or a backup from before timer steps opens with 15 minutes" {
+  file = """
+    \{"tariff":\{"steps":[\{"up_to":100,"rate":3}],"top_rate":4.50,"surcharge":0,"fixed":0,"bands":[]},
+    "households":[\{"id":1,"name":"Flat 7","days":30,"reading":null,"months":\{"kept":[]},
+    "appliances":[\{"id":1,"name":"AC","watts":1000,"hours":1,"is_cooling":true}]}]}
+    """
+  tab = open_tab("/")
+  tab.type("Timer steps", "1 hour")
+  if each(true, false) {
+    choose(tab, file.bytes)
+    tab.click("Replace")
+  } else {
+    tab.store(:local, "workbook", file)
+    tab.reload()
+  }
+
+  expect names(tab) == ["Flat 7"] and steps.timer(tab) == "15 minutes"
+  expect tab.texts(css(".choice strong")) == ["3 h 15 min"]
+}
+
 test "a backup that's cancelled changes nothing, and can be chosen again" {
   tab = open_tab("/")
   file = download(tab)
@@ -96,6 +130,7 @@ test "a file that isn't a workbook, or breaks a rule of one, is refused and chan
     (`"id":2,"kind":"fan"`, `"id":1,"kind":"fan"`),
     (`"cutoff":400`, `"cutoff":100`),
     (`"days":30`, `"days":32`),
+    (`"timer_step":"quarter_hour"`, `"timer_step":"minute"`),
     (`"reading":474`, `"reading":6001`),
     (`"reading":474`, `"reading":429`),
     (`"Last month","days":30`, `"Last month","days":27`),

@@ -288,3 +288,55 @@ test "the nearest time isn't given if it would take the home over its limit" {
   expect top_figure(tab) == "To be within 400 units 6 h a day in a 30-day month"
   expect tab.texts(css(".choice strong")) == ["1 h", "6 h", "18 h"]
 }
+
+fn step_and_hours(tab: BrowserTab) -> Text {
+  "{steps.timer(tab)}: {tab.texts(css(".choice strong"))[0]}"
+}
+
+test "a timer step is one step to undo, and stays with its household and any copy" {
+  tab = open_home("Example: desert cooler")
+  tab.type("Timer steps", "1 hour")
+  tab.click("Undo")
+  expect step_and_hours(tab) == "15 minutes: 12 h 15 min" and tab.is_disabled("Undo")
+  tab.click("Redo")
+  expect step_and_hours(tab) == "1 hour: 12 h"
+  tab.reload()
+  expect step_and_hours(tab) == "1 hour: 12 h"
+  tab.click("More for this household")
+  tab.click("Make a copy")
+  tab.click("Save")
+  expect tab.value("Household") == "4" and step_and_hours(tab) == "1 hour: 12 h"
+
+  tab.click("New household")
+  tab.click("Save")
+  expect steps.timer(tab) == "15 minutes"
+  tab.type("Household", "Example: one AC")
+  expect steps.timer(tab) == "15 minutes"
+}
+
+test "a timer step is no part of a month, and doesn't round the hours that are entered" {
+  tab = open_home("Example: desert cooler")
+  steps.keep(tab, "May")
+  tab.type("Timer steps", "1 hour")
+  expect tab.has_text(css("#why-changed"), "There are no changes") and steps.parts(tab) == []
+  tab.type("Hours a day of Desert cooler", "13.25")
+  tab.press("enter")
+  expect tab.value("Hours a day of Desert cooler") == "13.25"
+  expect steps.bill(tab) == "₹557.55 for 206 units"
+  for slider in ["Hours of cooling", "Slide the hours of Desert cooler"] {
+    expect tab.attribute(slider, "step") == "0.25"
+    tab.type(slider, "9.75")
+    expect tab.value("Hours a day of Desert cooler") == "9.75"
+    tab.click("Undo")
+  }
+
+  tab.click("Bring back May")
+  expect tab.value("Hours a day of Desert cooler") == "14.00" and steps.timer(tab) == "1 hour"
+
+  // An open reading holds back the hours, and choosing a step doesn't close it.
+  tab.type("Units on the printed bill", "260")
+  for step in ["1 hour", "30 minutes"] {
+    tab.type("Timer steps", step)
+    expect tab.count(css(".choice")) == 0 and top_figure(tab).starts_with("No hours yet")
+  }
+}
