@@ -9,6 +9,7 @@ import ./rules/months { Month }
 import ./rules/household { Appliance, Count, Days, Hours, Household, Watts }
 import ./rules/sharing { Statement }
 import ./rules/tariff { Amount, Band, Boundary, Fraction, Rate, Step, Tariff, delhi }
+import ./rules/timer { TimerStep }
 import ./rules/workbook { Workbook }
 import ./rules/cooling
 import ./rules/examples
@@ -43,8 +44,8 @@ fn cooling_ids(home: Household) -> List<Int> {
 // What's said of the home's own month, and of a 31-day one if that allows less.
 fn months_for(home: Household, ids: [Int], limit: Int, out_of_reach: Str) -> List<Text> {
   var lines: List<Text> = ["in a {home.days}-day month"]
-  own = most_minutes(home.appliances, home.days, ids, limit) else return lines
-  match most_minutes(home.appliances, 31, ids, limit) {
+  own = most_minutes(home, home.days, ids, limit) else return lines
+  match most_minutes(home, 31, ids, limit) {
     some(minutes) => if minutes < own { lines.push("{time(minutes)} in a 31-day month") }
     none => lines.push("{out_of_reach} in a 31-day month")
   }
@@ -110,7 +111,7 @@ fn check_headline(tab: BrowserTab, given: Tariff, home: Household, lines: [shari
     if (if ahead.is_empty() { cutoffs.max() } else { ahead.min() }) is some(cutoff) {
       is_one = home.appliances.filter(it => it.is_cooling).sum(it => it.count) == 1
       expected.push("To be within {counted(cutoff)}")
-      expected.push(match most_minutes(home.appliances, home.days, ids, cutoff) {
+      expected.push(match most_minutes(home, home.days, ids, cutoff) {
         some(minutes) => "{time(minutes)} a day{if is_one { "" } else { " each" }}"
         none => "Cut more than cooling"
       })
@@ -151,7 +152,7 @@ fn check_plan(tab: BrowserTab, given: Tariff, home: Household, ids: [Int]) {
   expect shown(tab, ".choice :is(.month, .long-month)")
     == cards.flat_map(card => months_for(home, ids, card.0, "{counted(card.0)} is out of reach"))
   for at, card in cards {
-    minutes = most_minutes(home.appliances, home.days, ids, card.0) else {
+    minutes = most_minutes(home, home.days, ids, card.0) else {
       rest = units_of(run_for(home.appliances, ids, 0), home.days)
       expect hours[at] == "Out of reach"
         and outcomes[at] == "The rest of the home uses {counted(rest)}."
@@ -257,9 +258,10 @@ test "every figure on the page is right, and every suggestion does what it says"
   priced: SomeSteps,
   charges: (Rate, Fraction, Amount),
   terms: SomeTerms,
+  timer_step: TimerStep,
 ) {
   set_time_limit(20m)
-  home = home_of(loads, days)
+  home = home_of(loads, days).with_timer_step(timer_step)
   ends = boundaries(priced.map(it => it.0), home)
   steps = List.filled_by(ends.size, at => Step { up_to: ends[at], rate: priced[at].1 })
   (top_rate, surcharge, fixed) = charges
@@ -268,7 +270,8 @@ test "every figure on the page is right, and every suggestion does what it says"
 }
 
 test "the examples, and a home with nothing in it" {
-  check_page(delhi(), each(examples.households() + [Household(1, "Flat 1")]))
+  home = each(examples.households() + [Household(1, "Flat 1")])
+  check_page(delhi(), home.with_timer_step(each(TimerStep.all)))
 }
 
 test "three bands, a short month, and cooling that's off or several to a row" {
@@ -285,7 +288,8 @@ test "three bands, a short month, and cooling that's off or several to a row" {
     Load { watts: 185, count: 3, hours: each(0.1, 9.37, 16, 24), is_cooling: true, is_on: true },
     Load { watts: 9, count: 14, hours: 6, is_cooling: false, is_on: true },
   ]
-  check_page(Tariff(steps, 7.9, 13.33, 99.99, bands), home_of(loads, 28))
+  home = home_of(loads, 28).with_timer_step(each(TimerStep.all))
+  check_page(Tariff(steps, 7.9, 13.33, 99.99, bands), home)
 }
 
 // The sums over all the orders are near 2^63 here. Round figures might survive being held in a
@@ -302,7 +306,7 @@ test "a full home that's just under every limit is priced to the paisa" {
 
   band = Band { cutoff: 10_000, percent: 99.99, cap: some(99_999.99), waives_fixed: true }
   given = Tariff([Step { up_to: 9999, rate: 49.97 }], 49.99, 99.99, 99_999.99, [band])
-  check_page(given, home_of(loads, 31))
+  check_page(given, home_of(loads, 31).with_timer_step(each(TimerStep.all)))
 }
 
 // Opens the later home with the earlier one kept, and compares both bills with the plain ones.

@@ -1,6 +1,6 @@
 // A slow, plain calculator for the page tests to compare with. It's written from README.md, and
 // calls nothing in rules/ or words.stet, so that a slip there can't change both sides of a test.
-import ./rules/household { Appliance, Time }
+import ./rules/household { Appliance, Household, Time }
 import ./rules/months { Month }
 import ./rules/tariff { Tariff }
 
@@ -46,9 +46,17 @@ pub fn run_for(appliances: [Appliance], ids: [Int], minutes: Int) -> List<Applia
   appliances.map(it => if ids.has(it.id) { Appliance { ..it, hours, is_on: true } } else { it })
 }
 
-pub fn most_minutes(appliances: [Appliance], days: Int, ids: [Int], limit: Int) -> Int? {
-  times = List.filled_by(97, quarters => quarters * 15)
-  times.filter(minutes => units_of(run_for(appliances, ids, minutes), days) <= limit).max()
+// Of the times that the timer can be set to and that don't go over the limit, the nearest to the
+// one at which the home would reach it.
+pub fn most_minutes(home: Household, days: Int, ids: [Int], limit: Int) -> Int? {
+  step = match home.timer_step {
+    :quarter_hour => 15
+    :half_hour => 30
+    :hour => 60
+  }
+
+  times = List.filled_by(24 * 60 / step + 1, at => at * step)
+  times.filter(minutes => units_of(run_for(home.appliances, ids, minutes), days) <= limit).max()
 }
 
 // A home and its tariff, with some of the changes made.
