@@ -6,6 +6,7 @@ import ./orders { added_over_orders, order_count }
 import ./orders_spec { added_by_each, added_in_all_orders, cost_of, factorial }
 import ./tariff { Bill, Paise, Tariff }
 import ./tariff_spec { total_due }
+import ./timer { TimerStep }
 
 pub data Line { appliance: Appliance, share: Paise, saving: Paise }
 
@@ -29,6 +30,9 @@ pub fn Statement.new(tariff: Tariff, home: Household) -> Statement {
       and line.saving == saving_due(tariff, home, line.appliance)
       and 0 <= line.saving <= total_due(tariff, units_used(home))
   }
+
+  // Even which shares get the odd paise depends only on the tariff and what each appliance uses.
+  claim every at, line in result.lines { line.share == fair_shares(tariff, home.energies())[at] }
 
   // The forms' limits cap a home's energy, and so its cost and every share.
   proof bounds.energy_fits(home)
@@ -98,4 +102,9 @@ fn saving(tariff: Tariff, home: Household, position: Size) -> Paise {
   proof tariff_spec.using_less_never_costs_more(tariff, units_without, home.units())
   proof tariff_spec.is_never_negative(tariff, units_without)
   tariff.bill(home.units()).total() - tariff.bill(units_without).total()
+}
+
+// The timer's step alone never changes the bill, a share or a saving.
+pub proof fn timer_changes_no_figure(tariff: Tariff, home: Household, step: TimerStep) {
+  claim Statement(tariff, home.with_timer_step(step)) == Statement(tariff, home)
 }
