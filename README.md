@@ -13,7 +13,7 @@ It's written in Stet, whose pages are experimental, and it has only been tried i
 1. Press **Edit the tariff**, and copy the price steps, surcharges, fixed charges and subsidy from a recent bill. The tariff that's there at first is an example in the shape of Delhi's, and not an official one.
 2. Start a new household, add its main appliances and set their hours. The watts that are offered are rough, so correct any that you know.
 3. Type the printed bill's units under **Check against the meter**, and add whatever the list leaves out.
-4. Read the shares, the savings and the hours of cooling. The ⋯ menu prints a handout.
+4. Choose the **Timer steps** that the remote has, and read the shares, the savings and the hours of cooling. The ⋯ menu prints a handout.
 5. Press **Keep this month**, change what's different on the next bill, and read **Why did the bill change?**
 6. Press **Download a backup** from time to time, since the only other copy is in this browser.
 
@@ -87,8 +87,10 @@ These hold for every tariff and household that the forms allow.
 - **The shares and the fixed charges add up to the bill,** to the paisa.
 - **A share is the appliance's added cost, averaged over every order of adding the appliances,** to within a paisa. The code takes a shortcut, which is proved equal to going through the orders one by one. No share is negative, and an appliance that uses nothing gets none.
 - **A saving is the bill less a fresh bill without that appliance,** with the steps, the subsidy and any waiver all worked out again. It's never negative, and never more than the bill.
-- **Suggested hours never take the home over their cutoff,** and nor does any shorter time. A quarter of an hour more would, if the day has room for it. Unless a reading is open, there's no suggestion only when the rest of the home is over the cutoff already. A suggestion's "less than now" is the difference between two whole bills.
-- **Hours for a 31-day month never take the home over their limit in 31 days,** and a quarter of an hour more would. They're given only if they're fewer. Where nothing is added, the household's own hours are right for 31 days too, and a limit is called out of reach only if it is.
+- **Suggested hours never take the home over their cutoff,** and nor does any shorter time. One more step of the household's timer would, if the day has room for it. Unless a reading is open, there's no suggestion only when the rest of the home is over the cutoff already. A suggestion's "less than now" is the difference between two whole bills.
+- **Hours for a 31-day month never take the home over their limit in 31 days,** and one more step of the timer would. They're given only if they're fewer. Where nothing is added, the household's own hours are right for 31 days too, and a limit is called out of reach only if it is.
+- **Every suggested time is one that the household's timer can be set to,** on a card or at the top, and for 31 days too.
+- **A timer step alone never changes the bill, a share or a saving,** and choosing one changes nothing else about the household. That the control chooses the step that it names is only tested.
 - **No hours are worked out for a home whose reading is open,** for a card or for the top figure. Keeping it open during a drag, and hiding the bars, are only tested.
 - **A workbook never holds a reading that its list has reached,** and saving a household keeps any that it hasn't. Which controls enter and empty one is only tested.
 - **A plan is for everything that's marked as cooling, or for the one machine that was picked.** Taking it changes no other appliance.
@@ -97,10 +99,10 @@ These hold for every tariff and household that the forms allow.
 - **An appliance uses its watts × count × hours × days, or nothing if it's off.** That's a separate definition, and the rules above are proved against it.
 - **The bill agrees with a separate definition that prices one unit at a time,** and using less never costs more. Each point of the chart is such a bill. Its stretches reach from no units to the end of the axis, and none runs across a cutoff.
 - **A tariff is accepted just when** its steps and cutoffs rise, and its subsidy never gets better.
-- **No two appliances in a home have the same id, and no two households do.** So editing or removing one changes that one alone. A copy of a household has the same appliances, kept months and open reading.
+- **No two appliances in a home have the same id, and no two households do.** So editing or removing one changes that one alone. A copy of a household has the same appliances, kept months, timer step and open reading.
 - **The load that's offered for missing units** brings the home to exactly the meter's reading, and isn't counted as cooling. There's none without an open reading.
 - **A kept month is the home and tariff as they stood, and no edit changes it.** That covers adding, editing and removing an appliance, the hours, days, name and reading, and keeping, removing or bringing back another month. It has its own copy of the tariff. Keeping is refused just when a reading is open, the name is taken and replacing wasn't agreed, or it would be a thirteenth. Which names count as the same, and asking first, are only tested.
-- **Bringing a month back** gives the home its appliances and days, and no open reading. Emptying the field is only tested.
+- **Bringing a month back** gives the home its appliances and days, and no open reading, and leaves its timer step. Emptying the field is only tested.
 - **An added appliance never has the id of one in a kept month,** and months are matched by those ids.
 - **The parts and the change in fixed charges add up to the difference between the two bills,** to the paisa.
 - **Whatever didn't change gets no part,** and each thing that did is counted once. Up to eight appliances have a line each. Of more, seven do, and none of the rest changed more than they did. How ties go is only tested.
@@ -108,7 +110,7 @@ These hold for every tariff and household that the forms allow.
 - **The parts are sorted largest first, and a percentage is the nearest one.** A kept month's mark is a bill under the present tariff, so it's on the curve.
 - **A backup's text reads back as exactly the workbook that it was written from.** Downloading it, choosing it and asking first are only tested.
 - **The household that's picked for Undo or Redo to show is one that it changes or brings back,** if there's any. Opening it is only tested.
-- **The bill, shares, savings, limits, hours, top figures, missing load, chart's points, costs in any one order and a comparison's parts are always worked out,** with no overflow and no endless loop. The proof leaves out running out of memory or stack, though sharing goes only one call deeper for each appliance or change. Adding, changing or removing an appliance or a household never panics either, whatever the ids are. The rules on accepting a tariff, on backups, on keeping, removing and bringing back a month, and on sorting, percentages and marks are proved only for calls that return.
+- **The bill, shares, savings, limits, hours, top figures, missing load, chart's points, costs in any one order and a comparison's parts are always worked out,** with no overflow and no endless loop. The proof leaves out running out of memory or stack, though sharing goes only one call deeper for each appliance or change. Adding, changing or removing an appliance or a household never panics either, whatever the ids are. The rules on accepting a tariff, on backups, on choosing a timer step, on keeping, removing and bringing back a month, and on sorting, percentages and marks are proved only for calls that return.
 
 ### Checked as it runs
 
@@ -118,11 +120,12 @@ What's saved in the browser is checked each time that it's read, and so is a bac
 
 The proofs stop at site/src/rules/. None says that a view passes a rule the right home, or prints what it gets back.
 
-- The figures on the page, and what the suggestions' buttons do. figures.tests generates homes and tariffs, and compares the bill, the sentence under it, each saving, the top figures and every card, for 31 days too, with a plain calculator. It presses every suggestion, for all machines and for each alone, and checks that it sets the hours on its card. It compares the shares with the proved code's.
+- The figures on the page, and what the suggestions' buttons do. figures.tests generates homes, timer steps and tariffs, and compares the bill, the sentence under it, each saving, the top figures and every card, for 31 days too, with a plain calculator. It presses every suggestion, for all machines and for each alone, and checks that it sets the hours on its card. It compares the shares with the proved code's.
 - The comparison on the page: which two months it shows, what it says of each change, its bars, which months are marked, and holding back its figures and the spare units while a reading is open. figures.tests generates pairs of months, and compares both bills and every part with a plain calculator that tries each order.
 - That the browser's JavaScript gives the proved answers, up to a full home and ten changes at the forms' limits.
 - The charts' scales and colors, the "Now" hours by the slider, the list that can be reordered, and the wording of figures.
 - The forms, including the sorting of a tariff's rows, and saving, Undo and the handout.
+- That older workbooks and backups open with a timer step of 15 minutes, and that a step is never a change in a comparison.
 - That a refused or cancelled backup changes nothing, that unreadable text can be downloaded, and that removing a household asks first.
 - That no line of the top figure wraps, at nine widths from 320 to 1280 pixels, and that the kept months and the comparison fit at six.
 - That one tab doesn't erase another's work. two_tabs.tests races each kind of edit against a save that hasn't been heard yet.
