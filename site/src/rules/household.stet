@@ -71,6 +71,9 @@ pub fn Household.with_id(self, id: Int) -> Household { Household { ..self, id } 
 pub fn Household.with_name(self, take name: Name) -> Household {
   claim result.months == @months
 
+  // A copy of a household is given its name here.
+  claim Household { ..result, name: @name } == self
+
   Household { ..self, name }
 }
 
