@@ -82,35 +82,71 @@ The hours, bills and buttons are for the household's own month, whose length is 
 
 ### Proved
 
-These hold for every tariff and household that the forms allow.
+These hold for every tariff and household that the forms allow, with two limits that they all share:
+
+- **They're about the calculations, and not the page.** That a control does what it says, that the right figure is shown, and that a change is saved are only tested.
+- **They're about the appliances as listed.** If the real home uses more than its list, the suggested hours can take it over a cutoff.
+
+#### The bill
+
+- **An appliance uses its watts × count × hours × days,** or nothing if it's off.
+- **The bill is what pricing one unit at a time would give,** and using less never costs more.
+- **Each point of the chart is such a bill.** The curve covers the whole axis, and breaks at every cutoff.
+- **A tariff is accepted just when** its steps and cutoffs rise, and no later band has a higher percentage, a higher limit or a new waiver of the fixed charges.
+- **Every jump in the bill is listed, and nothing else is called one.** A jump is a unit that adds more than its full price, and its size is the difference between two whole bills.
+- **Each limit is rightly named** as passed, the next jump, a later jump or a price step. No jump lies within the units that a home has to spare.
+
+#### Shares and savings
 
 - **The shares and the fixed charges add up to the bill,** to the paisa.
-- **A share is the appliance's added cost, averaged over every order of adding the appliances,** to within a paisa. The code takes a shortcut, which is proved equal to going through the orders one by one. No share is negative, and an appliance that uses nothing gets none.
+- **A share is the appliance's added cost, averaged over every order of adding the appliances,** to within a paisa. It's never negative, and an appliance that uses nothing gets none.
 - **A saving is the bill less a fresh bill without that appliance,** with the steps, the subsidy and any waiver all worked out again. It's never negative, and never more than the bill.
-- **Suggested hours never take the home over their cutoff,** and nor does any shorter time. One more step of the household's timer would, if the day has room for it. Unless a reading is open, there's no suggestion only when the rest of the home is over the cutoff already. A suggestion's "less than now" is the difference between two whole bills.
-- **Hours for a 31-day month never take the home over their limit in 31 days,** and one more step of the timer would. They're given only if they're fewer. Where nothing is added, the household's own hours are right for 31 days too, and a limit is called out of reach only if it is.
-- **Every suggested time is one that the household's timer can be set to,** on a card or at the top, and for 31 days too.
-- **A timer step alone never changes the bill, a share or a saving,** and choosing one changes nothing else about the household. That the control chooses the step that it names is only tested.
-- **No hours are worked out for a home whose reading is open,** for a card or for the top figure. Keeping it open during a drag, and hiding the bars, are only tested.
-- **A workbook never holds a reading that its list has reached,** and saving a household keeps any that it hasn't. Which controls enter and empty one is only tested.
-- **A plan is for everything that's marked as cooling, or for the one machine that was picked.** Taking it changes no other appliance.
-- **The three figures at the top keep the same rules.** The share is the cooling's shares added together, and the saving is a fresh bill with no cooling. The hours are for the next jump, or for the last one if the home has passed them all.
-- **Every jump in the bill is listed, and nothing else is called one.** A jump is a unit that adds more than its full price. Each limit is rightly named as passed, next, later or a price step, no jump lies within the units that a home has to spare, and a jump's size is the difference between two whole bills.
-- **An appliance uses its watts × count × hours × days, or nothing if it's off.** That's a separate definition, and the rules above are proved against it.
-- **The bill agrees with a separate definition that prices one unit at a time,** and using less never costs more. Each point of the chart is such a bill. Its stretches reach from no units to the end of the axis, and none runs across a cutoff.
-- **A tariff is accepted just when** its steps and cutoffs rise, and its subsidy never gets better.
-- **No two appliances in a home have the same id, and no two households do.** So editing or removing one changes that one alone. A copy of a household has the same appliances, kept months, timer step and open reading.
-- **The load that's offered for missing units** brings the home to exactly the meter's reading, and isn't counted as cooling. There's none without an open reading.
-- **A kept month is the home and tariff as they stood, and no edit changes it.** That covers adding, editing and removing an appliance, the hours, days, name and reading, and keeping, removing or bringing back another month. It has its own copy of the tariff. Keeping is refused just when a reading is open, the name is taken and replacing wasn't agreed, or it would be a thirteenth. Which names count as the same, and asking first, are only tested.
-- **Bringing a month back** gives the home its appliances and days, and no open reading, and leaves its timer step. Emptying the field is only tested.
-- **An added appliance never has the id of one in a kept month,** and months are matched by those ids.
+- **At the top of the page,** the share is the cooling's shares added together, and the saving is the bill less a fresh bill with no cooling.
+
+#### Hours of cooling
+
+- **Suggested hours never take the home over their limit,** in a month of the household's own length. Nor does any shorter time.
+- **They're the longest time within the limit that the household's timer can be set to,** up to 24 hours. A limit is called out of reach only if the rest of the home is over it already.
+- **The hours for a 31-day month keep those same two rules.** They're added only if they're fewer. Where nothing is added, the household's own hours are right for 31 days too.
+- **The hours at the top are for the next jump,** or for the last one if the home has passed them all.
+- **A card's bill is for the hours on it,** and its "less than now" is the difference between two whole bills.
+- **A plan is for everything that's marked as cooling, even if it's off, or for the one machine that was picked.** Taking it switches those on, and changes no other appliance.
+- **A timer step alone never changes the bill, a share or a saving,** and choosing one changes nothing else about the household.
+
+#### A reading from the meter
+
+- **No hours are suggested while a reading is open,** on a card or at the top.
+- **A household keeps its reading while the list is below it,** and is never saved with one that the list has reached.
+- **The load that's offered for missing units** brings the home to exactly the reading, and isn't counted as cooling. There's none without an open reading.
+
+#### Kept months
+
+- **A kept month has the appliances, days and tariff as they stood, and no later edit to the home or the tariff changes it.** Nor does bringing a month back.
+- **Keeping or removing a month leaves the others as they were.** Keeping is refused just when a reading is open, the name is taken and replacing wasn't agreed, or it would be a thirteenth. This is proved of the list of months. Handing it the right home, tariff and name, and finding which month a name would replace, are only tested.
+- **Bringing a month back** gives the home that month's appliances and days, closes any reading, and leaves the timer step.
+- **An appliance that's added is never mistaken for one in a kept month.**
+
+#### Why the bill changed
+
 - **The parts and the change in fixed charges add up to the difference between the two bills,** to the paisa.
-- **Whatever didn't change gets no part,** and each thing that did is counted once. Up to eight appliances have a line each. Of more, seven do, and none of the rest changed more than they did. How ties go is only tested.
-- **A part is what the change adds, averaged over every order of making the changes,** to within a paisa. Its shortcut too is proved equal to going through the orders. An appliance that uses less is never blamed for a rise, and one that uses more is never thanked for a fall.
-- **The parts are sorted largest first, and a percentage is the nearest one.** A kept month's mark is a bill under the present tariff, so it's on the curve.
-- **A backup's text reads back as exactly the workbook that it was written from.** Downloading it, choosing it and asking first are only tested.
-- **The household that's picked for Undo or Redo to show is one that it changes or brings back,** if there's any. Opening it is only tested.
-- **The bill, shares, savings, limits, hours, top figures, missing load, chart's points, costs in any one order and a comparison's parts are always worked out,** with no overflow and no endless loop. The proof leaves out running out of memory or stack, though sharing goes only one call deeper for each appliance or change. Adding, changing or removing an appliance or a household never panics either, whatever the ids are. The rules on accepting a tariff, on backups, on choosing a timer step, on keeping, removing and bringing back a month, and on sorting, percentages and marks are proved only for calls that return.
+- **Whatever didn't change gets no part,** and each thing that did is counted once.
+- **Up to eight changed appliances have a line each.** Of more, the seven that changed most do, and the rest are one change, "Other appliances". How ties go is only tested.
+- **A part is what the change adds, leaving out fixed charges, averaged over every order of making the changes,** to within a paisa.
+- **An appliance with a line of its own is never blamed for using less, or thanked for using more.** For "Other appliances" that holds only of their total, so one that uses less may be named beside a rise.
+- **The largest part comes first,** ignoring sign, and the changes in units and in the bill are given to the nearest percent.
+- **A kept month's mark on the chart is never off the curve.**
+
+#### Households and backups
+
+- **Editing or removing an appliance or a household changes that one alone.**
+- **A copy of a household** has the same appliances, days, kept months, timer step and open reading.
+- **A backup's text reads back as exactly the workbook that it was written from.**
+- **If Undo or Redo changes a household or brings one back, the one that's picked to show is among those.**
+
+#### Always an answer
+
+- **The bill, shares, savings, limits, hours, missing load, chart's points and a comparison's parts are always worked out,** with no overflow and no endless loop. So are the figures at the top, and the costs in any one order. The proofs leave out running out of memory or stack.
+- **Adding, changing or removing an appliance or a household never crashes.** For the rest, such as accepting a tariff, reading a backup or keeping a month, it's proved that an answer is right, but not that there always is one.
 
 ### Checked as it runs
 
@@ -118,15 +154,17 @@ What's saved in the browser is checked each time that it's read, and so is a bac
 
 ### Only tested
 
-The proofs stop at site/src/rules/. None says that a view passes a rule the right home, or prints what it gets back.
+The proofs stop at site/src/rules/, so these have tests alone:
 
 - The figures on the page, and what the suggestions' buttons do. figures.tests generates homes, timer steps and tariffs, and compares the bill, the sentence under it, each saving, the top figures and every card, for 31 days too, with a plain calculator. It presses every suggestion, for all machines and for each alone, and checks that it sets the hours on its card. It compares the shares with the proved code's.
 - The comparison on the page: which two months it shows, what it says of each change, its bars, which months are marked, and holding back its figures and the spare units while a reading is open. figures.tests generates pairs of months, and compares both bills and every part with a plain calculator that tries each order.
 - That the browser's JavaScript gives the proved answers, up to a full home and ten changes at the forms' limits.
 - The charts' scales and colors, the "Now" hours by the slider, the list that can be reordered, and the wording of figures.
 - The forms, including the sorting of a tariff's rows, and saving, Undo and the handout.
+- The choice of timer step, and the meter's field: entering a reading, emptying it, keeping it open during a drag, and hiding the bars meanwhile.
 - That older workbooks and backups open with a timer step of 15 minutes, and that a step is never a change in a comparison.
-- That a refused or cancelled backup changes nothing, that unreadable text can be downloaded, and that removing a household asks first.
+- Downloading and opening a backup, that a refused or cancelled one changes nothing, and that unreadable text can be downloaded.
+- That opening a backup, removing a household and replacing a month ask first.
 - That no line of the top figure wraps, at nine widths from 320 to 1280 pixels, and that the kept months and the comparison fit at six.
 - That one tab doesn't erase another's work. two_tabs.tests races each kind of edit against a save that hasn't been heard yet.
 
