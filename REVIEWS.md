@@ -46,3 +46,54 @@ These follow README.md, or it's silent on them, but each could hurt someone. All
 6. **README.md's question on rounding a timer's hours up is still open.** I'd keep what the page does, since the nearest hour would break SPEC.md's promise.
 
 Also still there from earlier notes: at 320 pixels, a five-digit bill pushes the Saving column out of sight until the table is scrolled. And if the saved text is damaged while a tab is open, the warning calls that tab's real households "the examples".
+
+## 2027-01-09, of eada11d
+
+A second review of the same code, which looked where the first didn't. I found five more bugs, and the four above are still open. Each was seen in the built page, in Chromium. Touch was Chromium's emulation, and not a real phone.
+
+### What I tried
+
+- Touch, at 360 to 820 pixels: taps, double taps, and scrolling from the sliders, the chart and the list that can be reordered. Names and readings typed through an input method.
+- Pressing a button while typed hours were still waiting for Enter. Hours such as "7:30", "1/2" and "25", which are refused.
+- Killing the browser and starting it again. Coming Back to the page after another tab had saved, with and without the browser's page cache.
+- A backup opened in one tab under another's form or question, and one saved with a byte order mark.
+- Months' names that nearly match, and names with control characters. Swapping, removing and refilling the tariff's rows. Sorting the shares, and the handout from dark mode.
+- I didn't repeat the first review's check of the arithmetic, or try another browser.
+
+### Bugs, worst first
+
+Each starts from a first visit, in "Example: one AC", unless it says otherwise.
+
+**1. On a phone, scrolling the page changes an appliance's hours, and saves them.**
+- Input: at 390 pixels, put a finger on the Fridge's slider, about a third of the way along, and swipe straight up. The sliders take up a third of each row's height, in the middle of the screen, so an ordinary scroll often starts on one.
+- Right: the page scrolls, and the home stays at ₹2,345.05 for 429 units, with 6 h of cooling to be within 400.
+- Seen: the page scrolls, and the fridge goes from 24 hours to 6.75. The bill is ₹1,253.20 for 392 units, and the top figure says 7 h, at which the real home uses 429 units and loses its subsidy. Undo takes it back, if anyone notices before a reload.
+- A scroll from far along the air conditioner's slider also closed an open reading of 500. In "Example: two ACs", one from the middle of the cooling's slider set both machines, which had 8 and 3 hours, to 12.
+
+**2. Straight after hours are typed, "Use these hours" can set another limit's hours, or do nothing.**
+- Input: type 18 as the air conditioner's hours, and without pressing Enter, press **Use these hours** on the card that says "Within 800 units", "17 h 15 min" and "₹5,463.10 for 798 units".
+- Right: 17 h 15 min. README.md says that a card's button is for the time that it shows, and that suggested hours never take the home over their limit.
+- Seen: 24 hours, and ₹7,673.10 for 1,041 units. The card has become the one for 1,200 units. That was so by touch at four widths, and by mouse at 1024, 1366, 1440 and 1920 pixels.
+- Or bring back "Last month", type 7, and click the button on the card for 400 units, which says 6 h. The click is lost, and the home is left over the cutoff, at 429 units. That was by mouse, at 1280, 1366 and 1920 pixels.
+
+**3. With a large workbook, a crash of the browser loses minutes of work that looked saved.**
+- Input: start the browser on 100 households of 8 appliances and 6 months, which is under 1 MB. Enter 11, 12 and so on up to 22 as one air conditioner's hours, ten seconds apart. Wait three more minutes, kill the browser's processes, as a power cut would, and start it again.
+- Right: 22 hours. README.md says "Every change is saved at once", and its Limits don't mention this.
+- Seen: 11 hours, so every edit but the first is gone, the oldest of them nearly five minutes old. With 30 households and a kill ten seconds after the last edit, the same eleven were lost. Nothing was lost when the browser was closed properly, or with 3 households and a wait of 70 seconds.
+
+**4. "Remove" can delete a household that its question didn't name.**
+- Input: make a backup in which the first household is renamed "Flat 7". On a first visit, choose **Remove this household**, and leave the question open. Open the backup in a second tab, go back to the first, and press **Remove**.
+- Right: the question goes, as it does when another tab removes the household, or it names Flat 7. README.md says that removing asks by name.
+- Seen: it still asks "Remove “Example: one AC”?", and Flat 7 is deleted.
+
+**5. On a phone, scrolling past the chart takes the home's label off it, on the handout too.**
+- Input: at 390 pixels, swipe up from the middle of the chart. Tap elsewhere, and print a handout.
+- Right: the chart's label is "This home, 429 units, ₹2,345.05".
+- Seen: its only label is "300 units, ₹832.50", where the finger landed. That stays through taps elsewhere and edits, and is printed for the resident.
+
+### For the owner to decide
+
+1. **Should each household have its own fixed charges?** README.md says to change them for a home with another sanctioned load, but that changes every home. Keep "June" in "Example: one AC", and set ₹500 while in "Example: two ACs". The first home's bill is now ₹2,695.05, and its comparison says that it "rose 15%". The form doesn't say that it's for all of them.
+2. **Should a machine that's switched off count in the hours at the top?** In "Example: two ACs", switch off the Hall AC. The top says "2 h 45 min a day each", though the one that's running could have 6 h 30 min, and the card's button switches the Hall AC back on.
+3. **Should a row make it plain that its hours are decimal?** The page gives times as "7 h 30 min", but a row shows "7.00 h". So "0.30" for half an hour is taken as 18 minutes, and nothing in sight in the row says so. That leaves the list short.
+4. **Should a phone show which household is open?** At 360 pixels the toolbar shows "Flat 101" as "Flat…", and the name is nowhere else on the screen. It would be easy to edit the wrong flat.
