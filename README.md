@@ -4,10 +4,6 @@ A page for a residents' association whose members' electricity bills doubled aft
 
 It's written in Stet, whose pages are experimental, and it has only been tried in Chromium. There's no server, and what you enter stays in your browser.
 
-## A question for the owner
-
-**Should a timer's hours ever be rounded up?** The ticket asks for the nearest time that the timer can be set to, and SPEC.md says that suggested hours never push a home over their cutoff. Whenever the nearest time is the longer one, it does just that. "Example: one AC" reaches 200 units at about 40 minutes, and the nearest whole hour would use 213 units and turn a free bill into ₹578.02. So the page keeps SPEC.md's rule, and gives the shorter time, which there is 0 h. It does the same for a price step, whose card also promises to stay within its limit. All seven of the ticket's cases come out as written.
-
 ## Using it
 
 1. Press **Edit the tariff**, and copy the price steps, surcharges, fixed charges and subsidy from a recent bill. The tariff that's there at first is an example in the shape of Delhi's, and not an official one.
@@ -35,7 +31,7 @@ The hours, bills and buttons are for the household's own month, whose length is 
 ## Timer steps
 
 - **Timer steps,** in the cooling section, is 15 minutes, 30 minutes or 1 hour. It belongs to the household, and covers all of its cooling. New households, the examples, and older workbooks and backups have 15 minutes.
-- A suggestion is the longest time, from 0 to 24 hours, that the timer can be set to and that keeps the home within the limit. That's the nearest one to the time at which the home would reach the limit, unless the nearest would take it over.
+- A suggestion is the longest time, from 0 to 24 hours, that the timer can be set to and that keeps the home within the limit. Hours are never rounded up, for a cutoff or a price step, even where the longer time is nearer.
 - That goes for the top figure and each card, for all machines or one, and for the 31-day hours, which are added only where they still differ. A card's units, bill, difference from now and button are for the time that it shows. A limit that's out of reach stays so.
 - The handout has the same hours, and names a step that's longer than 15 minutes.
 - Choosing a step changes no appliance's hours, which can be typed or slid as finely as ever. So it never changes the bill, the shares or the savings.
@@ -175,6 +171,8 @@ Nothing here can check that the hours and watts are true of the real home.
 - **A later band can't have a higher limit,** even at a lower percentage. So "100% off up to ₹600" and then "50% off up to ₹800" is refused.
 - **A browser's storage is about 5 MB,** which is some 200 households that each have 12 appliances and 12 months. The page says when a change couldn't be saved.
 - **Two tabs that save within a few milliseconds can lose an edit,** since a browser has no lock on its storage.
+- **A browser that's killed, as in a power cut, can lose its latest edits.**
+- **A closed reading never reopens by itself.** So after correcting a list downward, type the printed bill's units again.
 
 ## What the brief left open
 
