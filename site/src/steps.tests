@@ -1,5 +1,13 @@
 // Steps that several of the page's tests take.
-import test_tabs { BrowserTab, css }
+import test_tabs { BrowserTab, css, open_blank_tab }
+
+pub fn open_phone() -> BrowserTab {
+  tab = open_blank_tab()
+  tab.add_touch_screen()
+  tab.resize(390, 800)
+  tab.visit("/")
+  tab
+}
 
 pub fn keep(tab: BrowserTab, name: Str) {
   tab.click("Keep this month")

@@ -1,0 +1,67 @@
+// Scrolling changes nothing but which part of the page shows.
+import test_tabs { BrowserTab, css }
+import ./steps { open_phone }
+
+with test_tabs
+
+const reading = "Units on the printed bill"
+const fridge = "Slide the hours of Fridge"
+
+// Turns the wheel until the target is halfway down the window, and returns its box.
+fn bring_to_middle(tab: BrowserTab, target: Str) -> test_tabs.BoundingBox {
+  box = tab.bounding_box(target)
+  tab.scroll_by(css(".glance"), 0.0, box.y + box.height / 2.0 - 400.0)
+  tab.bounding_box(target)
+}
+
+// Puts a finger this far along the target, and moves it to each of these offsets from there.
+fn stroke(tab: BrowserTab, target: Str, along: F64, offsets: [(F64, F64)]) {
+  box = bring_to_middle(tab, target)
+  (x, y) = (box.width * along, box.height / 2.0)
+  tab.finger_down(target, x, y)
+  for (right, down) in offsets { tab.finger_move(target, x + right, y + down) }
+}
+
+fn swipe_up(tab: BrowserTab, target: Str, along: F64) {
+  top = bring_to_middle(tab, target).y
+  stroke(tab, target, along, [(0.0, -150.0)])
+  tab.finger_up()
+  expect tab.bounding_box(target).y < top - 100.0
+}
+
+test "a swipe up from a slider scrolls the page, and a sideways drag sets the hours" {
+  tab = open_phone()
+  swipe_up(tab, fridge, 0.33)
+  expect tab.value(fridge) == "24" and tab.is_disabled("Undo")
+  expect tab.has_text(css(".answer"), "To be within 400 units 6 h a day")
+  expect steps.bill(tab) == "₹2,345.05 for 429 units"
+  tab.reload()
+  expect steps.bill(tab) == "₹2,345.05 for 429 units"
+
+  stroke(tab, fridge, 0.25, [(tab.bounding_box(fridge).width / 4.0, 0.0)])
+  expect tab.value("Hours a day of Fridge") == "12.00"
+  tab.finger_up()
+  expect steps.bill(tab) == "₹2,133.80 for 404 units"
+  tab.click("Undo")
+  expect tab.value(fridge) == "24" and tab.is_disabled("Undo")
+}
+
+test "a scroll from a slider leaves a reading open, and each machine's hours as they were" {
+  tab = open_phone()
+  tab.type(reading, "500")
+  swipe_up(tab, "Slide the hours of Air conditioner", 0.9)
+  expect tab.value("Hours a day of Air conditioner") == "7.00"
+  expect tab.has_text(css(".verdict"), "leave out 71 units")
+
+  tab.type("Household", "Example: two ACs")
+  swipe_up(tab, "Hours of cooling", 0.5)
+  expect tab.value("Hours a day of Bedroom AC") == "8.00"
+  expect tab.value("Hours a day of Hall AC") == "3.00"
+  expect steps.bill(tab) == "₹3,654.80 for 584 units"
+}
+
+test "a scroll from the chart leaves the home's label on it" {
+  tab = open_phone()
+  swipe_up(tab, css(".plot"), 0.5)
+  expect tab.texts(css(".marker")) == ["This home, 429 units ₹2,345.05"]
+}
