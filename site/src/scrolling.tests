@@ -65,3 +65,73 @@ test "a scroll from the chart leaves the home's label on it" {
   swipe_up(tab, css(".plot"), 0.5)
   expect tab.texts(css(".marker")) == ["This home, 429 units ₹2,345.05"]
 }
+
+// The page has an open reading, and a step each to undo and redo.
+fn open_at_work() -> BrowserTab {
+  tab = open_phone()
+  tab.type(reading, "440")
+  tab.click("Iron is on")
+  tab.click("Undo")
+  tab
+}
+
+fn state_of(tab: BrowserTab) -> (Text, Text?) { (tab.screen(), tab.stored(:local, "workbook")) }
+
+// A thumb seldom goes straight, and often starts off to one side.
+const swipes: List<List<(F64, F64)>> = [
+  [(0.0, -60.0)],
+  [(0.0, 60.0)],
+  [(9.0, 0.0), (9.0, -60.0)],
+  [(-25.0, -40.0), (-90.0, -60.0)],
+]
+
+test "a swipe from anything that takes a touch changes nothing but the page's position" {
+  set_time_limit(5m)
+  tab = open_at_work()
+  before = state_of(tab)
+  touchable = css("main :is(input, select, button, [tabindex], [data-tip]):not(#toolbar *)")
+  for at in 0..tab.bounding_boxes(touchable).size {
+    box = tab.bounding_boxes(touchable)[at]
+    tab.scroll_by(css(".glance"), 0.0, box.y + box.height / 2.0 - 400.0)
+    (page, from) = (tab.bounding_box(css("main")), tab.bounding_boxes(touchable)[at])
+    (x, y) = (from.x + from.width * 0.6, from.y + from.height / 2.0 - page.y)
+    tab.finger_down(css("main"), x, y)
+    for (right, down) in swipes[at % swipes.size] {
+      tab.finger_move(css("main"), max(x + right, 1.0), y + down)
+    }
+
+    expect state_of(tab) == before
+    tab.finger_up()
+    expect state_of(tab) == before
+  }
+}
+
+test "no swipe from a slider changes anything, even while the finger is down" {
+  set_time_limit(120s)
+  tab = open_at_work()
+  before = state_of(tab)
+  for slider in [fridge, "Hours of cooling"] {
+    for offsets in swipes {
+      stroke(tab, slider, 0.7, [])
+      expect state_of(tab) == before
+      tab.cancel_touch()
+      stroke(tab, slider, 0.7, offsets)
+      tab.finger_up()
+      expect state_of(tab) == before
+    }
+  }
+
+  tab.click("Redo")
+  expect not tab.is_checked("Iron is on")
+}
+
+test "the wheel changes nothing, even over the control that has the focus" {
+  control = each(fridge, "Hours of cooling", "Hours a day of Fridge", "Days in the month", reading)
+  tab = open_at_work()
+  tab.focus(control)
+  before = state_of(tab)
+  for down in [-40.0, 40.0] {
+    tab.scroll_by(control, 0.0, down)
+    expect state_of(tab) == before
+  }
+}
