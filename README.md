@@ -17,6 +17,8 @@ Removing a household asks first, by name, if it has any appliances or kept month
 
 Every change is saved at once. Undo takes back the last 100, until the page is reloaded or another tab saves. A drag of a slider counts as one, and so does a run of keys on one control for hours. Undo and Redo show the household that they change.
 
+Scrolling changes nothing, even if it starts on a slider or the chart. A finger works those by a sideways drag or a tap, and a touch that only stops the page gliding isn't a tap.
+
 With Node 22.15 or later:
 
     stet run --watch    # serves it at http://127.0.0.1:8080

@@ -33,7 +33,7 @@ test "a swipe up from a slider scrolls the page, and a sideways drag sets the ho
   tab = open_phone()
   swipe_up(tab, fridge, 0.33)
   expect tab.value(fridge) == "24" and tab.is_disabled("Undo")
-  expect tab.has_text(css(".answer"), "To be within 400 units 6 h a day")
+  expect tab.texts(css(".answer dd"))[2] == "6 h a day"
   expect steps.bill(tab) == "₹2,345.05 for 429 units"
   tab.reload()
   expect steps.bill(tab) == "₹2,345.05 for 429 units"
@@ -41,7 +41,7 @@ test "a swipe up from a slider scrolls the page, and a sideways drag sets the ho
   stroke(tab, fridge, 0.25, [(tab.bounding_box(fridge).width / 4.0, 0.0)])
   expect tab.value("Hours a day of Fridge") == "12.00"
   tab.finger_up()
-  expect steps.bill(tab) == "₹2,133.80 for 404 units"
+  expect steps.bill(tab) == "₹2,125.35 for 403 units"  // 428.1, less 70 W for 12 h on 30 days.
   tab.click("Undo")
   expect tab.value(fridge) == "24" and tab.is_disabled("Undo")
 }
@@ -89,7 +89,11 @@ test "a swipe from anything that takes a touch changes nothing but the page's po
   set_time_limit(5m)
   tab = open_at_work()
   before = state_of(tab)
-  touchable = css("main :is(input, select, button, [tabindex], [data-tip]):not(#toolbar *)")
+
+  // A grip in the list of turns is there to be dragged up and down, so it never scrolls.
+  touchable = css(
+    "main :is(input, select, button, [tabindex], [data-tip], .turn):not(#toolbar *, .turns button)"
+  )
   for at in 0..tab.bounding_boxes(touchable).size {
     box = tab.bounding_boxes(touchable)[at]
     tab.scroll_by(css(".glance"), 0.0, box.y + box.height / 2.0 - 400.0)
@@ -134,4 +138,24 @@ test "the wheel changes nothing, even over the control that has the focus" {
     tab.scroll_by(control, 0.0, down)
     expect state_of(tab) == before
   }
+}
+
+test "a tap still sets a slider, as one step, and the keys work after a scroll" {
+  tab = open_phone()
+  tab.tap(fridge)
+  expect tab.value("Hours a day of Fridge") == "12.00"
+  swipe_up(tab, fridge, 0.9)
+  tab.press_in(fridge, "right")
+  expect tab.value("Hours a day of Fridge") == "12.25"
+  tab.tap("Hours of cooling")
+  tab.click("Undo")
+  expect tab.value("Hours a day of Air conditioner") == "7.00" and tab.value(fridge) == "12.25"
+}
+
+test "a tap or a sideways drag still reads the chart" {
+  tab = open_phone()
+  tab.tap(css(".plot"))
+  expect tab.texts(css(".probe")) == ["300 units ₹832.50"]
+  stroke(tab, css(".plot"), 0.25, [(tab.bounding_box(css(".plot")).width / 2.0, 0.0)])
+  expect tab.texts(css(".probe")) == ["450 units ₹2,522.50"]
 }

@@ -17,14 +17,13 @@ ul { margin: 0; padding: 0; list-style: none; outline: none }
 .name:hover b { text-decoration: underline }
 ul:empty { display: none }
 [role="switch"] { justify-self: end }
-[type="range"] { width: 100% }
 .empty { padding-block: 1.5rem }
 
 .hours { display: flex; gap: 0.3rem; align-items: center; color: var(--muted-foreground); font-weight: 400 }
 .hours input::-webkit-inner-spin-button { display: none }
 .hours input { appearance: textfield; width: 100%; min-height: 1.9rem; padding: 0 0.4rem; text-align: end }
 
-.off .tile, .off [type="range"] { opacity: 0.4 }
+.off .tile, .off :global([type="range"]) { opacity: 0.4 }
 .off .name b { color: var(--muted-foreground); text-decoration: line-through }
 
 .days { display: flex; gap: 1rem; align-items: center; justify-content: space-between }

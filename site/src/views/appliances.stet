@@ -4,6 +4,7 @@ import ../desk
 import ../rules/household { Appliance, max_appliances }
 import ../words
 import ./appliance_form { AddDialog, EditDialog }
+import ./hours_slider { HoursSlider }
 import ./kind_icon { KindIcon }
 
 type OpenForm = neither | adding | editing(id: Int)
@@ -68,20 +69,10 @@ view ApplianceRow(appliance: Appliance, on.open) {
       checked={appliance.is_on}
       on.change={desk.switch_appliance(appliance.id, checked)}
     />
-    <input
-      type="range"
-      min="0"
-      max="24"
-      step="0.25"
-      aria-label="Slide the hours of {appliance.name}"
-      aria-valuetext="{words.duration(appliance.hours)} a day"
-      value={appliance.hours}
-      on.input={desk.slide_hours(:only(appliance.id), value)}
-      on.change={desk.finish_slide()}
-      on.pointerdown={desk.begin_drag()}
-      on.pointerup={desk.finish_slide()}
-      on.pointercancel={desk.finish_slide()}
-      on.blur={desk.leave_control()}
+    <HoursSlider
+      label="Slide the hours of {appliance.name}"
+      machines={:only(appliance.id)}
+      hours={appliance.hours}
     />
     <span class="print-only daily">
       if appliance.is_on { {words.duration(appliance.hours)} } else { "Off" }

@@ -2,6 +2,7 @@
 // the labels are ordinary text laid over it, which stays readable at any width.
 import ../comparing
 import ../desk
+import ../finger
 import ../rules/curve { Curve, Zone, tone_at, units_axis }
 import ../rules/pairing { Mark }
 import ../rules/tariff { Units }
@@ -21,6 +22,8 @@ pub view Chart() {
   // The consumption that's being pointed at, if any.
   var probed: Units? = none
 
+  live press = finger.watch(on.decide: probe_at(value))
+
   fn probe(units: Int) { @probed = units.clamp(0, @across.end) }
 
   fn probe_at(pointer: PointerEvent) {
@@ -35,8 +38,13 @@ pub view Chart() {
       tabindex="0"
       role="group"
       aria-label="The bill against units used. The arrow keys read along it."
-      on.pointerdown={probe_at(event)}
-      on.pointermove={probe_at(event)}
+      on.touchstart={@press.touch_start(event.handle)}
+      on.pointerdown={@press.pointer_down(event)}
+      on.pointermove={
+        if @press.may_be_scrolling { @press.pointer_move(event) } else { probe_at(event) }
+      }
+      on.pointerup={@press.pointer_up(event)}
+      on.pointercancel={@press.pointer_cancel()}
       on.pointerleave={if not event.touch { @probed = none }}
       on.blur={@probed = none}
       on.keydown.left.prevent={move_probe(-1)}

@@ -43,7 +43,6 @@ h3 small { color: var(--muted-foreground); font-weight: 400 }
 .bars { display: flex; align-items: end; height: 5.5rem; margin-inline: calc(var(--thumb) - 0.5%) }
 .bars i { flex: 1; min-height: 3px; margin-inline: 0.1%; border-radius: 2px 2px 0 0; background: var(--zone) }
 .bars .beyond { opacity: 0.28 }
-.dial input { width: 100% }
 .scale { display: flex; justify-content: space-between; margin-inline: var(--thumb); color: var(--muted-foreground); font-size: 0.8125rem }
 .scale span { display: flex; justify-content: center; width: 0; white-space: nowrap }
 

@@ -6,6 +6,7 @@ import ../rules/curve { tone_at }
 import ../rules/household { Appliance }
 import ../rules/timer { TimerStep }
 import ../words
+import ./hours_slider { HoursSlider }
 import ./meter_check { MeterLink }
 
 pub view Planner() {
@@ -188,21 +189,7 @@ view Dial(machines: Machines) {
         }
       </div>
     }
-    <input
-      type="range"
-      min="0"
-      max="24"
-      step="0.25"
-      aria-label="Hours of cooling"
-      aria-valuetext="{words.duration(@now)} a day"
-      value={@now}
-      on.input={desk.slide_hours(machines, value)}
-      on.change={desk.finish_slide()}
-      on.pointerdown={desk.begin_drag()}
-      on.pointerup={desk.finish_slide()}
-      on.pointercancel={desk.finish_slide()}
-      on.blur={desk.leave_control()}
-    />
+    <HoursSlider label="Hours of cooling" machines={machines} hours={@now}/>
     <div class="scale" aria-hidden="true">
       for hour in 0..=24 by 4 { <span>"{hour} h"</span> }
     </div>

@@ -1,0 +1,2 @@
+span { display: contents }
+input { width: 100% }
