@@ -1,6 +1,10 @@
 // "Use these hours" is for the limit on the card that was pressed, whatever has just been typed.
+import json
 import test_tabs { BrowserTab, css, open_tab }
+import ./plain
 import ./steps
+import ./rules/household { Appliance, Household, Time }
+import ./rules/workbook { Workbook }
 
 with test_tabs
 
@@ -58,4 +62,63 @@ test "typed hours that put the limit out of reach stay, and nothing else changes
   expect steps.bill(tab) == "₹4,432.20 for 676 units"
   tab.click("Undo")
   expect tab.is_disabled("Undo")
+}
+
+fn book_with(home: Household) -> Text { json.encode(Workbook(workbook.example().tariff, home)) }
+
+fn limits_on_offer(tab: BrowserTab) -> List<Int> {
+  tab.texts(css(".choice:has(button) h3"))
+    .filter_map(title => title.words().list()[1].replace(",", "").to_int())
+}
+
+// `home` is as it stood when the press took effect.
+fn expect_planned(tab: BrowserTab, home: Household, limit: Int) {
+  ids = home.appliances.filter(it => it.is_cooling).map(it => it.id)
+  saved = json.decode<Workbook>(tab.stored(:local, "workbook") else "").households[0]
+  if home.reading is none and plain.most_minutes(home, home.days, ids, limit) is some(minutes) {
+    expect saved.appliances == plain.run_for(home.appliances, ids, minutes)
+    expect plain.units_of(saved.appliances, saved.days) <= limit
+  } else {
+    expect saved == home
+  }
+
+  for it in saved.appliances { expect Time.read(hours_of(tab, it.name)) == it.hours }
+}
+
+test "whatever is typed and whichever card is pressed, the cooling gets that limit's hours" {
+  set_time_limit(5m)
+  device = each(Device.all)
+  example = workbook.example().households[each(0, 2)]
+
+  // The first machine starts at hours that are "In use" for 400 units in the first example.
+  home = example.with_changed(Appliance { ..example.appliances[0], hours: 6 })
+  tab = open_on(device)
+  for (position, hours) in [(0, 0), (0, 24), (1, 0), (3, 11)] {
+    typed = Appliance { ..home.appliances[position], hours: Time.units(hours * 100) }
+    tab.store(:local, "workbook", book_with(home))
+    limits = limits_on_offer(tab)
+    expect limits.size >= 2
+    for limit in limits {
+      tab.store(:local, "workbook", book_with(home))
+      type_and_press(tab, device, typed.name, "{hours}", limit)
+      expect_planned(tab, home.with_changed(typed), limit)
+    }
+  }
+}
+
+test "the hours keep to the limit though another tab has only just changed the home" {
+  home = workbook.example().households[0]
+  fridge = home.appliances[2]
+  theirs = each(
+    home.with_changed(Appliance { ..fridge, watts: 200 }),
+    home.with_changed(Appliance { ..fridge, watts: 900 }),
+    home.with_days(31),
+    home.with_timer_step(:hour),
+    home.with_reading(500),
+  )
+  limit = each(200, 400, 800)
+  tab = open_tab("/")
+  tab.store(:local, "workbook", book_with(theirs), is_heard: false)
+  tab.click("Use the hours for {limit} units")
+  expect_planned(tab, theirs, limit)
 }
