@@ -26,6 +26,10 @@ With Node 22.15 or later:
     stet prove          # proves the claims
     stet release        # writes the site to site/dist
 
+## Use these hours
+
+Hours that have been typed count first, even without Enter, and are their own step to undo. Then the cooling gets the hours for the limit that the pressed card named, which may differ from those that it showed. If that limit is now out of reach, nothing else changes.
+
 ## Longer months
 
 The hours, bills and buttons are for the household's own month, whose length is named with them. Where a 31-day month allows fewer hours, the top figure and each card give those too, or say that the limit is then out of reach. Where it allows the same, they add nothing.

@@ -5,10 +5,11 @@ import calls
 import form_state
 import storage
 import extra/undo
-import ./rules/cooling { Machines, with_hours }
+import ./rules/cooling { Machines, with_hours, with_most_hours }
 import ./rules/household { Appliance, Days, Hours, Household, Name, Reading }
 import ./rules/meter { missing_load, units_left_out }
 import ./rules/sharing { Statement }
+import ./rules/tariff { Units }
 import ./rules/tariff_entry { TariffEntry }
 import ./rules/timer { TimerStep }
 import ./rules/workbook { Workbook }
@@ -171,8 +172,9 @@ pub fn set_days(days: Days) { change_home(it => it.with_days(days)) }
 
 pub fn set_timer_step(step: TimerStep) { change_home(it => it.with_timer_step(step)) }
 
-pub fn set_hours(machines: Machines, hours: Hours) {
-  change_home(it => with_hours(it, machines, hours))
+// The hours are worked out afresh, since the home may have changed since its card was drawn.
+pub fn use_hours_for(machines: Machines, limit: Units) {
+  change_home(it => with_most_hours(it, machines, limit))
 }
 
 pub fn slide_hours(machines: Machines, hours: Hours) {

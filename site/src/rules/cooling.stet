@@ -45,7 +45,7 @@ fn Machines.set(self, appliance: Appliance, hours: Hours) -> Appliance {
   if @include(appliance) { Appliance { ..appliance, hours, is_on: true } } else { appliance }
 }
 
-// The home with each of these machines switched on for this long. Taking a suggestion calls this.
+// The home with each of these machines switched on for this long.
 pub fn with_hours(home: Household, machines: Machines, hours: Hours) -> Household {
   claim never panics
   claim terminates
@@ -108,6 +108,22 @@ pub fn most_hours(home: Household, machines: Machines, limit: Units) -> Hours? {
   }
 
   none
+}
+
+// The home with these machines at the most hours that the limit allows. "Use these hours" calls
+// this. Nothing changes while a reading is open, or if the limit is out of reach.
+pub fn with_most_hours(home: Household, machines: Machines, limit: Units) -> Household {
+  claim result == home or units_used(result) <= limit
+  claim if home.reading is none and units_if_run(home, machines, 0) <= limit {
+    any hours: Hours {
+      is_most_hours(home, machines, limit, hours) and result == with_hours(home, machines, hours)
+    }
+  } else {
+    result == home
+  }
+
+  if home.reading is not none { return home }
+  with_hours(home, machines, most_hours(home, machines, limit) else return home)
 }
 
 // What a 31-day month allows, beside the hours for the household's own month.

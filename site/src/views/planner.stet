@@ -1,9 +1,11 @@
 // The daily hours of cooling that keep the home within each cutoff.
+import browser
 import ../desk
 import ../rules/advice { Advice, Kind, Limit, Suggestion, advise, limits }
 import ../rules/cooling { Machines, average_hours, in_hours, quarters_a_day, units_at, with_hours }
 import ../rules/curve { tone_at }
 import ../rules/household { Appliance }
+import ../rules/tariff { Units }
 import ../rules/timer { TimerStep }
 import ../words
 import ./hours_slider { HoursSlider }
@@ -44,7 +46,7 @@ pub view Planner() {
           <p class="note">"There's no jump or price step ahead."</p>
         }
         <ul>
-          for at, limit in @watched key at {
+          for limit in @watched key limit.units {
             advice = advise(desk.tariff, desk.home, @machines, limit) else continue
             <Choice advice={advice} machines={@machines}/>
           }
@@ -146,10 +148,24 @@ view Suggested(suggestion: Suggestion, limit: Limit, machines: Machines) {
     class="small"
     aria-label="Use the hours for {words.units(limit.units)}"
     aria-disabled={@is_taken}
-    on.click={desk.set_hours(machines, suggestion.hours)}
+    on.mousedown={event.prevent_default()}
+    on.click={use_hours(machines, limit.units, event.handle)}
   >
     if @is_taken { "In use" } else { "Use these hours" }
   </button>
+}
+
+// Typed hours are entered when their field loses the focus, and that can move or remove a card. So
+// a card's button doesn't take the focus until it has been clicked, and then lets them count first.
+action use_hours(machines: Machines, limit: Units, click: EventHandle) {
+  queue if running
+
+  if browser.event_of(click)?.target?.as<HTMLElement>() is some(button) {
+    button.focus(prevent_scroll: true)
+  }
+
+  await next_draw()
+  desk.use_hours_for(machines, limit)
 }
 
 // A slider, under a bar for the bill at each quarter of an hour.
