@@ -1,5 +1,6 @@
 // No work is lost to a failed save without a warning.
 import test_tabs { BrowserTab, open_tab, role }
+import ./deeds { Deed }
 import ./steps
 import ./rules/backup
 
@@ -46,4 +47,46 @@ test "a backup has the unsaved changes, and the warning ends once a save succeed
   expect not is_warning(tab)
   tab.reload()
   expect tab.browser_messages() == [] and steps.bill(tab) == "₹995.80 for 348 units"
+}
+
+// A backup is what the page holds, so anything else in the storage means that work is unsaved.
+fn has_unsaved_work(tab: BrowserTab) -> Bool {
+  tab.click("Download a backup")
+  tab.downloads().last()?.text() != tab.stored(:local, "workbook")
+}
+
+test "after any edit, the page warns and a reload asks just when something is unsaved" {
+  set_time_limit(120s)
+  (deed, is_freed) = (each(Deed.all), each(false, true))
+  tab = open_tab("/")
+  tab.click("Fridge is on")
+  tab.set_storage_full(true)
+  for appliance in ["Lights", "Television"] { tab.click("{appliance} is on") }
+  dismiss_any_warning(tab)
+  tab.set_storage_full(not is_freed)
+  deeds.begin(tab, deed)
+  deeds.finish(tab, deed)
+
+  is_unsaved = has_unsaved_work(tab)
+  expect is_warning(tab) == is_unsaved and not (is_freed and is_unsaved)
+  tab.reload()
+  expect tab.browser_messages() == if is_unsaved { ["Leave site?"] } else { [] }
+}
+
+test "another tab's save neither drops the unsaved work nor ends the warning" {
+  (tab, other) = (fail_to_save_twice(), open_tab("/"))
+  for each_tab in [tab, other] { each_tab.set_storage_full(false) }
+  other.click("Iron is on")
+  expect steps.bill(tab) == "₹995.80 for 348 units" and is_warning(tab) and not is_warning(other)
+  tab.click("Lights is on")
+  expect has_unsaved_work(tab) and is_warning(tab) and not other.is_checked("Iron is on")
+}
+
+test "looking at another household is no work to lose" {
+  tab = open_tab("/")
+  tab.set_storage_full(true)
+  tab.type("Household", "Example: two ACs")
+  expect steps.bill(tab) == "₹3,654.80 for 584 units" and not is_warning(tab)
+  tab.reload()
+  expect tab.browser_messages() == []
 }
