@@ -73,6 +73,11 @@ The hours, bills and buttons are for the household's own month, whose length is 
 - While a reading is open, a comparison with Now says how many units are left out, in place of its figures. Two kept months can still be compared.
 - The handout prints the comparison that's showing, if any, at its end.
 
+## When a change can't be saved
+
+- If the browser's storage is full or blocked, a warning stays at the foot of the window, and leaving or reloading asks first. Both stop once a save succeeds. The warning can't be dismissed.
+- The page goes on working meanwhile, and a backup has the unsaved changes.
+
 ## Backups
 
 - **Download a backup** gives one file, with the tariff and every household.
@@ -175,7 +180,8 @@ Nothing here can check that the hours and watts are true of the real home.
 ## Limits
 
 - **A later band can't have a higher limit,** even at a lower percentage. So "100% off up to ₹600" and then "50% off up to ₹800" is refused.
-- **A browser's storage is about 5 MB,** which is some 200 households that each have 12 appliances and 12 months. The page says when a change couldn't be saved.
+- **A browser's storage is about 5 MB,** which is some 200 households that each have 12 appliances and 12 months.
+- **A tab with unsaved changes can't save them once another tab has saved,** since that would erase the other's work. It goes on warning, and its changes can be downloaded as a backup.
 - **Two tabs that save within a few milliseconds can lose an edit,** since a browser has no lock on its storage.
 - **A browser that's killed, as in a power cut, can lose its latest edits.**
 - **A closed reading never reopens by itself.** So after correcting a list downward, type the printed bill's units again.

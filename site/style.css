@@ -13,6 +13,7 @@
 }
 
 html { scroll-padding-top: 4rem }
+html:has(#unsaved) { scroll-padding-bottom: 12rem }
 body { background: var(--paper) }
 
 main {

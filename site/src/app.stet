@@ -12,6 +12,7 @@ import ./views/shares { Shares }
 import ./views/summary { Summary }
 import ./views/tariff_card { TariffCard }
 import ./views/toolbar { Toolbar }
+import ./views/unsaved_alert { UnsavedAlert }
 import ./views/why_changed { WhyChanged }
 import ./views/why_fair { WhyFair }
 
@@ -38,6 +39,7 @@ view Page() {
     </div>
     <div class="results" key={desk.home.id}><Summary/><Planner/><WhyChanged/><Shares/></div>
     <WhyFair key={desk.home.id}/>
+    <UnsavedAlert/>
     <dialog.ConfirmDialog/>
     <tooltips.Tooltips/>
   </main>

@@ -36,11 +36,12 @@ var passed_reading: Reading? = none
 // Bringing a month back also empties a closed reading, which only the meter's field holds.
 pub var times_brought_back = 0
 
-// Undo would erase what another tab has saved, so that ends the history.
-live store = storage.slot("workbook", workbook.example(), on.outside_change: forget_history())
+// Undo would erase what another tab has saved, so that ends the history. The page has its own
+// warning of a failed save, since the store's notice doesn't come back once it's dismissed.
+live store = storage.slot("workbook", workbook.example(), shows_notice: false, on.outside_change: forget_history())
 
 // Each tab has its own household open, so that two can be compared.
-live open_id = storage.slot("open-household", 1, area: :tab)
+live open_id = storage.slot("open-household", 1, area: :tab, shows_notice: false)
 
 pub live households = @store.value.households
 pub live tariff = @store.value.tariff
@@ -49,6 +50,7 @@ pub live statement = Statement(@tariff, @home)
 pub live bill = @statement.bill
 pub live left_out = units_left_out(@home)
 pub live is_unreadable = @store.is_unreadable
+pub live is_unsaved = @store.has_failed
 pub live can_undo = @history.can_undo()
 pub live can_redo = @history.can_redo()
 

@@ -90,3 +90,17 @@ test "looking at another household is no work to lose" {
   tab.reload()
   expect tab.browser_messages() == []
 }
+
+test "the warning is in sight wherever the page is scrolled to, and offers a backup" {
+  tab = fail_to_save_twice()
+  tab.resize(each(320, 1280), 700)
+  for control in ["Undo", "Hours of cooling", "Shuffle"] {
+    tab.hover(control)
+    box = tab.bounding_box(role(:alert))
+    expect 0.0 < box.y and box.y + box.height <= 700.0
+  }
+
+  tab.click("Download them as a backup")
+  tab.click("Download a backup")
+  expect tab.downloads().size == 2 and tab.downloads()[0] == tab.downloads()[1]
+}

@@ -73,7 +73,7 @@ fn download_unread(text: Str) {
   Files.download(File([text], "air-conditioner-unreadable.txt"))
 }
 
-fn download_backup() {
+pub fn download_backup() {
   Files.download(File([backup.text_of(desk.newest_book())], "air-conditioner-backup.json"))
 }
 
