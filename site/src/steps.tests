@@ -26,6 +26,17 @@ pub fn set_charges(tab: BrowserTab, surcharge: Str, fixed: Str) {
   tab.click("Save")
 }
 
+pub fn open_backup(tab: BrowserTab, text: Str) {
+  tab.add_file("backup.json", "application/json", text.bytes)
+  tab.type(css("#backup input"), "backup.json")
+  tab.click("Replace")
+}
+
+pub fn download(tab: BrowserTab, button: Str) -> Text {
+  tab.click(button)
+  (tab.downloads().last() else panic("nothing was downloaded")).text()
+}
+
 pub fn kept(tab: BrowserTab) -> List<Text> { tab.texts(css(".kept > div")) }
 
 pub fn bill(tab: BrowserTab) -> Text { tab.texts(css(".total"))[0] }
