@@ -2,7 +2,7 @@
 import json
 import test_tabs { BrowserTab, css, open_tab }
 import ./steps { download }
-import ./rules/household { Household }
+import ./rules/household { Appliance, Household }
 import ./rules/kinds { Kind }
 import ./rules/tariff { delhi }
 import ./rules/workbook { Workbook }
@@ -47,4 +47,69 @@ test "a backup replaces a large damaged workbook, once its text may be discarded
   tab.reload()
   expect households_in(tab) == 130 and tab.count(css(".alert")) == 0
   expect tab.browser_messages() == ["Leave site?"]
+}
+
+fn stored_texts(tab: BrowserTab) -> List<Text> {
+  tab.stored_keys(:local).filter_map(key => tab.stored(:local, key))
+}
+
+// The sizes are in thousands of characters: of the text in the workbook's place, of one that was
+// set aside earlier, and of the new work.
+test "whatever the sizes, new work gets saved, and only text that was agreed to is discarded" {
+  set_time_limit(5m)
+  (damaged, earlier, work, questions) = each(
+    (1, 0, 2700, 0),
+    (2000, 0, 1, 0),
+    (2700, 0, 1, 1),
+    (2000, 0, 2000, 1),
+    (0, 2700, 2700, 1),
+    (2700, 1, 2700, 1),
+    (1, 2700, 2700, 1),
+    (2100, 2000, 4000, 2),
+  )
+  tab = open_tab("/")
+  var kept = List<Text>()
+  for (key, size) in [("workbook", damaged), ("workbook.unread", earlier)] {
+    if size == 0 { continue }
+    text = key.pad_end(size * 1000, '?')
+    tab.store(:local, key, text)
+    kept.push(text)
+  }
+
+  tab.reload()
+  var book = workbook.example()
+  _ = book.add_household(Household(0, "Flat 8"))
+  book.put_household(book.households[3].with_appliances([
+    Appliance { ..Kind.fan.typical(1), name: "f".repeat(work * 1000) },
+  ]))
+  steps.open_backup(tab, json.encode(book))
+  for _ in 0..questions {
+    offered = download(tab, offer)
+    tab.click(ask)
+    tab.press("escape")
+    expect kept.has(offered) and kept.all(text => stored_texts(tab).has(text))
+    tab.click(ask)
+    tab.click("Discard")
+    kept.retain(text => text != offered)
+  }
+
+  expect tab.count(css(".alert")) == 0
+  expect tab.count(css("#backup button", showing: "set aside")) == kept.size
+  expect kept.all(text => stored_texts(tab).has(text))
+  tab.reload()
+  expect households_in(tab) == 4 and tab.browser_messages() == []
+}
+
+test "what another tab has saved in the unreadable text's place is never discarded" {
+  tab = open_tab("/")
+  tab.store(:local, "workbook", `{broken`)
+  tab.set_storage_full(true)
+  tab.click("Iron is on")
+  tab.click(ask)
+  tab.set_storage_full(false)
+  (theirs, is_heard) = (full_households(1), each(true, false))
+  tab.store(:local, "workbook", theirs, is_heard)
+  if not is_heard { tab.click("Discard") }
+  expect tab.stored(:local, "workbook") == theirs and tab.count(css("dialog")) == 0
+  expect tab.has_text(css("#unsaved"), "couldn't be saved") and tab.count(ask) == 0
 }
