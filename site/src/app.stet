@@ -2,6 +2,7 @@
 import widgets/dialog
 import widgets/tooltips
 import ./desk
+import ./unread
 import ./views/answer { Answer }
 import ./views/appliances { Appliances }
 import ./views/backup_card { BackupCard, UnreadableAlert }
@@ -15,6 +16,9 @@ import ./views/toolbar { Toolbar }
 import ./views/unsaved_alert { UnsavedAlert }
 import ./views/why_changed { WhyChanged }
 import ./views/why_fair { WhyFair }
+
+// Text that couldn't be read is never discarded unasked.
+claim before unread.discard(_) { dialog.confirm returned true }
 
 view Page() {
   <main>

@@ -69,6 +69,11 @@ pub fn newest_book() -> Workbook {
   @store.value
 }
 
+// `change` won't save over another tab's work, and takes a text that has been discarded for that.
+pub fn save_again() {
+  if Storage.get(:local, "workbook") is none { @store.set(@store.value) } else { @store.change(_ => {}) }
+}
+
 fn snapshot() -> Snapshot { Snapshot { book: @store.value, open_id: @home.id } }
 
 fn begin_step() {

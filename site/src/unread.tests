@@ -61,7 +61,7 @@ test "whatever the sizes, new work gets saved, and only text that was agreed to 
     (1, 0, 2700, 0),
     (2000, 0, 1, 0),
     (2700, 0, 1, 1),
-    (2000, 0, 2000, 1),
+    (2000, 0, 3500, 1),
     (0, 2700, 2700, 1),
     (2700, 1, 2700, 1),
     (1, 2700, 2700, 1),
@@ -111,5 +111,8 @@ test "what another tab has saved in the unreadable text's place is never discard
   tab.store(:local, "workbook", theirs, is_heard)
   if not is_heard { tab.click("Discard") }
   expect tab.stored(:local, "workbook") == theirs and tab.count(css("dialog")) == 0
-  expect tab.has_text(css("#unsaved"), "couldn't be saved") and tab.count(ask) == 0
+  expect tab.has_text(css("#unsaved"), "couldn't be saved")
+
+  // Trying to save again sets aside the text that this tab had seen.
+  expect if is_heard { tab.count(offer) == 0 } else { download(tab, offer) == `{broken` }
 }

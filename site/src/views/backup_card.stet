@@ -61,7 +61,8 @@ pub view UnreadableAlert() {
 
   <p class="alert warning" role="alert">
     <span>
-      "What was saved in this browser couldn't be read, so these are the examples. "
+      "What was saved in this browser couldn't be read"
+      if desk.is_unsaved { ". " } else { ", so these are the examples. " }
       <button class="link screen-only" on.click={download_unread(text)}>
         "Download what was saved"
       </button>
@@ -69,7 +70,7 @@ pub view UnreadableAlert() {
   </p>
 }
 
-fn download_unread(text: Str) {
+pub fn download_unread(text: Str) {
   Files.download(File([text], "air-conditioner-unreadable.txt"))
 }
 
