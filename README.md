@@ -84,7 +84,7 @@ The hours, bills and buttons are for the household's own month, whose length is 
 - **Open a backup** asks first, saying how many households it will replace and how many it brings, and is one step to undo.
 - A file that isn't a workbook, or breaks a rule that saved data has to keep, is refused with a message.
 - While the browser holds a workbook that couldn't be read, its text is offered as a download. That's in the warning at the top until the next save sets it aside, and under **Backup** from then on.
-- If a save fails while the browser holds such a text, the warning says that there's no room for both, and offers to download the text, or to discard it and save. Discarding asks first, and can't be undone. Of several texts, the largest is offered first, and the others stay.
+- If there's no room for both such a text and new work, the warning of unsaved changes says so, and offers to download the text, or to discard it and save. Discarding asks first, and can't be undone. Of several texts, the largest is offered first, and the others stay.
 
 ## The rules that it keeps
 

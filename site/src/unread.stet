@@ -40,6 +40,31 @@ task follow_saves {
   find_set_aside()
 }
 
+// A text of over half the storage has no room for its copy, though it may fit beside the work. So
+// it's moved instead.
+task move_aside {
+  run while desk.is_unsaved
+  restart on desk.households, desk.tariff, @largest
+
+  text = @in_place else return
+  if Storage.get(:local, "workbook") != text { return }
+  var key: Text = "workbook.unread", number = 1
+  while Storage.get(:local, key) is not none {
+    number += 1
+    key = "workbook.unread.{number}"
+  }
+
+  // The work takes the text's new place for a moment, which shows that there's room for both.
+  if not Storage.set(:local, key, backup.text_of(desk.newest_book())) { return }
+  _ = Storage.set(:local, "workbook", none)
+  if Storage.set(:local, key, text) {
+    desk.save_again()
+  } else {
+    _ = Storage.set(:local, key, none)
+    _ = Storage.set(:local, "workbook", text)
+  }
+}
+
 // A save that failed may have copied the text first, so it can be in two places.
 pub fn discard(text: Str) {
   for key in keys_aside() + ["workbook"] {

@@ -60,7 +60,9 @@ test "whatever the sizes, new work gets saved, and only text that was agreed to 
   (damaged, earlier, work, questions) = each(
     (1, 0, 2700, 0),
     (2000, 0, 1, 0),
-    (2700, 0, 1, 1),
+    (2700, 0, 1, 0),
+    (2700, 1, 2400, 0),
+    (2100, 2000, 1500, 1),
     (2000, 0, 3500, 1),
     (0, 2700, 2700, 1),
     (2700, 1, 2700, 1),
@@ -115,4 +117,17 @@ test "what another tab has saved in the unreadable text's place is never discard
 
   // Trying to save again sets aside the text that this tab had seen.
   expect if is_heard { tab.count(offer) == 0 } else { download(tab, offer) == `{broken` }
+}
+
+test "undoing a backup that had no room lets the work be saved beside the text" {
+  set_time_limit(120s)
+  (tab, damaged) = (open_tab("/"), "?".repeat(2_700_000))
+  tab.store(:local, "workbook", damaged)
+  steps.open_backup(tab, full_households(130))
+  expect tab.count(ask) == 1
+  tab.click("Undo")
+  tab.click("Iron is on")
+  tab.reload()
+  expect not tab.is_checked("Iron is on") and tab.browser_messages() == []
+  expect download(tab, "Download what was set aside") == damaged
 }
