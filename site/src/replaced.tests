@@ -1,9 +1,9 @@
 // Nothing that's begun for one household passes to another that a backup puts in its place.
 import json
 import test_tabs { BrowserTab, css, open_tab }
-import ./deeds
+import ./deeds { Deed }
 import ./steps
-import ./rules/household { Household }
+import ./rules/household { Appliance, Household }
 import ./rules/workbook
 
 with test_tabs
@@ -33,4 +33,98 @@ test "a closed reading doesn't stay in the field for the backup's household" {
   tab.type("Units on the printed bill", "400")
   steps.open_backup(tab, backup_with(one_ac().with_name("Flat 7")))
   expect tab.value("Units on the printed bill") == "" and tab.count(css(".verdict")) == 0
+}
+
+// It has the example's id and name, but nothing says that it's the same home.
+fn namesake() -> Household { one_ac().with_days(29) }
+
+// What a browser saves on opening this backup over the workbook that the tab has saved.
+fn saved_on_opening(file: Text, tab: BrowserTab) -> Text? {
+  other = open_tab("/", browser: "other")
+  other.store(:local, "workbook", tab.stored(:local, "workbook"))
+  steps.open_backup(other, file)
+  other.stored(:local, "workbook")
+}
+
+test "no edit that's under way reaches the backup's household, heard of yet or not" {
+  set_time_limit(120s)
+  deed = each(Deed.all.filter(it => it is not :add_household | :copy_household | :edit_tariff))
+  tab = open_tab("/")
+  tab.click("Lights is on")
+  deeds.begin(tab, deed)
+  theirs = saved_on_opening(backup_with(namesake()), tab)
+
+  // Once it's been heard, only what's in a dialog could be carried on with.
+  is_heard = tab.count(css("dialog")) > 0 and each(true, false)
+  tab.store(:local, "workbook", theirs, is_heard)
+  if not is_heard { deeds.finish(tab, deed) }
+  expect tab.stored(:local, "workbook") == theirs and tab.count(css("dialog")) == 0
+}
+
+// Makes each choice that the page holds for a household and doesn't save.
+fn make_choices(tab: BrowserTab) {
+  tab.type("Units on the printed bill", "400")
+  tab.click("Only Hall AC")
+  tab.type("From", "Now")
+  tab.click("Cooling last")
+  tab.type("Hours a day of Fridge", "3")
+}
+
+fn as_shown(tab: BrowserTab) -> Text {
+  tab.screen().replace(", disabled]", "]")  // Undo and Redo are the tab's own.
+}
+
+test "the household that takes another's place looks as it would after a reload" {
+  set_time_limit(120s)
+  home = workbook.example().households[2].with_kept("May", workbook.example().tariff, false)
+  (tab, other) = (open_tab("/"), open_tab("/"))
+  tab.store(:local, "workbook", backup_with(home))
+  tab.reload()
+  other.reload()
+  tab.type("Household", home.name)
+  is_undone = each(false, true)
+  file = backup_with(home.with_changed(Appliance { ..home.appliances[0], watts: 1100 }))
+  if is_undone { steps.open_backup(other, file) }
+  make_choices(tab)
+  if is_undone { other.click("Undo") } else { steps.open_backup(other, file) }
+  shown = as_shown(tab)
+  tab.reload()
+  expect shown == as_shown(tab)
+}
+
+test "a reading that a drag has passed isn't given to the backup's household" {
+  (tab, other) = (open_tab("/"), open_tab("/"))
+  tab.type("Units on the printed bill", "474")
+  tab.hover("Hours of cooling")
+  tab.pointer_down()
+  expect tab.value("Hours of cooling") == "12" and tab.count(css(".left-out")) == 1
+  steps.open_backup(other, backup_with(namesake()))
+  expect tab.count(css(".left-out")) == 0
+  tab.point_at("Hours of cooling", 20.0, 5.0)
+  tab.pointer_up()
+  expect tab.value("Hours of cooling") == "7" and tab.value("Units on the printed bill") == ""
+}
+
+test "Remove does nothing once the household has another name than the question's" {
+  tab = open_tab("/")
+  deeds.pick(tab, "Remove this household")
+  (theirs, is_heard) = (backup_with(one_ac().with_name("Flat 7")), each(true, false))
+  tab.store(:local, "workbook", theirs, is_heard)
+  if not is_heard { tab.click("Remove") }
+  expect tab.count(css("dialog")) == 0 and tab.stored(:local, "workbook") == theirs
+  expect tab.is_disabled("Undo")
+}
+
+test "a form stays if another tab renames its household, or opens a backup that has it unchanged" {
+  (tab, other) = (open_tab("/"), open_tab("/"))
+  deeds.begin(tab, :edit_appliance)
+  if each(true, false) {
+    deeds.begin(other, :rename_household)
+    deeds.finish(other, :rename_household)
+  } else {
+    steps.open_backup(other, backup_with(Household(2, "Flat 7")))
+  }
+
+  deeds.finish(tab, :edit_appliance)
+  expect steps.bill(other) == "₹2,404.20 for 436 units"
 }
