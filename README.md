@@ -13,7 +13,7 @@ It's written in Stet, whose pages are experimental, and it has only been tried i
 5. Press **Keep this month**, change what's different on the next bill, and read **Why did the bill change?**
 6. Press **Download a backup** from time to time, since the only other copy is in this browser.
 
-Removing a household asks first, by name, if it has any appliances or kept months. Escape drops a form without asking.
+Removing a household asks first, by name, if it has any appliances or kept months. The question goes if another tab removes, replaces or renames the household. Escape drops a form without asking.
 
 Every change is saved at once. Undo takes back the last 100, until the page is reloaded or another tab saves. A drag of a slider counts as one, and so does a run of keys on one control for hours. Undo and Redo show the household that they change.
 
@@ -82,6 +82,7 @@ The hours, bills and buttons are for the household's own month, whose length is 
 
 - **Download a backup** gives one file, with the tariff and every household.
 - **Open a backup** asks first, saying how many households it will replace and how many it brings, and is one step to undo.
+- A household in a backup counts as another one, unless it's the same throughout as the one whose place it takes. Whatever was begun for the old one goes, in every tab: a question, a form, typed hours, a drag, a closed reading, and the machine, months and order that were picked. Undo and Redo of a backup do the same.
 - A file that isn't a workbook, or breaks a rule that saved data has to keep, is refused with a message.
 - While the browser holds a workbook that couldn't be read, its text is offered as a download. That's in the warning at the top until the next save sets it aside, and under **Backup** from then on.
 - If there's no room for both such a text and new work, the warning of unsaved changes says so, and offers to download the text, or to discard it and save. Discarding asks first, and can't be undone. Of several texts, the largest is offered first, and the others stay.

@@ -35,14 +35,14 @@ view Page() {
     <Toolbar/>
     <UnreadableAlert/>
     <div class="inputs">
-      <Appliances key={desk.home.id}/>
-      <MeterCheck key={(desk.home.id, desk.times_brought_back)}/>
-      <KeptMonths key={desk.home.id}/>
+      <Appliances key={desk.who}/>
+      <MeterCheck key={(desk.who, desk.times_brought_back)}/>
+      <KeptMonths key={desk.who}/>
       <TariffCard/>
       <BackupCard/>
     </div>
-    <div class="results" key={desk.home.id}><Summary/><Planner/><WhyChanged/><Shares/></div>
-    <WhyFair key={desk.home.id}/>
+    <div class="results" key={desk.who}><Summary/><Planner/><WhyChanged/><Shares/></div>
+    <WhyFair key={desk.who}/>
     <UnsavedAlert/>
     <dialog.ConfirmDialog/>
     <tooltips.Tooltips/>

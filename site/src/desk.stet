@@ -6,7 +6,7 @@ import form_state
 import storage
 import extra/undo
 import ./rules/cooling { Machines, with_hours, with_most_hours }
-import ./rules/household { Appliance, Days, Hours, Household, Name, Reading }
+import ./rules/household { Appliance, Days, Hours, Household, Identity, Name, Reading }
 import ./rules/meter { missing_load, units_left_out }
 import ./rules/sharing { Statement }
 import ./rules/tariff { Units }
@@ -31,21 +31,37 @@ var is_dragging = false
 
 // The open reading, while a drag that hasn't been let go has the list at or above it. That can't be
 // saved, so it's held here, and saved again if the drag comes back below it.
-var passed_reading: Reading? = none
+var passed_reading: (Identity, Reading)? = none
 
 // Bringing a month back also empties a closed reading, which only the meter's field holds.
 pub var times_brought_back = 0
 
 // Undo would erase what another tab has saved, so that ends the history. The page has its own
 // warning of a failed save, since the store's notice doesn't come back once it's dismissed.
-live store = storage.slot("workbook", workbook.example(), shows_notice: false, on.outside_change: forget_history())
+live store = storage.slot(
+  "workbook",
+  workbook.example(),
+  shows_notice: false,
+  on.outside_change: forget_history(),
+)
 
 // Each tab has its own household open, so that two can be compared.
 live open_id = storage.slot("open-household", 1, area: :tab, shows_notice: false)
 
 pub live households = @store.value.households
 pub live tariff = @store.value.tariff
-pub live home = @store.value.household(@open_id.value).or_reading(@passed_reading)
+live saved_home = @store.value.household(@open_id.value)
+
+// Whatever is begun for the open household has to be keyed by this, and not by its id.
+pub live who = @saved_home.identity()
+
+live held_reading: Reading? = if @passed_reading is some((owner, units)) and owner == @who {
+  units
+} else {
+  none
+}
+
+pub live home = @saved_home.or_reading(@held_reading)
 pub live statement = Statement(@tariff, @home)
 pub live bill = @statement.bill
 pub live left_out = units_left_out(@home)
@@ -71,7 +87,11 @@ pub fn newest_book() -> Workbook {
 
 // `change` won't save over another tab's work, and takes a text that has been discarded for that.
 pub fn save_again() {
-  if Storage.get(:local, "workbook") is none { @store.set(@store.value) } else { @store.change(_ => {}) }
+  if Storage.get(:local, "workbook") is none {
+    @store.set(@store.value)
+  } else {
+    @store.change(_ => {})
+  }
 }
 
 fn snapshot() -> Snapshot { Snapshot { book: @store.value, open_id: @home.id } }
@@ -114,10 +134,12 @@ pub fn redo_step() {
   if @history.redo(edit state) { restore(state) }
 }
 
-// This does nothing if another tab has removed the household.
+// This does nothing if another tab has removed or replaced the household.
 fn save_home<E>(change: pure fn(Household) -> Household fails E) fails E {
-  id = @home.id
-  @store.change(book => if book.find(id) is some(newest) { book.put_household(change(newest)) })
+  shown = @who
+  @store.change(book => if book.find_same(shown) is some(newest) {
+    book.put_household(change(newest))
+  })
 }
 
 fn change_home<E>(change: pure fn(Household) -> Household fails E) fails E {
@@ -138,7 +160,8 @@ pub fn set_tariff(form: calls.Edit<TariffEntry>) {
   @store.change(book => book.tariff = form.over(TariffEntry.of(book.tariff)).finish())
 }
 
-pub fn open_backup(book: Workbook) {
+pub fn open_backup(backup: Workbook) {
+  book = @store.value.replaced_by(backup, Clock.now().ms())
   if book != @store.value {
     begin_step()
   } else if @is_unreadable {
@@ -163,14 +186,22 @@ pub fn copy_household(name: Name) {
   shown = @home
   begin_step()
   open_household(
-    @store.change(book => book.add_household((book.find(shown.id) else shown).with_name(name)))
+    @store.change(
+      book => book.add_household((book.find_same(shown.identity()) else shown).with_name(name))
+    )
   )
 }
 
-pub fn remove_household(id: Int) {
+// This does nothing unless the household still has the name by which it was asked about.
+pub fn remove_household(named: Household) {
   begin_step()
-  @store.change(book => book.remove_household(id))
-  open_household(@households[0].id)
+  is_removed = @store.change(book => {
+    if book.find_same(named.identity())?.name != named.name { return false }
+    book.remove_household(named.id)
+    true
+  })
+
+  if is_removed { open_household(@households[0].id) }
 }
 
 pub fn rename_household(name: Name) { change_home(it => it.with_name(name)) }
@@ -186,12 +217,12 @@ pub fn use_hours_for(machines: Machines, limit: Units) {
 
 pub fn slide_hours(machines: Machines, hours: Hours) {
   if with_hours(@home, machines, hours) == @home { return }
-  (id, passed) = (@home.id, @passed_reading)
+  (shown, passed) = (@who, @held_reading)
   continue_run(:hours(machines))
   @passed_reading = @store.change(book => {
-    slid = with_hours((try book.find(id)).or_reading(passed), machines, hours)
+    slid = with_hours((try book.find_same(shown)).or_reading(passed), machines, hours)
     book.put_household(slid)
-    if slid.has_reached_reading() { slid.reading } else { none }
+    if slid.has_reached_reading() { some((shown, try slid.reading)) } else { none }
   })
 }
 
@@ -241,9 +272,9 @@ pub fn remove_appliance(id: Int) { change_home(it => it.with_removed(id)) }
 // This fails with a `months.Refusal`, which may come from what another tab has only just saved.
 pub fn keep_month(name: Name, may_replace: Bool) {
   _ = @home.with_kept(name, @tariff, may_replace)
-  id = @home.id
+  shown = @who
   begin_step()
-  @store.change(book => if book.find(id) is some(newest) {
+  @store.change(book => if book.find_same(shown) is some(newest) {
     book.put_household(newest.with_kept(name, book.tariff, may_replace))
   })
 }

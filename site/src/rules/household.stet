@@ -48,6 +48,8 @@ pub type Household {
   pub readonly months: Months = Months(),
   // Only the hours that are suggested keep to this. An appliance's own can be anything.
   pub timer_step: TimerStep = :quarter_hour,
+  // If a backup brought it, this tells it from any household that had its id before.
+  pub arrival: Int? = none,
 }
   // Planning, editing and removing all find an appliance by its id, so no two may share one.
   claim every i in 0..@appliances.size {
@@ -55,6 +57,13 @@ pub type Household {
   }
 
 pub Household is Json
+
+// What a form, a question or a drag holds, to know that it's still about the same household.
+pub data Identity { id: Int, arrival: Int? }
+
+pub fn Household.identity(self) -> Identity { Identity { id: @id, arrival: @arrival } }
+
+pub fn Household.with_arrival(self, arrival: Int?) -> Household { Household { ..self, arrival } }
 
 pub fn Household.new(id: Int, take name: Name, days: Days = 30) -> Household {
   Household { id, name, days }
@@ -243,7 +252,7 @@ pub fn Household.with_month_removed(self, name: Str) -> Household {
 
 // The home with a kept month's appliances and days, if it still has that month.
 pub fn Household.with_brought_back(self, name: Str) -> Household {
-  claim result.id == @id and result.name == @name and result.months == @months
+  claim result.identity() == @identity() and result.name == @name and result.months == @months
   claim result.timer_step == @timer_step
   claim every month in @months.kept {
     if month.name == name {

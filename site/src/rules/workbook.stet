@@ -1,7 +1,7 @@
 // All that a volunteer has entered: one tariff, and the households that are billed under it.
 import json { Json }
 import ./examples
-import ./household { Household }
+import ./household { Household, Identity }
 import ./ids
 import ./tariff { Tariff, delhi }
 
@@ -36,6 +36,50 @@ pub fn Workbook.find(self, id: Int) -> Household? {
   }
 
   @households.first_where(home => home.id == id)
+}
+
+// It's none if the household has been removed, or a backup has put another in its place.
+pub fn Workbook.find_same(self, who: Identity) -> Household? {
+  claim if result is some(home) { home.identity() == who }
+  claim every home in @households {
+    if home.identity() == who { result == home }
+  }
+
+  home = try @find(who.id)
+  if home.identity() == who { home } else { none }
+}
+
+// How a household came to be in this browser is no part of a backup.
+pub fn Workbook.as_backup(self) -> Workbook {
+  claim result.tariff == @tariff
+  claim result.households == @households.map(home => home.with_arrival(none))
+
+  Workbook { ..self, households: @households.map(home => home.with_arrival(none)) }
+}
+
+// The workbook that opening a backup leaves. The time keeps a new arrival apart from those of
+// households that have gone, which a sleeping tab may still hold.
+pub fn Workbook.replaced_by(self, backup: Workbook, now_ms: Int) -> Workbook {
+  claim result.tariff == backup.tariff and result.households.size == backup.households.size
+  claim every at, given in backup.households {
+    result.households[at].with_arrival(none) == given.with_arrival(none)
+  }
+
+  // No household of the backup's is taken for one that was here, unless they're the same
+  // throughout.
+  claim every home in result.households {
+    every was in @households {
+      if home.identity() == was.identity() { home == was }
+    }
+  }
+
+  arrival = ids.unused_id(@households.map(home => home.arrival else now_ms) + [now_ms])
+  Workbook { ..backup, households: backup.households.map(given => @taking_in(given, arrival)) }
+}
+
+fn Workbook.taking_in(self, given: Household, arrival: Int) -> Household {
+  if @find(given.id) is some(here) and here == given.with_arrival(here.arrival) { return here }
+  given.with_arrival(arrival)
 }
 
 // Another tab may have removed the household, and then the first one stands in for it.

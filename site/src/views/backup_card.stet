@@ -75,7 +75,9 @@ pub fn download_unread(text: Str) {
 }
 
 pub fn download_backup() {
-  Files.download(File([backup.text_of(desk.newest_book())], "air-conditioner-backup.json"))
+  Files.download(
+    File([backup.text_of(desk.newest_book().as_backup())], "air-conditioner-backup.json")
+  )
 }
 
 view Question(book: Workbook, on.close) {

@@ -39,7 +39,7 @@ test "a backup brings back every household, its reading and the tariff, as one s
   tab.click("Replace")
   expect names(tab).size == 3 and tab.has_text(css("#tariff"), "₹150 a month")
   expect tab.value("Units on the printed bill") == "474" and tab.count(css(".choice")) == 0
-  expect tab.stored(:local, "workbook") == saved
+  expect download(open_tab("/")) == saved
   tab.click("Undo")
   expect names(tab).size == 2 and tab.has_text(css("#tariff"), "₹200 a month")
 }
@@ -53,7 +53,8 @@ test "a backup opens in another browser as what was downloaded, however large it
   other = open_tab("/", browser: "other")
   choose(other, download(tab).bytes)
   other.click("Replace")
-  expect other.stored(:local, "workbook") == saved and names(other).last() == "फ़्लैट \"9\" 🏠"
+  other.reload()
+  expect download(other) == saved and names(other).last() == "फ़्लैट \"9\" 🏠"
 }
 
 test "a backup from before months were kept opens with none" {
@@ -206,7 +207,7 @@ test "a backup takes the place of a workbook that can't be read, and sets that a
   tab.store(:local, "workbook", `{broken`)
   choose(tab, file.bytes)
   tab.click("Replace")
-  expect tab.stored(:local, "workbook") == file and tab.count(css(".alert")) == 0
+  expect download(open_tab("/")) == file and tab.count(css(".alert")) == 0
   expect download(tab, button: as_set_aside) == `{broken`
 }
 

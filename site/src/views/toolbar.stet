@@ -18,6 +18,13 @@ pub view Toolbar() {
   var naming: Naming? = none
   var is_editing_tariff = false
 
+  // A copy or a new name is for the open household, and goes if that does.
+  task close_orphaned_form {
+    restart on desk.who
+
+    if @naming != some(:new) { @naming = none }
+  }
+
   <div id="toolbar">
     <select aria-label="Household" value={desk.home.id} on.change={desk.open_household(value)}>
       for home in desk.households { <option value={home.id}>{home.name}</option> }
@@ -59,12 +66,7 @@ pub view Toolbar() {
     </output>
     if @is_editing_tariff { <TariffDialog on.close={@is_editing_tariff = false}/> }
     if @naming is some(purpose) {
-      // A copy or a new name is for the open household, so it starts over if that goes.
-      <NameDialog
-        key={if purpose == :new { 0 } else { desk.home.id }}
-        purpose={purpose}
-        on.close={@naming = none}
-      />
+      <NameDialog purpose={purpose} on.close={@naming = none}/>
     }
   </div>
 }
@@ -80,13 +82,14 @@ action print_handout() {
 action ask_to_remove() {
   skip if running
 
-  id = desk.home.id
+  shown = desk.who
   desk.catch_up()
-  if desk.home.id != id { return }
-  kept = desk.home.months.kept.size
-  is_agreed = (desk.home.appliances.is_empty() and kept == 0)
+  if desk.who != shown { return }
+  named = desk.home
+  kept = named.months.kept.size
+  is_agreed = (named.appliances.is_empty() and kept == 0)
     or await dialog.confirm(
-      "Remove “{desk.home.name}”?",
+      "Remove “{named.name}”?",
       detail: if kept == 0 {
         "Its appliances and their hours will go with it."
       } else {
@@ -95,12 +98,12 @@ action ask_to_remove() {
       accept: "Remove",
       is_destructive: true,
     )
-  if is_agreed { desk.remove_household(id) }
+  if is_agreed { desk.remove_household(named) }
 }
 
-// Another tab has removed the household, and may give its id to the next.
+// Another tab has removed, replaced or renamed the household.
 task drop_orphaned_question {
-  restart on desk.home.id
+  restart on desk.who, desk.home.name
 
   ask_to_remove.stop()
 }
