@@ -15,9 +15,9 @@ It's written in Stet, whose pages are experimental, and it has only been tried i
 
 Removing a household asks first, by name, if it has any appliances or kept months. The question goes if another tab removes, replaces or renames the household. Escape drops a form without asking.
 
-Every change is saved at once. Undo takes back the last 100, until the page is reloaded or another tab saves. A drag of a slider counts as one, and so does a run of keys on one control for hours. Undo and Redo show the household that they change.
+Every change is saved at once, or the page says that it couldn't be. Undo takes back the last 100, until the page is reloaded or another tab saves. A drag of a slider counts as one, and so does a run of keys on one control for hours. Undo and Redo show the household that they change.
 
-Scrolling changes nothing, even if it starts on a slider or the chart. A finger works those by a sideways drag or a tap, and a touch that only stops the page gliding isn't a tap.
+Scrolling changes nothing, even if it starts on a slider or the chart. A finger works those by a sideways drag or a tap, and a touch that only stops the page gliding isn't a tap. The grips under **Why take an average?** are for dragging up and down, so they don't scroll.
 
 With Node 22.15 or later:
 
@@ -93,7 +93,7 @@ The hours, bills and buttons are for the household's own month, whose length is 
 
 These hold for every tariff and household that the forms allow, with two limits that they all share:
 
-- **They're about the calculations, and not the page.** That a control does what it says, that the right figure is shown, and that a change is saved are only tested.
+- **They're about the calculations, and not the page,** but for the one on discarding. That a control does what it says, that the right figure is shown, and that a change is saved are only tested.
 - **They're about the appliances as listed.** If the real home uses more than its list, the suggested hours can take it over a cutoff.
 
 #### The bill
@@ -120,6 +120,7 @@ These hold for every tariff and household that the forms allow, with two limits 
 - **The hours at the top are for the next jump,** or for the last one if the home has passed them all.
 - **A card's bill is for the hours on it,** and its "less than now" is the difference between two whole bills.
 - **A plan is for everything that's marked as cooling, even if it's off, or for the one machine that was picked.** Taking it switches those on, and changes no other appliance.
+- **Using a limit's hours gives the home the longest time within that limit,** or changes nothing if it's out of reach or a reading is open. That the button passes its own card's limit, and the home with any typed hours, is only tested.
 - **A timer step alone never changes the bill, a share or a saving,** and choosing one changes nothing else about the household.
 
 #### A reading from the meter
@@ -150,6 +151,8 @@ These hold for every tariff and household that the forms allow, with two limits 
 - **Editing or removing an appliance or a household changes that one alone.**
 - **A copy of a household** has the same appliances, days, kept months, timer step and open reading.
 - **A backup's text reads back as exactly the workbook that it was written from.**
+- **Opening a backup gives its tariff and its households, and none of those is taken for a household that was there,** unless the two are the same throughout. That forms and questions then go is only tested.
+- **Discarding unreadable text always follows a yes to a question.** That only the offered text goes, and that setting one aside never loses it, are only tested.
 - **If Undo or Redo changes a household or brings one back, the one that's picked to show is among those.**
 
 #### Always an answer
@@ -163,7 +166,7 @@ What's saved in the browser is checked each time that it's read, and so is a bac
 
 ### Only tested
 
-The proofs stop at site/src/rules/, so these have tests alone:
+Otherwise the proofs stop at site/src/rules/, so these have tests alone:
 
 - The figures on the page, and what the suggestions' buttons do. figures.tests generates homes, timer steps and tariffs, and compares the bill, the sentence under it, each saving, the top figures and every card, for 31 days too, with a plain calculator. It presses every suggestion, for all machines and for each alone, and checks that it sets the hours on its card. It compares the shares with the proved code's.
 - The comparison on the page: which two months it shows, what it says of each change, its bars, which months are marked, and holding back its figures and the spare units while a reading is open. figures.tests generates pairs of months, and compares both bills and every part with a plain calculator that tries each order.
@@ -174,6 +177,9 @@ The proofs stop at site/src/rules/, so these have tests alone:
 - That older workbooks and backups open with a timer step of 15 minutes, and that a step is never a change in a comparison.
 - Downloading and opening a backup, that a refused or cancelled one changes nothing, and that unreadable text can be downloaded.
 - That opening a backup, removing a household and replacing a month ask first.
+- That scrolling changes nothing. scrolling.tests swipes from every control, in Chromium's emulation of touch and not on a real phone. A touch that stops the page gliding was only tried by hand.
+- That unsaved work is warned of after each kind of edit, and that new work gets saved beside unreadable text of any size. Blocked storage was only tried by hand.
+- That nothing begun for one household passes to a backup's, and that Remove takes only the household that it named.
 - That no line of the top figure wraps, at nine widths from 320 to 1280 pixels, and that the kept months and the comparison fit at six.
 - That one tab doesn't erase another's work. two_tabs.tests races each kind of edit against a save that hasn't been heard yet.
 
@@ -203,7 +209,7 @@ Nothing here can check that the hours and watts are true of the real home.
 ## The code
 
 - site/src/rules/ has the calculations and their claims, and no page. Start with sharing.stet, cooling.stet and comparison.stet. The files that end in `_spec` hold the definitions that the code is proved against, and bounds.stet shows that the sums fit.
-- site/src/desk.stet has the state, comparing.stet has the two months that are compared, unread.stet finds what couldn't be read, and site/src/views/ has a file for each part of the page.
+- site/src/desk.stet has the state, comparing.stet has the two months that are compared, unread.stet looks after what couldn't be read, finger.stet tells a scroll from a drag, and site/src/views/ has a file for each part of the page.
 - site/src/plain.tests is the calculator that the page is compared with. Like the `_spec` files, it repeats the rules on purpose, so don't merge it with the code.
 
 It uses Stet's look, data table, sortable list, undo, dialogs, menus, tooltips, file button and icons. The charts are its own, since there's no part for them. It leaves out three parts that might have fitted: toasts, since the toolbar has Undo; the combobox, since the fourteen kinds of appliance fit on one screen; and tabs, since the results need to stay in sight while a slider moves.
