@@ -128,3 +128,12 @@ test "a form stays if another tab renames its household, or opens a backup that 
   deeds.finish(tab, :edit_appliance)
   expect steps.bill(other) == "₹2,404.20 for 436 units"
 }
+
+test "a card's press doesn't pass to the backup's household, which typed hours bring to light" {
+  tab = open_tab("/")
+  tab.type("Hours a day of Fridge", "3")
+  theirs = saved_on_opening(backup_with(namesake()), tab)
+  tab.store(:local, "workbook", theirs, is_heard: false)
+  tab.click("Use the hours for 400 units")
+  expect tab.stored(:local, "workbook") == theirs and tab.value("Days in the month") == "29"
+}

@@ -160,12 +160,13 @@ view Suggested(suggestion: Suggestion, limit: Limit, machines: Machines) {
 action use_hours(machines: Machines, limit: Units, click: EventHandle) {
   queue if running
 
+  shown = desk.who
   if browser.event_of(click)?.target?.as<HTMLElement>() is some(button) {
     button.focus(prevent_scroll: true)
   }
 
   await next_draw()
-  desk.use_hours_for(machines, limit)
+  if desk.who == shown { desk.use_hours_for(machines, limit) }
 }
 
 // A slider, under a bar for the bill at each quarter of an hour.
