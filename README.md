@@ -193,6 +193,9 @@ Nothing here can check that the hours and watts are true of the real home.
 - **Two tabs that save within a few milliseconds can lose an edit,** since a browser has no lock on its storage.
 - **A browser that's killed, as in a power cut, can lose its latest edits.**
 - **A closed reading never reopens by itself.** So after correcting a list downward, type the printed bill's units again.
+- **Redo of Bring back leaves a closed reading's number in the field.**
+- **If the saved text is damaged while a tab is open,** the warning calls that tab's households "the examples".
+- **At 320 pixels, a five-digit bill makes the table of shares scroll sideways.**
 
 ## What the brief left open
 
