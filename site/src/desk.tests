@@ -274,3 +274,16 @@ fn make(tab: BrowserTab, move: Move) {
     if not before.has(home) { expect tab.value("Household") == "{home.id}" }
   }
 }
+
+test "Undo takes back the last 100 changes, and no more" {
+  set_time_limit(5m)
+  tab = open_tab("/")
+  for _ in 0..101 { tab.click("Iron is on") }
+  for _ in 0..100 {
+    expect tab.is_enabled("Undo")
+    tab.click("Undo")
+  }
+
+  expect tab.is_disabled("Undo") and not tab.is_checked("Iron is on")
+  expect glance(tab) == "₹2,277.45 421 units"
+}

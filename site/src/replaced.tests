@@ -35,6 +35,14 @@ test "a closed reading doesn't stay in the field for the backup's household" {
   expect tab.value("Units on the printed bill") == "" and tab.count(css(".verdict")) == 0
 }
 
+test "a backup of the workbook as it stands changes nothing, and leaves a closed reading" {
+  tab = open_tab("/")
+  tab.type("Units on the printed bill", "400")
+  steps.open_backup(tab, steps.download(tab, "Download a backup"))
+  expect tab.value("Units on the printed bill") == "400" and tab.is_disabled("Undo")
+  expect steps.bill(tab) == "₹2,345.05 for 429 units"
+}
+
 // It has the example's id and name, but nothing says that it's the same home.
 fn namesake() -> Household { one_ac().with_days(29) }
 

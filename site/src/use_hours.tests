@@ -54,6 +54,20 @@ test "typed hours count first, and are their own step to undo" {
   expect hours_of(tab, "Television") == "20" and hours_of(tab, cooler) == "7.00"
 }
 
+test "hours that are typed for one machine count in the plan for another" {
+  device = each(Device.all)
+  tab = open_on(device)
+  tab.type("Household", "Example: two ACs")
+  tab.click("Only Hall AC")
+  expect tab.texts(css(".choice:has(button) strong")).last() == "7 h 45 min"
+  type_and_press(tab, device, "Bedroom AC", "12", 800)
+  expect hours_of(tab, "Bedroom AC") == "12" and hours_of(tab, "Hall AC") == "4.50"
+  expect steps.bill(tab) == "₹5,437.75 for 795 units"
+  tab.click("Undo")
+  expect hours_of(tab, "Bedroom AC") == "12" and hours_of(tab, "Hall AC") == "3.00"
+  expect steps.bill(tab) == "₹4,871.60 for 728 units"
+}
+
 test "typed hours that put the limit out of reach stay, and nothing else changes" {
   device = each(Device.all)
   tab = open_on(device)

@@ -172,3 +172,13 @@ test "it empties the field of a reading that the month reaches, or that was clos
   tab.click("Bring back Last month")
   expect tab.value(reading) == "" and tab.count(css(".verdict")) == 0
 }
+
+test "it empties the field even if the home is as the month was, which is no step to undo" {
+  tab = open_tab("/")
+  tab.click("Bring back Last month")
+  tab.reload()
+  tab.type(reading, "300")
+  tab.click("Bring back Last month")
+  expect tab.value(reading) == "" and tab.is_disabled("Undo")
+  expect steps.bill(tab) == "₹1,048.45 for 357 units"
+}

@@ -295,6 +295,50 @@ test "no hours are suggested until the units that are left out have been added" 
   expect_no_hours(tab, "45 units")
 }
 
+test "a full list can't take the missing units, but longer hours can reach the reading" {
+  tab = open_tab("/")
+  for _ in 0..4 {
+    tab.click("Add an appliance")
+    tab.click(css(".kinds button", text: "Computer"))
+    tab.click("Save")
+  }
+
+  expect tab.texts(css(".total")) == ["₹2,708.40 for 472 units"]
+  tab.type(field, "500")
+  expect tab.has_text(css("#meter"), "leave out 28 units")
+  expect tab.has_text(css("#meter"), "The list is full") and tab.count(css("#meter button")) == 0
+  expect_no_hours(tab, "28 units")
+  tab.type("Hours a day of Water pump", "2.25")
+  tab.press("enter")
+  expect tab.has_text(css(".verdict"), "The appliances match it.")
+  expect tab.texts(css(".total")) == ["₹2,945 for 500 units"]
+  expect tab.texts(css(".answer dd"))[2] == "4 h a day"
+}
+
+test "a second reading's missing units are added beside the first's" {
+  tab = open_tab("/")
+  tab.type(field, "474")
+  tab.click("Add them as “Everything else”")
+  tab.type(field, "500")
+  expect tab.has_text(css(".verdict"), "leave out 26 units")
+  tab.click("Add them as “Everything else 2”")
+  expect tab.texts(css(".appliance .name small"))[8..] == ["63 W", "36 W"]
+  expect tab.texts(css(".total")) == ["₹2,945 for 500 units"]
+}
+
+test "a drag that a reload cuts short is finished, and closes a reading that it has passed" {
+  tab = open_tab("/")
+  tab.type(field, "474")
+  tab.hover("Hours of cooling")
+  tab.pointer_down()
+  expect tab.value("Hours of cooling") == "12"
+  expect_no_hours(tab, "0 units")
+  tab.reload()
+  expect tab.value("Hours a day of Air conditioner") == "12.00" and tab.value(field) == ""
+  expect tab.texts(css(".total")) == ["₹3,866.05 for 609 units"]
+  expect tab.texts(css(".answer dd"))[2] == "6 h a day"
+}
+
 test "the handout says what's left out, and only the screen leads to the meter check" {
   tab = open_tab("/")
   tab.resize(390, 700)

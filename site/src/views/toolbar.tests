@@ -134,3 +134,14 @@ test "the question goes if another tab removes the household first" {
   other.click("Remove")
   expect tab.count(css("dialog")) == 0 and tab.count(css("#toolbar option")) == 2
 }
+
+test "the form for a copy goes if another tab removes the household, and makes none" {
+  (tab, other) = (open_tab("/"), open_tab("/"))
+  pick(tab, "Make a copy")
+  pick(other, "Remove this household")
+  other.click("Remove")
+  expect tab.count(css("dialog")) == 0
+  expect tab.texts(css("#toolbar option")) == ["Example: desert cooler", "Example: two ACs"]
+  expect tab.texts(css("#toolbar option:checked")) == ["Example: desert cooler"]
+  expect steps.bill(tab) == "₹569.25 for 210 units"
+}
