@@ -1,8 +1,7 @@
-import json
 import test_tabs { BrowserTab, css, open_tab }
+import ./steps { enter_hours, open_with }
 import ./rules/household { Appliance, Household }
 import ./rules/tariff { Tariff }
-import ./rules/workbook { Workbook }
 
 with test_tabs
 
@@ -38,13 +37,11 @@ test "switching the air conditioner off makes the bill free, and keeps its hours
 test "hours that a day doesn't have are refused" {
   tab = open_tab("/")
   for typed in ["25", "-1", "lots", ""] {
-    tab.type("Hours a day of Iron", typed)
-    tab.press("enter")
+    enter_hours(tab, "Iron", typed)
     expect tab.texts(css(".total")) == ["₹2,345.05 for 429 units"]
   }
 
-  tab.type("Hours a day of Iron", "0.1")
-  tab.press("enter")
+  enter_hours(tab, "Iron", "0.1")
   expect tab.texts(css(".total")) == ["₹2,302.80 for 424 units"]
 }
 
@@ -69,13 +66,6 @@ test "a handout names the household and its hours, and has no controls" {
   expect not tab.is_visible("Hours of cooling") and not tab.is_visible("Undo")
   tab.set_printing(false)
   expect tab.is_visible("Hours of cooling") and tab.is_visible("Undo")
-}
-
-fn open_with(given: Tariff, home: Household) -> BrowserTab {
-  tab = open_tab("/")
-  tab.store(:local, "workbook", json.encode(Workbook(given, home)))
-  tab.reload()
-  tab
 }
 
 test "the largest home on the dearest tariff is shared exactly in the browser too" {

@@ -1,5 +1,6 @@
 // The steps of each kind of edit, for tests that try them all.
 import test_tabs { BrowserTab, css }
+import ./steps { enter_hours, pick, start_adding }
 
 // Every way in which the page saves.
 pub type Deed =
@@ -25,18 +26,10 @@ pub type Deed =
   | undo
   | redo
 
-pub fn pick(tab: BrowserTab, item: Str) {
-  tab.click("More for this household")
-  tab.click(item)
-}
-
 // Does all of the deed but its last press.
 pub fn begin(tab: BrowserTab, deed: Deed) {
   match deed {
-    :add_appliance => {
-      tab.click("Add an appliance")
-      tab.click(css(".kinds button", text: "Geyser"))
-    }
+    :add_appliance => start_adding(tab, "Geyser")
     :edit_appliance | :remove_appliance => {
       tab.click("Edit Iron")
       tab.type("How many", "2")
@@ -71,10 +64,7 @@ pub fn begin(tab: BrowserTab, deed: Deed) {
 pub fn finish(tab: BrowserTab, deed: Deed) {
   match deed {
     :switch_off => tab.click("Iron is on")
-    :type_hours => {
-      tab.type("Hours a day of Iron", "2")
-      tab.press("enter")
-    }
+    :type_hours => enter_hours(tab, "Iron", "2")
     :slide_hours => tab.type("Slide the hours of Iron", "2")
     :slide_cooling => tab.type("Hours of cooling", "2")
     :set_days => tab.type("Days in the month", "28")

@@ -1,9 +1,8 @@
 import json
 import test_tabs { BrowserTab, css, open_tab }
+import ./steps { glance, names, pick, saved_book, saved_text }
 
 with test_tabs
-
-fn glance(tab: BrowserTab) -> Text { tab.texts(css(".glance"))[0] }
 
 test "changes are undone and redone one at a time" {
   tab = open_tab("/")
@@ -48,8 +47,7 @@ test "each whole drag of a slider is one step" {
 test "undoing a removal brings the household back, and opens it" {
   tab = open_tab("/")
   tab.type("Household", "Example: desert cooler")
-  tab.click("More for this household")
-  tab.click("Remove this household")
+  pick(tab, "Remove this household")
   tab.click("Remove")
   expect glance(tab) == "₹2,345.05 429 units"
   tab.click("Undo")
@@ -67,7 +65,7 @@ test "undo can't erase another tab's work" {
 test "a saved tariff that breaks the rules is set aside, and the page says so" {
   tab = open_tab("/")
   tab.click("Iron is on")
-  saved = tab.stored(:local, "workbook") else panic("nothing was saved")
+  saved = saved_text(tab)
   tab.store(:local, "workbook", saved.replace(`"cutoff":400`, `"cutoff":100`))
   tab.reload()
   expect tab.has_text(css(".alert"), "couldn't be read")
@@ -82,7 +80,7 @@ test "a saved workbook that uses an id twice is set aside, and the page says so"
   )
   tab = open_tab("/")
   tab.click("Iron is on")
-  saved = tab.stored(:local, "workbook") else panic("nothing was saved")
+  saved = saved_text(tab)
   expect saved.contains(right) and tab.count(css(".alert")) == 0
   damaged = saved.replace(right, wrong)
   tab.store(:local, "workbook", damaged)
@@ -105,7 +103,7 @@ test "two tabs that add a household at the same moment each keep theirs" {
   _ = theirs.add_household(Household(0, "Flat 8"))
   tab.store(:local, "workbook", json.encode(theirs), is_heard: false)
   tab.click("Save")
-  expect tab.texts(css("#toolbar option"))[3..] == ["Flat 8", "Flat 9"]
+  expect names(tab)[3..] == ["Flat 8", "Flat 9"]
   expect tab.has_text(css("#toolbar option:checked"), "Flat 9")
 }
 
@@ -140,11 +138,11 @@ test "a switch doesn't erase what another tab has just saved in the same househo
 test "undo doesn't erase a household that another tab has just added" {
   tab = open_tab("/")
   tab.click("Iron is on")
-  var theirs = json.decode<Workbook>(tab.stored(:local, "workbook") else panic("nothing was saved"))
+  var theirs = saved_book(tab)
   _ = theirs.add_household(Household(0, "Flat 8"))
   tab.store(:local, "workbook", json.encode(theirs), is_heard: false)
   tab.click("Undo")
-  expect tab.texts(css("#toolbar option"))[3..] == ["Flat 8"] and tab.is_disabled("Undo")
+  expect names(tab)[3..] == ["Flat 8"] and tab.is_disabled("Undo")
 }
 
 test "a form that another tab has just overtaken says so, and keeps what was typed" {
@@ -210,9 +208,7 @@ test "there's room beside an appliance or a household that has the largest id" {
     .replace(`"id":3,"name"`, `"id":9223372036854775807,"name"`)
   tab.store(:local, "workbook", saved)
   tab.reload()
-  tab.click("Add an appliance")
-  tab.click(css(".kinds button", text: "Geyser"))
-  tab.click("Save")
+  steps.add_appliance(tab, "Geyser")
   expect glance(tab) == "₹2,598.55 459 units"
   tab.click("New household")
   tab.click("Save")
@@ -235,8 +231,8 @@ test "redo shows the household that it changes" {
 type Move = visit(Size) | switch_fridge | copy_household | remove_household | undo | redo
 
 fn saved_homes(tab: BrowserTab) -> List<Household> {
-  saved = tab.stored(:local, "workbook") else return workbook.example().households
-  json.decode<Workbook>(saved).households
+  if tab.stored(:local, "workbook") is none { return workbook.example().households }
+  saved_book(tab).households
 }
 
 test "Undo and Redo never change a household out of sight" {
@@ -257,13 +253,11 @@ fn make(tab: BrowserTab, move: Move) {
     :visit(at) => tab.type("Household", before[at % before.size].name)
     :switch_fridge => tab.click("Fridge is on")
     :copy_household => {
-      tab.click("More for this household")
-      tab.click("Make a copy")
+      pick(tab, "Make a copy")
       tab.click("Save")
     }
     :remove_household => {
-      tab.click("More for this household")
-      tab.click("Remove this household")
+      pick(tab, "Remove this household")
       tab.click("Remove")
     }
     :undo => tab.click("Undo")

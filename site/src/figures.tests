@@ -1,27 +1,18 @@
 // Reads every figure off the page, for homes and tariffs of all shapes, and presses every
 // suggestion. No claim says what a view draws, so this is what ties the page to the proofs.
-import json
 import test_tabs { BrowserTab, css, open_blank_tab }
 import ./plain { counted, in_paise, money, most_minutes, run_for, time, total_for, units_of }
-import ./steps
+import ./steps { open_with, saved_book }
 import ./rules/comparison { Comparison }
 import ./rules/months { Month }
 import ./rules/household { Appliance, Count, Days, Hours, Household, Watts }
 import ./rules/sharing { Statement }
 import ./rules/tariff { Amount, Band, Boundary, Fraction, Rate, Step, Tariff, delhi }
 import ./rules/timer { TimerStep }
-import ./rules/workbook { Workbook }
 import ./rules/cooling
 import ./rules/examples
 
 with test_tabs
-
-fn open_with(given: Tariff, home: Household) -> BrowserTab {
-  tab = open_blank_tab()
-  tab.store(:local, "workbook", json.encode(Workbook(given, home)))
-  tab.visit("/")
-  tab
-}
 
 fn shown(tab: BrowserTab, selector: Str) -> List<Text> {
   tab.texts(css(selector)).map(text => text.replace(",", ""))
@@ -174,8 +165,7 @@ fn check_plan(tab: BrowserTab, given: Tariff, home: Household, ids: [Int]) {
 
     // The button sets the hours that are printed above it, on the planned machines and no others.
     tab.click(css(".choice:nth-child({at + 1}) button"))
-    saved = json.decode<Workbook>(tab.stored(:local, "workbook") else panic("nothing is saved"))
-    expect saved.households[0].appliances == promised
+    expect saved_book(tab).households[0].appliances == promised
     expect shown(tab, ".total") == [bill_line(given, units)] and units <= card.0
     if promised != home.appliances { tab.click("Undo") }
   }

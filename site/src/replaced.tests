@@ -2,7 +2,7 @@
 import json
 import test_tabs { BrowserTab, css, open_tab }
 import ./deeds { Deed }
-import ./steps
+import ./steps { download, names, open_backup, pick }
 import ./rules/household { Appliance, Household }
 import ./rules/workbook
 
@@ -16,13 +16,11 @@ fn backup_with(home: Household) -> Text {
 
 fn one_ac() -> Household { workbook.example().households[0] }
 
-fn names(tab: BrowserTab) -> List<Text> { tab.texts(css("#toolbar option")) }
-
 test "the question about removing a household goes when a backup puts another in its place" {
   (tab, other) = (open_tab("/"), open_tab("/"))
-  deeds.pick(tab, "Remove this household")
+  pick(tab, "Remove this household")
   expect tab.has_text(css("dialog"), "Remove “Example: one AC”?")
-  steps.open_backup(other, backup_with(one_ac().with_name("Flat 7")))
+  open_backup(other, backup_with(one_ac().with_name("Flat 7")))
   expect tab.count(css("dialog")) == 0
   tab.reload()
   expect names(tab) == ["Flat 7", "Example: desert cooler", "Example: two ACs"]
@@ -31,14 +29,14 @@ test "the question about removing a household goes when a backup puts another in
 test "a closed reading doesn't stay in the field for the backup's household" {
   tab = open_tab("/")
   tab.type("Units on the printed bill", "400")
-  steps.open_backup(tab, backup_with(one_ac().with_name("Flat 7")))
+  open_backup(tab, backup_with(one_ac().with_name("Flat 7")))
   expect tab.value("Units on the printed bill") == "" and tab.count(css(".verdict")) == 0
 }
 
 test "a backup of the workbook as it stands changes nothing, and leaves a closed reading" {
   tab = open_tab("/")
   tab.type("Units on the printed bill", "400")
-  steps.open_backup(tab, steps.download(tab, "Download a backup"))
+  open_backup(tab, download(tab))
   expect tab.value("Units on the printed bill") == "400" and tab.is_disabled("Undo")
   expect steps.bill(tab) == "₹2,345.05 for 429 units"
 }
@@ -50,7 +48,7 @@ fn namesake() -> Household { one_ac().with_days(29) }
 fn saved_on_opening(file: Text, tab: BrowserTab) -> Text? {
   other = open_tab("/", browser: "other")
   other.store(:local, "workbook", tab.stored(:local, "workbook"))
-  steps.open_backup(other, file)
+  open_backup(other, file)
   other.stored(:local, "workbook")
 }
 
@@ -92,9 +90,9 @@ test "the household that takes another's place looks as it would after a reload"
   tab.type("Household", home.name)
   is_undone = each(false, true)
   file = backup_with(home.with_changed(Appliance { ..home.appliances[0], watts: 1100 }))
-  if is_undone { steps.open_backup(other, file) }
+  if is_undone { open_backup(other, file) }
   make_choices(tab)
-  if is_undone { other.click("Undo") } else { steps.open_backup(other, file) }
+  if is_undone { other.click("Undo") } else { open_backup(other, file) }
   shown = as_shown(tab)
   tab.reload()
   expect shown == as_shown(tab)
@@ -106,7 +104,7 @@ test "a reading that a drag has passed isn't given to the backup's household" {
   tab.hover("Hours of cooling")
   tab.pointer_down()
   expect tab.value("Hours of cooling") == "12" and tab.count(css(".left-out")) == 1
-  steps.open_backup(other, backup_with(namesake()))
+  open_backup(other, backup_with(namesake()))
   expect tab.count(css(".left-out")) == 0
   tab.point_at("Hours of cooling", 20.0, 5.0)
   tab.pointer_up()
@@ -115,7 +113,7 @@ test "a reading that a drag has passed isn't given to the backup's household" {
 
 test "Remove does nothing once the household has another name than the question's" {
   tab = open_tab("/")
-  deeds.pick(tab, "Remove this household")
+  pick(tab, "Remove this household")
   (theirs, is_heard) = (backup_with(one_ac().with_name("Flat 7")), each(true, false))
   tab.store(:local, "workbook", theirs, is_heard)
   if not is_heard { tab.click("Remove") }
@@ -130,7 +128,7 @@ test "a form stays if another tab renames its household, or opens a backup that 
     deeds.begin(other, :rename_household)
     deeds.finish(other, :rename_household)
   } else {
-    steps.open_backup(other, backup_with(Household(2, "Flat 7")))
+    open_backup(other, backup_with(Household(2, "Flat 7")))
   }
 
   deeds.finish(tab, :edit_appliance)

@@ -1,5 +1,16 @@
-// Steps that several of the page's tests take.
+// What several of the page's tests do to it, or read from it.
+import json
 import test_tabs { BrowserTab, css, open_blank_tab }
+import ./rules/household { Household }
+import ./rules/tariff { Tariff }
+import ./rules/workbook { Workbook }
+
+pub fn open_with(given: Tariff, home: Household) -> BrowserTab {
+  tab = open_blank_tab()
+  tab.store(:local, "workbook", json.encode(Workbook(given, home)))
+  tab.visit("/")
+  tab
+}
 
 pub fn open_phone() -> BrowserTab {
   tab = open_blank_tab()
@@ -7,6 +18,23 @@ pub fn open_phone() -> BrowserTab {
   tab.resize(390, 800)
   tab.visit("/")
   tab
+}
+
+// Picks an item from the household's menu.
+pub fn pick(tab: BrowserTab, item: Str) {
+  tab.click("More for this household")
+  tab.click(item)
+}
+
+// Opens the form for a new appliance of this kind, which is left unsaved.
+pub fn start_adding(tab: BrowserTab, kind: Str) {
+  tab.click("Add an appliance")
+  tab.click(css(".kinds button", text: kind))
+}
+
+pub fn add_appliance(tab: BrowserTab, kind: Str) {
+  start_adding(tab, kind)
+  tab.click("Save")
 }
 
 pub fn keep(tab: BrowserTab, name: Str) {
@@ -19,6 +47,11 @@ pub fn set_hours(tab: BrowserTab, appliance: Str, hours: Str) {
   tab.type("Slide the hours of {appliance}", hours)
 }
 
+pub fn enter_hours(tab: BrowserTab, appliance: Str, hours: Str) {
+  tab.type("Hours a day of {appliance}", hours)
+  tab.press("enter")
+}
+
 pub fn set_charges(tab: BrowserTab, surcharge: Str, fixed: Str) {
   tab.click("Edit the tariff")
   tab.type("Surcharges and tax, %", surcharge)
@@ -26,16 +59,33 @@ pub fn set_charges(tab: BrowserTab, surcharge: Str, fixed: Str) {
   tab.click("Save")
 }
 
-pub fn open_backup(tab: BrowserTab, text: Str) {
-  tab.add_file("backup.json", "application/json", text.bytes)
+// Chooses a file under "Open a backup", and leaves any question unanswered.
+pub fn choose_backup(tab: BrowserTab, contents: [u8]) {
+  tab.add_file("backup.json", "application/json", contents)
   tab.type(css("#backup input"), "backup.json")
+}
+
+pub fn open_backup(tab: BrowserTab, text: Str) {
+  choose_backup(tab, text.bytes)
   tab.click("Replace")
 }
 
-pub fn download(tab: BrowserTab, button: Str) -> Text {
+pub fn download(tab: BrowserTab, button: Str = "Download a backup") -> Text {
   tab.click(button)
   (tab.downloads().last() else panic("nothing was downloaded")).text()
 }
+
+pub fn saved_text(tab: BrowserTab) -> Text {
+  tab.stored(:local, "workbook") else panic("nothing is saved")
+}
+
+pub fn saved_book(tab: BrowserTab) -> Workbook { json.decode<Workbook>(saved_text(tab)) }
+
+// The households that the toolbar lists.
+pub fn names(tab: BrowserTab) -> List<Text> { tab.texts(css("#toolbar option")) }
+
+// The bill and its units, as the toolbar gives them.
+pub fn glance(tab: BrowserTab) -> Text { tab.texts(css(".glance"))[0] }
 
 pub fn kept(tab: BrowserTab) -> List<Text> { tab.texts(css(".kept > div")) }
 

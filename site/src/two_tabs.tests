@@ -1,6 +1,7 @@
 // What one tab does must never cost another tab its work.
 import json
 import test_tabs { BrowserTab, css, open_tab }
+import ./steps { saved_book }
 import ./deeds { Deed, begin, finish }
 import ./rules/household { Appliance, Household }
 import ./rules/kinds { Kind }
@@ -8,10 +9,6 @@ import ./rules/tariff { Tariff }
 import ./rules/workbook { Workbook }
 
 with test_tabs
-
-fn saved_in(tab: BrowserTab) -> Workbook {
-  json.decode<Workbook>(tab.stored(:local, "workbook") else panic("nothing is saved"))
-}
 
 // The other tab changes the tariff, the list of households and every appliance of the open one.
 fn changed_all_over(book: Workbook) -> Workbook {
@@ -32,10 +29,10 @@ fn race(deed: Deed, change: fn(Workbook) -> Workbook, is_heard: Bool) -> (Workbo
   tab = open_tab("/", browser: "{is_heard}")
   tab.click("Lights is on")
   begin(tab, deed)
-  theirs = change(saved_in(tab))
+  theirs = change(saved_book(tab))
   tab.store(:local, "workbook", json.encode(theirs), is_heard)
   finish(tab, deed)
-  (theirs, saved_in(tab))
+  (theirs, saved_book(tab))
 }
 
 test "a tab that hasn't heard of another's save yet ends with the same workbook as one that has" {

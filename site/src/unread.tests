@@ -1,7 +1,7 @@
 // These fill the browser's real storage, which holds about 5 million characters.
 import json
 import test_tabs { BrowserTab, css, open_tab }
-import ./steps { download }
+import ./steps { download, names, open_backup }
 import ./rules/household { Appliance, Household }
 import ./rules/kinds { Kind }
 import ./rules/tariff { delhi }
@@ -21,8 +21,6 @@ fn full_households(count: Int) -> Text {
   json.encode(book)
 }
 
-fn households_in(tab: BrowserTab) -> Int { tab.count(css("#toolbar option")) }
-
 test "a backup replaces a large damaged workbook, once its text may be discarded" {
   set_time_limit(5m)
   good = full_households(130)
@@ -30,22 +28,22 @@ test "a backup replaces a large damaged workbook, once its text may be discarded
   tab = open_tab("/")
   tab.store(:local, "workbook", damaged)
   tab.reload()
-  steps.open_backup(tab, good)
-  expect tab.has_text(css("#unsaved"), "no room") and download(tab, offer) == damaged
+  open_backup(tab, good)
+  expect tab.has_text(css("#unsaved"), "no room") and download(tab, button: offer) == damaged
   expect not tab.has_text(css("main"), "these are the examples")
 
   tab.click(ask)
   tab.click("Cancel")
   tab.reload()
-  expect households_in(tab) == 3 and download(tab, "Download what was saved") == damaged
+  expect names(tab).size == 3 and download(tab, button: "Download what was saved") == damaged
   expect tab.has_text(css("main"), "these are the examples")
 
-  steps.open_backup(tab, good)
+  open_backup(tab, good)
   tab.click(ask)
   tab.click("Discard")
   expect tab.count(css(".alert")) == 0 and tab.is_enabled("Undo")
   tab.reload()
-  expect households_in(tab) == 130 and tab.count(css(".alert")) == 0
+  expect names(tab).size == 130 and tab.count(css(".alert")) == 0
   expect tab.browser_messages() == ["Leave site?"]
 }
 
@@ -84,9 +82,9 @@ test "whatever the sizes, new work gets saved, and only text that was agreed to 
   book.put_household(book.households[3].with_appliances([
     Appliance { ..Kind.fan.typical(1), name: "f".repeat(work * 1000) },
   ]))
-  steps.open_backup(tab, json.encode(book))
+  open_backup(tab, json.encode(book))
   for _ in 0..questions {
-    offered = download(tab, offer)
+    offered = download(tab, button: offer)
     tab.click(ask)
     tab.press("escape")
     expect kept.has(offered) and kept.all(text => stored_texts(tab).has(text))
@@ -99,7 +97,7 @@ test "whatever the sizes, new work gets saved, and only text that was agreed to 
   expect tab.count(css("#backup button", showing: "set aside")) == kept.size
   expect kept.all(text => stored_texts(tab).has(text))
   tab.reload()
-  expect households_in(tab) == 4 and tab.browser_messages() == []
+  expect names(tab).size == 4 and tab.browser_messages() == []
 }
 
 test "what another tab has saved in the unreadable text's place is never discarded" {
@@ -116,18 +114,18 @@ test "what another tab has saved in the unreadable text's place is never discard
   expect tab.has_text(css("#unsaved"), "couldn't be saved")
 
   // Trying to save again sets aside the text that this tab had seen.
-  expect if is_heard { tab.count(offer) == 0 } else { download(tab, offer) == `{broken` }
+  expect if is_heard { tab.count(offer) == 0 } else { download(tab, button: offer) == `{broken` }
 }
 
 test "undoing a backup that had no room lets the work be saved beside the text" {
   set_time_limit(120s)
   (tab, damaged) = (open_tab("/"), "?".repeat(2_700_000))
   tab.store(:local, "workbook", damaged)
-  steps.open_backup(tab, full_households(130))
+  open_backup(tab, full_households(130))
   expect tab.count(ask) == 1
   tab.click("Undo")
   tab.click("Iron is on")
   tab.reload()
   expect not tab.is_checked("Iron is on") and tab.browser_messages() == []
-  expect download(tab, "Download what was set aside") == damaged
+  expect download(tab, button: "Download what was set aside") == damaged
 }

@@ -1,15 +1,10 @@
 // No work is lost to a failed save without a warning.
 import test_tabs { BrowserTab, open_tab, role }
 import ./deeds { Deed }
-import ./steps
+import ./steps { download, enter_hours }
 import ./rules/backup
 
 with test_tabs
-
-fn enter_hours(tab: BrowserTab, appliance: Str, hours: Str) {
-  tab.type("Hours a day of {appliance}", hours)
-  tab.press("enter")
-}
 
 fn is_warning(tab: BrowserTab) -> Bool {
   tab.texts(role(:alert)).any(text => text.contains("couldn't be saved"))
@@ -37,8 +32,7 @@ test "a second change that can't be saved is warned of too, and a reload asks fi
 
 test "a backup has the unsaved changes, and the warning ends once a save succeeds" {
   tab = fail_to_save_twice()
-  tab.click("Download a backup")
-  book = backup.book_in(tab.downloads()[0].text()) else panic("that isn't a backup")
+  book = backup.book_in(download(tab)) else panic("that isn't a backup")
   expect book.households[0].appliances[..3].map(it => "{it.hours}") == ["5.00", "10.00", "20.00"]
   expect is_warning(tab)
 

@@ -2,7 +2,7 @@
 import json
 import test_tabs { BrowserTab, css, open_tab }
 import ./plain
-import ./steps
+import ./steps { saved_book }
 import ./rules/household { Appliance, Household, Time }
 import ./rules/workbook { Workbook }
 
@@ -88,7 +88,7 @@ fn limits_on_offer(tab: BrowserTab) -> List<Int> {
 // `home` is as it stood when the press took effect.
 fn expect_planned(tab: BrowserTab, home: Household, limit: Int) {
   ids = home.appliances.filter(it => it.is_cooling).map(it => it.id)
-  saved = json.decode<Workbook>(tab.stored(:local, "workbook") else "").households[0]
+  saved = saved_book(tab).households[0]
   if home.reading is none and plain.most_minutes(home, home.days, ids, limit) is some(minutes) {
     expect saved.appliances == plain.run_for(home.appliances, ids, minutes)
     expect plain.units_of(saved.appliances, saved.days) <= limit

@@ -1,15 +1,11 @@
 import test_tabs { BrowserTab, css, open_tab }
+import ../steps { add_appliance, start_adding }
 
 with test_tabs
 
-fn add(tab: BrowserTab, kind: Str) {
-  tab.click("Add an appliance")
-  tab.click(css(".kinds button", text: kind))
-}
-
 test "a new appliance starts from typical figures, and joins the bill" {
   tab = open_tab("/")
-  add(tab, "Geyser")
+  start_adding(tab, "Geyser")
   expect tab.is_visible("That's 30.0 units a month.")
   tab.type("Hours a day", "1")
   expect tab.is_visible("That's 60.0 units a month.")
@@ -20,8 +16,7 @@ test "a new appliance starts from typical figures, and joins the bill" {
 
 test "a second of a kind gets its own name and its own hours" {
   tab = open_tab("/")
-  add(tab, "Fridge")
-  tab.click("Save")
+  add_appliance(tab, "Fridge")
   tab.type("Slide the hours of Fridge 2", "12")
   expect tab.value("Hours a day of Fridge") == "24.00"
   expect tab.texts(css(".total")) == ["₹2,556.30 for 454 units"]
@@ -66,12 +61,9 @@ test "with its cooling removed, a home has no hours to plan" {
 
 test "the list stops at twelve, even if another tab fills it while the form is open" {
   tab = open_tab("/")
-  add(tab, "Computer")
+  start_adding(tab, "Computer")
   other = open_tab("/")
-  for _ in 0..4 {
-    add(other, "Geyser")
-    other.click("Save")
-  }
+  for _ in 0..4 { add_appliance(other, "Geyser") }
 
   expect other.is_disabled("Add an appliance")
   tab.click("Save")
@@ -88,7 +80,6 @@ test "a form for an appliance that was removed doesn't reopen for the next one t
   (tab, other) = (open_tab("/"), open_tab("/"))
   for each_tab in [tab, other] { each_tab.click("Edit Iron") }
   other.click("Remove")
-  add(other, "Geyser")
-  other.click("Save")
+  add_appliance(other, "Geyser")
   expect tab.count(css("dialog")) == 0
 }

@@ -1,40 +1,21 @@
 import json
 import test_tabs { BrowserTab, css, open_tab }
-import ../steps
+import ../steps { choose_backup, download, names, open_backup, pick, set_charges }
 import ../rules/household { Household }
 import ../rules/workbook
 
 with test_tabs
-
-fn download(tab: BrowserTab, button: Str = "Download a backup") -> Text {
-  tab.click(button)
-  (tab.downloads().last() else panic("nothing was downloaded")).text()
-}
-
-fn choose(tab: BrowserTab, contents: [u8]) {
-  tab.add_file("backup.json", "application/json", contents)
-  tab.type(css("#backup input"), "backup.json")
-}
-
-fn set_fixed_charges(tab: BrowserTab, rupees: Str) {
-  tab.click("Edit the tariff")
-  tab.type("Fixed charges a month, ₹", rupees)
-  tab.click("Save")
-}
-
-fn names(tab: BrowserTab) -> List<Text> { tab.texts(css("#toolbar option")) }
 
 test "a backup brings back every household, its reading and the tariff, as one step" {
   tab = open_tab("/")
   tab.type("Units on the printed bill", "474")
   (file, saved) = (download(tab), tab.stored(:local, "workbook"))
   tab.type("Household", "Example: two ACs")
-  tab.click("More for this household")
-  tab.click("Remove this household")
+  pick(tab, "Remove this household")
   tab.click("Remove")
-  set_fixed_charges(tab, "200")
+  set_charges(tab, "30", "200")
 
-  choose(tab, file.bytes)
+  choose_backup(tab, file.bytes)
   expect tab.has_text(css("dialog"), "Replace 2 households with 3 households from the backup?")
   tab.click("Replace")
   expect names(tab).size == 3 and tab.has_text(css("#tariff"), "₹150 a month")
@@ -51,8 +32,7 @@ test "a backup opens in another browser as what was downloaded, however large it
     .replace(`"id":3,"name":"Example: two ACs"`, `"id":9223372036854775805,"name":"फ़्लैट \"9\" 🏠"`)
   tab.store(:local, "workbook", saved)
   other = open_tab("/", browser: "other")
-  choose(other, download(tab).bytes)
-  other.click("Replace")
+  open_backup(other, download(tab))
   other.reload()
   expect download(other) == saved and names(other).last() == "फ़्लैट \"9\" 🏠"
 }
@@ -64,8 +44,7 @@ test "a backup from before months were kept opens with none" {
     """
   tab = open_tab("/")
   expect tab.count(css(".kept")) == 1
-  choose(tab, file.bytes)
-  tab.click("Replace")
+  open_backup(tab, file)
   expect names(tab) == ["Flat 7"] and tab.count(css(".kept")) == 0
 }
 
@@ -74,8 +53,7 @@ test "a backup brings each household's timer step to another browser" {
   tab.type("Household", "Example: desert cooler")
   tab.type("Timer steps", "1 hour")
   other = open_tab("/", browser: "other")
-  choose(other, download(tab).bytes)
-  other.click("Replace")
+  open_backup(other, download(tab))
   other.type("Household", "Example: desert cooler")
   expect steps.timer(other) == "1 hour" and other.texts(css(".choice strong"))[0] == "12 h"
   other.type("Household", "Example: one AC")
@@ -91,8 +69,7 @@ test "a workbook or a backup from before timer steps opens with 15 minutes" {
   tab = open_tab("/")
   tab.type("Timer steps", "1 hour")
   if each(true, false) {
-    choose(tab, file.bytes)
-    tab.click("Replace")
+    open_backup(tab, file)
   } else {
     tab.store(:local, "workbook", file)
     tab.reload()
@@ -107,12 +84,12 @@ test "a backup that's cancelled changes nothing, and can be chosen again" {
   file = download(tab)
   tab.click("Iron is on")
   saved = tab.stored(:local, "workbook")
-  choose(tab, file.bytes)
+  choose_backup(tab, file.bytes)
   if each(true, false) { tab.click("Cancel") } else { tab.press("escape") }
   expect tab.stored(:local, "workbook") == saved and tab.count(css("dialog")) == 0
   tab.click("Undo")
   expect tab.is_disabled("Undo")
-  choose(tab, file.bytes)
+  choose_backup(tab, file.bytes)
   expect tab.count(css("dialog")) == 1
 }
 
@@ -142,12 +119,12 @@ test "a file that isn't a workbook, or breaks a rule of one, is refused and chan
   }
 
   for file in files {
-    choose(tab, file)
+    choose_backup(tab, file)
     expect tab.has_text(css("#backup [role=alert]"), "“backup.json” isn't a backup")
     expect tab.count(css("dialog")) == 0 and tab.stored(:local, "workbook") == saved
 
     // A good file clears the message, so the next one has to bring it back.
-    choose(tab, good.bytes)
+    choose_backup(tab, good.bytes)
     tab.click("Cancel")
     expect tab.count(css("#backup [role=alert]")) == 0
   }
@@ -170,7 +147,7 @@ test "a download has what another tab has only just saved" {
 
 test "a household that another tab adds meanwhile is counted, and Undo brings it back" {
   tab = open_tab("/")
-  choose(tab, download(tab).bytes)
+  choose_backup(tab, download(tab).bytes)
   is_heard = each(true, false)
   tab.store(:local, "workbook", with_flat_8(), is_heard)
   if not is_heard { tab.click("Replace") }
@@ -205,8 +182,7 @@ test "a backup takes the place of a workbook that can't be read, and sets that a
   tab = open_tab("/")
   file = each(with_flat_8(), json.encode(workbook.example()))
   tab.store(:local, "workbook", `{broken`)
-  choose(tab, file.bytes)
-  tab.click("Replace")
+  open_backup(tab, file)
   expect download(open_tab("/")) == file and tab.count(css(".alert")) == 0
   expect download(tab, button: as_set_aside) == `{broken`
 }

@@ -1,5 +1,5 @@
 import test_tabs { BrowserTab, css, open_tab }
-import ../steps { keep, set_charges, set_hours }
+import ../steps { add_appliance, keep, set_charges, set_hours }
 
 with test_tabs
 
@@ -14,12 +14,6 @@ const same_fixed = "Fixed charges The same: ₹0.00"
 fn edit_field(tab: BrowserTab, appliance: Str, field: Str, text: Str) {
   tab.click("Edit {appliance}")
   tab.type(field, text)
-  tab.click("Save")
-}
-
-fn add_geyser(tab: BrowserTab) {
-  tab.click("Add an appliance")
-  tab.click(css(".kinds button", text: "Geyser"))
   tab.click("Save")
 }
 
@@ -87,7 +81,7 @@ test "an appliance that's added isn't taken for the one that was removed" {
   tab.click("Edit Iron")
   tab.click("Remove")
   if each(true, false) { tab.reload() }
-  add_geyser(tab)
+  add_appliance(tab, "Geyser")
   expect steps.bill(tab) == "₹2,530.95 for 451 units"
   expect lines(tab) == [
     "Geyser Added, 2,000 W for 30 min: +₹253.50",
@@ -117,7 +111,7 @@ test "of nine appliances that changed, the two that changed least are one change
   for (name, was, _) in hours { set_hours(tab, name, was) }
   keep(tab, "April")
   for (name, _, now) in hours { set_hours(tab, name, now) }
-  add_geyser(tab)
+  add_appliance(tab, "Geyser")
   expect steps.kept(tab)[1] == "April ₹893.92 for 321 units"
   expect steps.bill(tab) == "₹2,598.55 for 459 units"
 

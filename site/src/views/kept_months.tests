@@ -2,17 +2,12 @@ import json
 import test_tabs { BrowserTab, css, open_tab }
 import ../rules/tariff { delhi }
 import ../rules/workbook
-import ../steps { keep, kept, set_charges, set_hours }
+import ../steps { download, keep, kept, open_backup, pick, saved_text, set_charges, set_hours }
 
 with test_tabs
 
 const last_month = "Last month ₹1,048.45 for 357 units"
 const reading = "Units on the printed bill"
-
-fn pick(tab: BrowserTab, item: Str) {
-  tab.click("More for this household")
-  tab.click(item)
-}
 
 test "months are listed in the order kept, and keeping one is a step to undo" {
   tab = open_tab("/")
@@ -74,7 +69,7 @@ test "a month can't be kept while a reading is open, even one that another tab h
   tab = open_tab("/")
   tab.type(reading, "474")
   expect tab.is_disabled("Keep this month") and tab.has_text(css("#months"), why)
-  theirs = tab.stored(:local, "workbook") else panic("nothing was saved")
+  theirs = saved_text(tab)
   tab.type(reading, "")
   expect not tab.has_text(css("#months"), why)
 
@@ -116,11 +111,8 @@ test "a kept month outlasts a new tariff, a reload, a copy and a backup" {
   tab.click("Save")
   expect tab.value("Household") == "4" and kept(tab) == [last_month]
 
-  tab.click("Download a backup")
   other = open_tab("/", browser: "other")
-  other.add_file("backup.json", "application/json", tab.downloads()[0].text().bytes)
-  other.type(css("#backup input"), "backup.json")
-  other.click("Replace")
+  open_backup(other, download(tab))
   other.type("Household", "Example: one AC 2")
   expect steps.bill(other) == "₹2,691.30 for 443 units" and kept(other) == [last_month]
 }

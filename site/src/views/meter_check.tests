@@ -1,4 +1,5 @@
 import test_tabs { BrowserTab, css, open_blank_tab, open_tab }
+import ../steps { add_appliance, enter_hours, pick, saved_text }
 
 with test_tabs
 
@@ -70,21 +71,14 @@ fn raise(tab: BrowserTab, way: Raise) {
     :add_missing => tab.click("Add them as “Everything else”")
     :slide => tab.type("Slide the hours of Iron", "1")
     :slide_cooling => tab.type("Hours of cooling", "8")
-    :type_hours => {
-      tab.type("Hours a day of Iron", "1")
-      tab.press("enter")
-    }
+    :type_hours => enter_hours(tab, "Iron", "1")
     :longer_month => tab.type("Days in the month", "31")
     :edit_watts => {
       tab.click("Edit Fridge")
       tab.type("Watts each", "100")
       tab.click("Save")
     }
-    :add_geyser => {
-      tab.click("Add an appliance")
-      tab.click(css(".kinds button", text: "Geyser"))
-      tab.click("Save")
-    }
+    :add_geyser => add_appliance(tab, "Geyser")
   }
 }
 
@@ -141,8 +135,7 @@ test "an open reading stays through a reload, a visit to another household and a
   expect tab.value(field) == ""
   tab.type("Household", "Example: one AC")
   expect tab.value(field) == "474"
-  tab.click("More for this household")
-  tab.click("Make a copy")
+  pick(tab, "Make a copy")
   tab.click("Save")
   expect tab.value(field) == "474" and tab.has_text(css(".verdict"), "leave out 45 units")
 }
@@ -251,11 +244,11 @@ test "another tab's save in the middle of a drag doesn't close the reading" {
   move_thumb(tab, "Hours of cooling", 7.0)
   tab.pointer_down()
   move_thumb(tab, "Hours of cooling", 12.0)
-  saved = tab.stored(:local, "workbook") else panic("nothing was saved")
+  saved = saved_text(tab)
   tab.store(:local, "workbook", saved.replace("Example: two ACs", "Flat 8"))
   move_thumb(tab, "Hours of cooling", 8.0)
   tab.pointer_up()
-  expect (tab.stored(:local, "workbook") else "").contains("Flat 8")
+  expect saved_text(tab).contains("Flat 8")
   expect tab.has_text(css(".verdict"), "leave out 9 units") and saved_reading() == "474"
 }
 
@@ -281,8 +274,7 @@ test "no hours are suggested until the units that are left out have been added" 
   tab.type("Household", "Example: two ACs")
   expect card_hours(tab) == ["15 min", "2 h 45 min", "7 h 45 min"]
   tab.type("Household", "Example: one AC")
-  tab.click("More for this household")
-  tab.click("Make a copy")
+  pick(tab, "Make a copy")
   tab.click("Save")
   expect_no_hours(tab, "45 units")
 
@@ -297,19 +289,14 @@ test "no hours are suggested until the units that are left out have been added" 
 
 test "a full list can't take the missing units, but longer hours can reach the reading" {
   tab = open_tab("/")
-  for _ in 0..4 {
-    tab.click("Add an appliance")
-    tab.click(css(".kinds button", text: "Computer"))
-    tab.click("Save")
-  }
+  for _ in 0..4 { add_appliance(tab, "Computer") }
 
   expect tab.texts(css(".total")) == ["₹2,708.40 for 472 units"]
   tab.type(field, "500")
   expect tab.has_text(css("#meter"), "leave out 28 units")
   expect tab.has_text(css("#meter"), "The list is full") and tab.count(css("#meter button")) == 0
   expect_no_hours(tab, "28 units")
-  tab.type("Hours a day of Water pump", "2.25")
-  tab.press("enter")
+  enter_hours(tab, "Water pump", "2.25")
   expect tab.has_text(css(".verdict"), "The appliances match it.")
   expect tab.texts(css(".total")) == ["₹2,945 for 500 units"]
   expect tab.texts(css(".answer dd"))[2] == "4 h a day"

@@ -1,6 +1,6 @@
 import json
 import test_tabs { BrowserTab, css, open_tab }
-import ../steps
+import ../steps { enter_hours, pick }
 import ../rules/household { Appliance, Household }
 import ../rules/tariff { delhi }
 import ../rules/workbook { Workbook }
@@ -302,8 +302,7 @@ test "a timer step is one step to undo, and stays with its household and any cop
   expect step_and_hours(tab) == "1 hour: 12 h"
   tab.reload()
   expect step_and_hours(tab) == "1 hour: 12 h"
-  tab.click("More for this household")
-  tab.click("Make a copy")
+  pick(tab, "Make a copy")
   tab.click("Save")
   expect tab.value("Household") == "4" and step_and_hours(tab) == "1 hour: 12 h"
 
@@ -319,8 +318,7 @@ test "a timer step is no part of a month, and doesn't round the hours that are e
   steps.keep(tab, "May")
   tab.type("Timer steps", "1 hour")
   expect tab.has_text(css("#why-changed"), "There are no changes") and steps.parts(tab) == []
-  tab.type("Hours a day of Desert cooler", "13.25")
-  tab.press("enter")
+  enter_hours(tab, "Desert cooler", "13.25")
   expect tab.value("Hours a day of Desert cooler") == "13.25"
   expect steps.bill(tab) == "₹557.55 for 206 units"
   for slider in ["Hours of cooling", "Slide the hours of Desert cooler"] {

@@ -1,4 +1,5 @@
 import test_tabs { BrowserTab, css, open_tab }
+import ../steps { pick }
 
 with test_tabs
 
@@ -125,7 +126,6 @@ test "if another tab moves a step's end, the form asks, and can keep a price for
 test "a half-typed tariff stays when another tab removes the open household" {
   (tab, other) = (open_form(), open_tab("/"))
   tab.type("Step 2: ₹ a unit", "5")
-  other.click("More for this household")
-  other.click("Remove this household")
+  pick(other, "Remove this household")
   expect tab.count(css("dialog")) == 1 and tab.value("Step 2: ₹ a unit") == "5"
 }

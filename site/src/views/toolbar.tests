@@ -4,14 +4,9 @@ import ../rules/household { Household }
 import ../rules/kinds { Kind }
 import ../rules/tariff { delhi }
 import ../rules/workbook { Workbook }
-import ../steps
+import ../steps { names, pick }
 
 with test_tabs
-
-fn pick(tab: BrowserTab, item: Str) {
-  tab.click("More for this household")
-  tab.click(item)
-}
 
 test "each household has its own appliances, and the open one is remembered" {
   tab = open_tab("/")
@@ -30,7 +25,7 @@ test "a new household starts empty, and says what to do" {
   expect tab.is_visible("Enter a name.")
   tab.type("Name", " Flat 9 ")
   tab.click("Save")
-  expect tab.texts(css("#toolbar option")).last() == "Flat 9"
+  expect names(tab).last() == "Flat 9"
   expect tab.texts(css(".glance")) == ["₹0 0 units"]
   expect tab.has_text(css("#appliances"), "Nothing here yet.")
   expect tab.has_text(css("#shares"), "Add an appliance to see its share.")
@@ -46,7 +41,7 @@ test "a copy can be changed without changing the original" {
   expect tab.value("Name") == "Example: one AC 2"
   tab.type("Name", "July")
   tab.click("Save")
-  expect tab.texts(css("#toolbar option")).last() == "July"
+  expect names(tab).last() == "July"
   tab.type("Household", "Example: one AC")
   expect tab.texts(css(".glance")) == ["₹2,345.05 429 units"]
 }
@@ -58,7 +53,7 @@ test "removing every household leaves an empty one" {
     tab.click("Remove")
   }
 
-  expect tab.texts(css("#toolbar option")) == ["My home"]
+  expect names(tab) == ["My home"]
 }
 
 test "two tabs can work on different households, and neither loses the other's change" {
@@ -141,7 +136,7 @@ test "the form for a copy goes if another tab removes the household, and makes n
   pick(other, "Remove this household")
   other.click("Remove")
   expect tab.count(css("dialog")) == 0
-  expect tab.texts(css("#toolbar option")) == ["Example: desert cooler", "Example: two ACs"]
+  expect names(tab) == ["Example: desert cooler", "Example: two ACs"]
   expect tab.texts(css("#toolbar option:checked")) == ["Example: desert cooler"]
   expect steps.bill(tab) == "₹569.25 for 210 units"
 }
