@@ -54,59 +54,6 @@ test "undoing a removal brings the household back, and opens it" {
   expect glance(tab) == "₹569.25 210 units"
 }
 
-test "undo can't erase another tab's work" {
-  (first, second) = (open_tab("/"), open_tab("/"))
-  first.click("Iron is on")
-  expect not first.is_disabled("Undo")
-  second.click("Lights is on")
-  expect first.is_disabled("Undo") and glance(first) == "₹2,159.15 407 units"
-}
-
-test "a saved tariff that breaks the rules is set aside, and the page says so" {
-  tab = open_tab("/")
-  tab.click("Iron is on")
-  saved = saved_text(tab)
-  tab.store(:local, "workbook", saved.replace(`"cutoff":400`, `"cutoff":100`))
-  tab.reload()
-  expect tab.has_text(css(".alert"), "couldn't be read")
-  expect glance(tab) == "₹2,345.05 429 units"
-}
-
-// Each pair of texts is in the saved examples, and gives a second appliance or home the first's id.
-test "a saved workbook that uses an id twice is set aside, and the page says so" {
-  (right, wrong) = each(
-    (`"id":2,"kind":"fan"`, `"id":1,"kind":"fan"`),
-    (`"id":2,"name":"Example`, `"id":1,"name":"Example`),
-  )
-  tab = open_tab("/")
-  tab.click("Iron is on")
-  saved = saved_text(tab)
-  expect saved.contains(right) and tab.count(css(".alert")) == 0
-  damaged = saved.replace(right, wrong)
-  tab.store(:local, "workbook", damaged)
-  tab.reload()
-  expect tab.has_text(css(".alert"), "couldn't be read")
-  expect glance(tab) == "₹2,345.05 429 units"
-
-  // What was set aside outlasts the next save.
-  tab.click("Lights is on")
-  expect tab.stored(:local, "workbook.unread") == damaged
-}
-
-test "two tabs that add a household at the same moment each keep theirs" {
-  tab = open_tab("/")
-  tab.click("New household")
-  tab.type("Name", "Flat 9")
-
-  // The other tab has saved, and this one hasn't heard of it yet.
-  var theirs = workbook.example()
-  _ = theirs.add_household(Household(0, "Flat 8"))
-  tab.store(:local, "workbook", json.encode(theirs), is_heard: false)
-  tab.click("Save")
-  expect names(tab)[3..] == ["Flat 8", "Flat 9"]
-  expect tab.has_text(css("#toolbar option:checked"), "Flat 9")
-}
-
 // This is the form that was saved before ids had a claim.
 test "a workbook that was saved by an earlier version still opens" {
   saved = """
@@ -123,49 +70,6 @@ test "a workbook that was saved by an earlier version still opens" {
   tab.reload()
   expect glance(tab) == "₹908.55 326 units" and tab.count(css(".alert")) == 0
   expect tab.value("Units on the printed bill") == "" and tab.count(css(".kept")) == 0
-}
-
-test "a switch doesn't erase what another tab has just saved in the same household" {
-  tab = open_tab("/")
-  var theirs = workbook.example()
-  theirs.put_household(theirs.households[0].with_name("Flat 8"))
-  tab.store(:local, "workbook", json.encode(theirs), is_heard: false)
-  tab.click("Iron is on")
-  expect tab.texts(css("#toolbar option:checked")) == ["Flat 8"]
-    and not tab.is_checked("Iron is on")
-}
-
-test "undo doesn't erase a household that another tab has just added" {
-  tab = open_tab("/")
-  tab.click("Iron is on")
-  var theirs = saved_book(tab)
-  _ = theirs.add_household(Household(0, "Flat 8"))
-  tab.store(:local, "workbook", json.encode(theirs), is_heard: false)
-  tab.click("Undo")
-  expect names(tab)[3..] == ["Flat 8"] and tab.is_disabled("Undo")
-}
-
-test "a form that another tab has just overtaken says so, and keeps what was typed" {
-  tab = open_tab("/")
-  tab.click("Edit Iron")
-  tab.type("How many", "2")
-  theirs = json.encode(workbook.example()).replace(`"watts":1000`, `"watts":1100`)
-  tab.store(:local, "workbook", theirs, is_heard: false)
-  tab.click("Save")
-  expect tab.has_text(css("[role=alert]"), "this has changed since you saw it")
-  expect tab.value("Watts each") == "1100" and tab.value("How many") == "2"
-  expect tab.is_disabled("Undo")
-}
-
-test "when the browser has no room, the page says so and Undo still works" {
-  tab = open_tab("/")
-  tab.click("Lights is on")
-  tab.set_storage_full(true)
-  tab.click("Iron is on")
-  tab.click("Fridge is on")
-  expect tab.has_text(css("body"), "couldn't be saved")
-  tab.click("Undo")
-  expect tab.is_checked("Fridge is on") and not tab.is_checked("Iron is on")
 }
 
 test "trying hours with the arrow keys can be undone, however many presses it took" {

@@ -5,6 +5,13 @@ import ./rules/household { Household }
 import ./rules/tariff { Tariff }
 import ./rules/workbook { Workbook }
 
+// The examples and one more household, as the text of a backup or of what's saved.
+pub fn with_flat_8() -> Text {
+  var book = workbook.example()
+  _ = book.add_household(Household(0, "Flat 8"))
+  json.encode(book)
+}
+
 pub fn open_with(given: Tariff, home: Household) -> BrowserTab {
   tab = open_blank_tab()
   tab.store(:local, "workbook", json.encode(Workbook(given, home)))

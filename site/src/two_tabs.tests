@@ -1,7 +1,7 @@
 // What one tab does must never cost another tab its work.
 import json
 import test_tabs { BrowserTab, css, open_tab }
-import ./steps { saved_book }
+import ./steps { glance, names, saved_book, with_flat_8 }
 import ./deeds { Deed, begin, finish }
 import ./rules/household { Appliance, Household }
 import ./rules/kinds { Kind }
@@ -9,6 +9,58 @@ import ./rules/tariff { Tariff }
 import ./rules/workbook { Workbook }
 
 with test_tabs
+
+test "undo can't erase another tab's work" {
+  (first, second) = (open_tab("/"), open_tab("/"))
+  first.click("Iron is on")
+  expect not first.is_disabled("Undo")
+  second.click("Lights is on")
+  expect first.is_disabled("Undo") and glance(first) == "₹2,159.15 407 units"
+}
+
+test "two tabs that add a household at the same moment each keep theirs" {
+  tab = open_tab("/")
+  tab.click("New household")
+  tab.type("Name", "Flat 9")
+
+  // The other tab has saved, and this one hasn't heard of it yet.
+  tab.store(:local, "workbook", with_flat_8(), is_heard: false)
+  tab.click("Save")
+  expect names(tab)[3..] == ["Flat 8", "Flat 9"]
+  expect tab.has_text(css("#toolbar option:checked"), "Flat 9")
+}
+
+test "a switch doesn't erase what another tab has just saved in the same household" {
+  tab = open_tab("/")
+  var theirs = workbook.example()
+  theirs.put_household(theirs.households[0].with_name("Flat 8"))
+  tab.store(:local, "workbook", json.encode(theirs), is_heard: false)
+  tab.click("Iron is on")
+  expect tab.texts(css("#toolbar option:checked")) == ["Flat 8"]
+    and not tab.is_checked("Iron is on")
+}
+
+test "undo doesn't erase a household that another tab has just added" {
+  tab = open_tab("/")
+  tab.click("Iron is on")
+  var theirs = saved_book(tab)
+  _ = theirs.add_household(Household(0, "Flat 8"))
+  tab.store(:local, "workbook", json.encode(theirs), is_heard: false)
+  tab.click("Undo")
+  expect names(tab)[3..] == ["Flat 8"] and tab.is_disabled("Undo")
+}
+
+test "a form that another tab has just overtaken says so, and keeps what was typed" {
+  tab = open_tab("/")
+  tab.click("Edit Iron")
+  tab.type("How many", "2")
+  theirs = json.encode(workbook.example()).replace(`"watts":1000`, `"watts":1100`)
+  tab.store(:local, "workbook", theirs, is_heard: false)
+  tab.click("Save")
+  expect tab.has_text(css("[role=alert]"), "this has changed since you saw it")
+  expect tab.value("Watts each") == "1100" and tab.value("How many") == "2"
+  expect tab.is_disabled("Undo")
+}
 
 // The other tab changes the tariff, the list of households and every appliance of the open one.
 fn changed_all_over(book: Workbook) -> Workbook {

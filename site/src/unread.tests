@@ -1,7 +1,7 @@
-// These fill the browser's real storage, which holds about 5 million characters.
+// A workbook that can't be read is never lost unasked, and never keeps new work from being saved.
 import json
 import test_tabs { BrowserTab, css, open_tab }
-import ./steps { download, names, open_backup }
+import ./steps { download, glance, names, open_backup, saved_text, with_flat_8 }
 import ./rules/household { Appliance, Household }
 import ./rules/kinds { Kind }
 import ./rules/tariff { delhi }
@@ -9,9 +9,90 @@ import ./rules/workbook { Workbook }
 
 with test_tabs
 
+const as_saved = "Download what was saved"
+const as_set_aside = "Download what was set aside"
 const offer = "Download the unreadable text"
 const ask = "Discard it and save"
 
+test "a saved tariff that breaks the rules is set aside, and the page says so" {
+  tab = open_tab("/")
+  tab.click("Iron is on")
+  good = saved_text(tab)
+  tab.store(:local, "workbook", good.replace(`"cutoff":400`, `"cutoff":100`))
+  tab.reload()
+  expect tab.has_text(css(".alert"), "couldn't be read")
+  expect glance(tab) == "₹2,345.05 429 units"
+}
+
+// Each pair of texts is in the saved examples, and gives a second appliance or home the first's id.
+test "a saved workbook that uses an id twice is set aside, and the page says so" {
+  (right, wrong) = each(
+    (`"id":2,"kind":"fan"`, `"id":1,"kind":"fan"`),
+    (`"id":2,"name":"Example`, `"id":1,"name":"Example`),
+  )
+  tab = open_tab("/")
+  tab.click("Iron is on")
+  good = saved_text(tab)
+  expect good.contains(right) and tab.count(css(".alert")) == 0
+  damaged = good.replace(right, wrong)
+  tab.store(:local, "workbook", damaged)
+  tab.reload()
+  expect tab.has_text(css(".alert"), "couldn't be read")
+  expect glance(tab) == "₹2,345.05 429 units"
+
+  // What was set aside outlasts the next save.
+  tab.click("Lights is on")
+  expect tab.stored(:local, "workbook.unread") == damaged
+}
+
+test "a workbook that can't be read is offered as it is, before the next save and after" {
+  text = each(`{broken`, "", " \"फ़्लैट\"\r\n")
+  (tab, other) = (open_tab("/"), open_tab("/"))
+  tab.click("Lights is on")
+  expect tab.count(as_saved) == 0 and tab.count(as_set_aside) == 0
+  tab.store(:local, "workbook", text)
+  tab.reload()
+  expect download(tab, button: as_saved) == text
+
+  tab.click("Iron is on")
+  expect tab.count(as_saved) == 0 and download(tab, button: as_set_aside) == text
+  expect download(other, button: as_set_aside) == text
+  tab.click("Lights is on")
+  tab.reload()
+  expect download(tab, button: as_set_aside) == text
+}
+
+test "a backup takes the place of a workbook that can't be read, and sets that aside" {
+  tab = open_tab("/")
+  file = each(with_flat_8(), json.encode(workbook.example()))
+  tab.store(:local, "workbook", `{broken`)
+  open_backup(tab, file)
+  expect download(open_tab("/")) == file and tab.count(css(".alert")) == 0
+  expect download(tab, button: as_set_aside) == `{broken`
+}
+
+test "one that can't be read and one that was set aside before it are both offered" {
+  tab = open_tab("/")
+  tab.store(:local, "workbook", "first")
+  tab.click("Iron is on")
+  tab.store(:local, "workbook", "second")
+  expect download(tab, button: as_saved) == "second"
+  expect download(tab, button: as_set_aside) == "first"
+  tab.click("Iron is on")
+  expect download(tab, button: as_set_aside) == "first"
+  expect download(tab, button: "{as_set_aside} (2)") == "second"
+}
+
+test "it's still offered if the browser has no room for the next save" {
+  tab = open_tab("/")
+  tab.store(:local, "workbook", `{broken`)
+  tab.set_storage_full(true)
+  tab.click("Iron is on")
+  expect tab.stored(:local, "workbook") == `{broken`
+  expect download(tab, button: as_saved) == `{broken`
+}
+
+// The tests from here on fill the browser's real storage, which holds about 5 million characters.
 fn full_households(count: Int) -> Text {
   var home =
     Household(1, "Flat").with_appliances(List.filled_by(12, at => Kind.all[at].typical(at)))
@@ -35,7 +116,7 @@ test "a backup replaces a large damaged workbook, once its text may be discarded
   tab.click(ask)
   tab.click("Cancel")
   tab.reload()
-  expect names(tab).size == 3 and download(tab, button: "Download what was saved") == damaged
+  expect names(tab).size == 3 and download(tab, button: as_saved) == damaged
   expect tab.has_text(css("main"), "these are the examples")
 
   open_backup(tab, good)
@@ -127,5 +208,5 @@ test "undoing a backup that had no room lets the work be saved beside the text" 
   tab.click("Iron is on")
   tab.reload()
   expect not tab.is_checked("Iron is on") and tab.browser_messages() == []
-  expect download(tab, button: "Download what was set aside") == damaged
+  expect download(tab, button: as_set_aside) == damaged
 }

@@ -1,5 +1,5 @@
 // No work is lost to a failed save without a warning.
-import test_tabs { BrowserTab, open_tab, role }
+import test_tabs { BrowserTab, css, open_tab, role }
 import ./deeds { Deed }
 import ./steps { download, enter_hours }
 import ./rules/backup
@@ -65,6 +65,17 @@ test "after any edit, the page warns and a reload asks just when something is un
   expect is_warning(tab) == is_unsaved and not (is_freed and is_unsaved)
   tab.reload()
   expect tab.browser_messages() == if is_unsaved { ["Leave site?"] } else { [] }
+}
+
+test "when the browser has no room, the page says so and Undo still works" {
+  tab = open_tab("/")
+  tab.click("Lights is on")
+  tab.set_storage_full(true)
+  tab.click("Iron is on")
+  tab.click("Fridge is on")
+  expect tab.has_text(css("body"), "couldn't be saved")
+  tab.click("Undo")
+  expect tab.is_checked("Fridge is on") and not tab.is_checked("Iron is on")
 }
 
 test "another tab's save neither drops the unsaved work nor ends the warning" {

@@ -1,6 +1,6 @@
 import json
 import test_tabs { BrowserTab, css, open_tab }
-import ../steps { choose_backup, download, names, open_backup, pick, set_charges }
+import ../steps { choose_backup, download, names, open_backup, pick, set_charges, with_flat_8 }
 import ../rules/household { Household }
 import ../rules/workbook
 
@@ -133,12 +133,6 @@ test "a file that isn't a workbook, or breaks a rule of one, is refused and chan
   expect tab.is_disabled("Undo")
 }
 
-fn with_flat_8() -> Text {
-  var theirs = workbook.example()
-  _ = theirs.add_household(Household(0, "Flat 8"))
-  json.encode(theirs)
-}
-
 test "a download has what another tab has only just saved" {
   tab = open_tab("/")
   tab.store(:local, "workbook", with_flat_8(), is_heard: false)
@@ -156,54 +150,4 @@ test "a household that another tab adds meanwhile is counted, and Undo brings it
   expect names(tab).size == 3
   tab.click("Undo")
   expect names(tab).last() == "Flat 8"
-}
-
-const as_saved = "Download what was saved"
-const as_set_aside = "Download what was set aside"
-
-test "a workbook that can't be read is offered as it is, before the next save and after" {
-  text = each(`{broken`, "", " \"फ़्लैट\"\r\n")
-  (tab, other) = (open_tab("/"), open_tab("/"))
-  tab.click("Lights is on")
-  expect tab.count(as_saved) == 0 and tab.count(as_set_aside) == 0
-  tab.store(:local, "workbook", text)
-  tab.reload()
-  expect download(tab, button: as_saved) == text
-
-  tab.click("Iron is on")
-  expect tab.count(as_saved) == 0 and download(tab, button: as_set_aside) == text
-  expect download(other, button: as_set_aside) == text
-  tab.click("Lights is on")
-  tab.reload()
-  expect download(tab, button: as_set_aside) == text
-}
-
-test "a backup takes the place of a workbook that can't be read, and sets that aside" {
-  tab = open_tab("/")
-  file = each(with_flat_8(), json.encode(workbook.example()))
-  tab.store(:local, "workbook", `{broken`)
-  open_backup(tab, file)
-  expect download(open_tab("/")) == file and tab.count(css(".alert")) == 0
-  expect download(tab, button: as_set_aside) == `{broken`
-}
-
-test "one that can't be read and one that was set aside before it are both offered" {
-  tab = open_tab("/")
-  tab.store(:local, "workbook", "first")
-  tab.click("Iron is on")
-  tab.store(:local, "workbook", "second")
-  expect download(tab, button: as_saved) == "second"
-  expect download(tab, button: as_set_aside) == "first"
-  tab.click("Iron is on")
-  expect download(tab, button: as_set_aside) == "first"
-  expect download(tab, button: "{as_set_aside} (2)") == "second"
-}
-
-test "it's still offered if the browser has no room for the next save" {
-  tab = open_tab("/")
-  tab.store(:local, "workbook", `{broken`)
-  tab.set_storage_full(true)
-  tab.click("Iron is on")
-  expect tab.stored(:local, "workbook") == `{broken`
-  expect download(tab, button: as_saved) == `{broken`
 }
