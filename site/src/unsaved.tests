@@ -1,5 +1,5 @@
 // No work is lost to a failed save without a warning.
-import test_tabs { BrowserTab, css, open_tab, role }
+import test_tabs { BrowserTab, css, open_tab, role, wait }
 import ./deeds { Deed }
 import ./steps { download, enter_hours }
 import ./rules/backup
@@ -10,15 +10,10 @@ fn is_warning(tab: BrowserTab) -> Bool {
   tab.texts(role(:alert)).any(text => text.contains("couldn't be saved"))
 }
 
-fn dismiss_any_warning(tab: BrowserTab) {
-  if tab.count("Dismiss") > 0 { tab.click("Dismiss") }
-}
-
 fn fail_to_save_twice() -> BrowserTab {
   tab = open_tab("/")
   tab.set_storage_full(true)
   enter_hours(tab, "Air conditioner", "5")
-  dismiss_any_warning(tab)
   enter_hours(tab, "Fridge", "20")
   tab
 }
@@ -28,6 +23,16 @@ test "a second change that can't be saved is warned of too, and a reload asks fi
   expect is_warning(tab)
   tab.reload()
   expect tab.browser_messages() == ["Leave site?"]
+}
+
+test "the warning can't be dismissed" {
+  tab = fail_to_save_twice()
+  expect tab.texts(css("#unsaved button")) == ["Download them as a backup"]
+  expect tab.count("Dismiss") == 0
+  tab.click("Download them as a backup")
+  tab.press("escape")
+  wait(10m)
+  expect is_warning(tab)
 }
 
 test "a backup has the unsaved changes, and the warning ends once a save succeeds" {
@@ -43,10 +48,16 @@ test "a backup has the unsaved changes, and the warning ends once a save succeed
   expect tab.browser_messages() == [] and steps.bill(tab) == "₹995.80 for 348 units"
 }
 
-// A backup is what the page holds, so anything else in the storage means that work is unsaved.
+// Work is unsaved if the page's backup isn't the one that the saved workbook would give.
 fn has_unsaved_work(tab: BrowserTab) -> Bool {
-  tab.click("Download a backup")
-  tab.downloads().last()?.text() != tab.stored(:local, "workbook")
+  download(tab) != backup.text_of(steps.saved_book(tab).as_backup())
+}
+
+test "a backup that has been opened is saved, though not as the same text" {
+  tab = open_tab("/")
+  steps.open_backup(tab, steps.with_flat_8())
+  expect steps.saved_text(tab) != download(tab)
+  expect not has_unsaved_work(tab) and not is_warning(tab)
 }
 
 test "after any edit, the page warns and a reload asks just when something is unsaved" {
@@ -56,7 +67,6 @@ test "after any edit, the page warns and a reload asks just when something is un
   tab.click("Fridge is on")
   tab.set_storage_full(true)
   for appliance in ["Lights", "Television"] { tab.click("{appliance} is on") }
-  dismiss_any_warning(tab)
   tab.set_storage_full(not is_freed)
   deeds.begin(tab, deed)
   deeds.finish(tab, deed)

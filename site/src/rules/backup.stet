@@ -1,4 +1,5 @@
-// A backup is the text that the browser saves, so it's read by the same rules.
+// A backup's text. It's read by the same rules as what the browser saves, but isn't always the same
+// text, since `Workbook.as_backup` leaves out each household's arrival.
 import json
 import ./workbook { Workbook }
 
