@@ -18,6 +18,16 @@ test "undo can't erase another tab's work" {
   expect first.is_disabled("Undo") and glance(first) == "₹2,159.15 407 units"
 }
 
+test "a run of keys that goes on after another tab's save is a new step, which keeps that save" {
+  (tab, other) = (open_tab("/"), open_tab("/"))
+  tab.press_in("Slide the hours of Lights", "up")
+  other.click("Iron is on")
+  for _ in 0..2 { tab.press_in("Slide the hours of Lights", "up") }
+  tab.click("Undo")
+  expect tab.value("Hours a day of Lights") == "6.25" and not tab.is_checked("Iron is on")
+  expect tab.is_disabled("Undo")
+}
+
 test "two tabs that add a household at the same moment each keep theirs" {
   tab = open_tab("/")
   tab.click("New household")

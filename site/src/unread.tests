@@ -71,6 +71,27 @@ test "a backup takes the place of a workbook that can't be read, and sets that a
   expect download(tab, button: as_set_aside) == `{broken`
 }
 
+test "a backup of what's showing takes the text's place too, or is warned of as unsaved" {
+  tab = open_tab("/")
+  tab.click("Iron is on")
+  (file, is_full) = (download(tab), each(false, true))
+  tab.store(:local, "workbook", `{broken`)
+  tab.set_storage_full(is_full)
+  open_backup(tab, file)
+  expect tab.count(ask) == Int(is_full)
+  if is_full {
+    expect saved_text(tab) == `{broken`
+    tab.set_storage_full(false)
+    tab.click(ask)
+    tab.click("Discard")
+  }
+
+  expect saved_text(tab) == file and tab.count(css(".alert")) == 0
+  expect tab.count(as_set_aside) == Int(not is_full)
+  tab.click("Undo")
+  expect tab.is_checked("Iron is on") and tab.is_disabled("Undo")
+}
+
 test "one that can't be read and one that was set aside before it are both offered" {
   tab = open_tab("/")
   tab.store(:local, "workbook", "first")

@@ -366,6 +366,18 @@ test "a drag that begins past the reading is one edit, whichever control had the
   expect tab.value(slider) == "7"
 }
 
+test "a drag that enters typed hours as it begins can still pass the reading and come back" {
+  tab = open_tab("/")
+  tab.resize(1280, 1400)
+  enter(tab, "474")
+  move_thumb(tab, "Hours of cooling", 6.0)
+  tab.type("Hours a day of Iron", "0")
+  tab.pointer_down()
+  for hours in [12.0, 8.0] { move_thumb(tab, "Hours of cooling", hours) }
+  tab.pointer_up()
+  expect_no_hours(tab, "17 units")
+}
+
 test "a finger's drag closes a reading only if it ends at or above it" {
   tab = open_blank_tab()
   tab.add_touch_screen()
