@@ -1,10 +1,9 @@
-// The page's state. The workbook is saved in the browser, and every figure is derived from it.
-// Another tab may have saved since this one last heard. So each change is worked out inside
-// `@store.change`, from the newest workbook, and never from `@home` or `@tariff`.
+// The page's state. Every figure is derived from the workbook in store.stet.
 import calls
 import form_state
 import storage
 import extra/undo
+import ./store
 import ./rules/cooling { Machines, with_hours, with_most_hours }
 import ./rules/household { Appliance, Days, Hours, Household, Identity, Name, Reading }
 import ./rules/meter { missing_load, units_left_out }
@@ -36,21 +35,12 @@ var passed_reading: (Identity, Reading)? = none
 // Bringing a month back also empties a closed reading, which only the meter's field holds.
 pub var times_brought_back = 0
 
-// Undo would erase what another tab has saved, so that ends the history. The page has its own
-// warning of a failed save, since the store's notice doesn't come back once it's dismissed.
-live store = storage.slot(
-  "workbook",
-  workbook.example(),
-  shows_notice: false,
-  on.outside_change: forget_history(),
-)
-
 // Each tab has its own household open, so that two can be compared.
 live open_id = storage.slot("open-household", 1, area: :tab, shows_notice: false)
 
-pub live households = @store.value.households
-pub live tariff = @store.value.tariff
-live saved_home = @store.value.household(@open_id.value)
+pub live households = store.book.households
+pub live tariff = store.book.tariff
+live saved_home = store.book.household(@open_id.value)
 
 // Whatever is begun for the open household has to be keyed by this, and not by its id.
 pub live who = @saved_home.identity()
@@ -65,8 +55,6 @@ pub live home = @saved_home.or_reading(@held_reading)
 pub live statement = Statement(@tariff, @home)
 pub live bill = @statement.bill
 pub live left_out = units_left_out(@home)
-pub live is_unreadable = @store.is_unreadable
-pub live is_unsaved = @store.has_failed
 pub live can_undo = @history.can_undo()
 pub live can_redo = @history.can_redo()
 
@@ -77,24 +65,7 @@ task settle_on_household {
   open_household(@home.id)
 }
 
-// Hears of any save that another tab has just made, before a decision that depends on what's saved.
-pub fn catch_up() { @store.read_again() }
-
-pub fn newest_book() -> Workbook {
-  catch_up()
-  @store.value
-}
-
-// `change` won't save over another tab's work, and takes a text that has been discarded for that.
-pub fn save_again() {
-  if Storage.get(:local, "workbook") is none {
-    @store.set(@store.value)
-  } else {
-    @store.change(_ => {})
-  }
-}
-
-fn snapshot() -> Snapshot { Snapshot { book: @store.value, open_id: @home.id } }
+fn snapshot() -> Snapshot { Snapshot { book: store.book, open_id: @home.id } }
 
 fn begin_step() {
   @history.record(snapshot())
@@ -106,15 +77,15 @@ fn end_run() {
   @passed_reading = none
 }
 
-fn forget_history() {
+pub fn forget_history() {
   @history.clear()
   @running = none
 }
 
 // This does nothing if another tab has saved, even one that hasn't been heard yet.
 fn restore(state: Snapshot) {
-  seen = @store.value
-  is_restored = @store.change(book => {
+  seen = store.book
+  is_restored = store.change(book => {
     if book != seen { return false }
     book = state.book
     true
@@ -134,18 +105,10 @@ pub fn redo_step() {
   if @history.redo(edit state) { restore(state) }
 }
 
-// This does nothing if another tab has removed or replaced the household.
-fn save_home<E>(change: pure fn(Household) -> Household fails E) fails E {
-  shown = @who
-  @store.change(book => if book.find_same(shown) is some(newest) {
-    book.put_household(change(newest))
-  })
-}
-
 fn change_home<E>(change: pure fn(Household) -> Household fails E) fails E {
   if change(@home) == @home { return }
   begin_step()
-  save_home(change)
+  store.change_home(@who, (it, _) => change(it))
 }
 
 fn continue_run(run: Run) {
@@ -157,19 +120,13 @@ fn continue_run(run: Run) {
 pub fn set_tariff(form: calls.Edit<TariffEntry>) {
   if form_state.typed(form).finish() == @tariff { return }
   begin_step()
-  @store.change(book => book.tariff = form.over(TariffEntry.of(book.tariff)).finish())
+  store.change(book => book.tariff = form.over(TariffEntry.of(book.tariff)).finish())
 }
 
 pub fn open_backup(backup: Workbook) {
-  book = @store.value.replaced_by(backup, Clock.now().ms())
-  if book != @store.value {
-    begin_step()
-  } else if @is_unreadable {
-    // The store skips a save of what it's showing, which would leave the unreadable text in place.
-    @store.change(it => _ = it.add_household(book.households[0]))
-  }
-
-  @store.set(book)
+  book = store.book.replaced_by(backup, Clock.now().ms())
+  if book != store.book { begin_step() }
+  store.overwrite(book)
 }
 
 pub fn open_household(id: Int) {
@@ -179,14 +136,14 @@ pub fn open_household(id: Int) {
 
 pub fn add_household(name: Name) {
   begin_step()
-  open_household(@store.change(book => book.add_household(Household(0, name))))
+  open_household(store.change(book => book.add_household(Household(0, name))))
 }
 
 pub fn copy_household(name: Name) {
   shown = @home
   begin_step()
   open_household(
-    @store.change(
+    store.change(
       book => book.add_household((book.find_same(shown.identity()) else shown).with_name(name))
     )
   )
@@ -195,7 +152,7 @@ pub fn copy_household(name: Name) {
 // This does nothing unless the household still has the name by which it was asked about.
 pub fn remove_household(named: Household) {
   begin_step()
-  is_removed = @store.change(book => {
+  is_removed = store.change(book => {
     if book.find_same(named.identity())?.name != named.name { return false }
     book.remove_household(named.id)
     true
@@ -219,11 +176,12 @@ pub fn slide_hours(machines: Machines, hours: Hours) {
   if with_hours(@home, machines, hours) == @home { return }
   (shown, passed) = (@who, @held_reading)
   continue_run(:hours(machines))
-  @passed_reading = @store.change(book => {
-    slid = with_hours((try book.find_same(shown)).or_reading(passed), machines, hours)
-    book.put_household(slid)
-    if slid.has_reached_reading() { some((shown, try slid.reading)) } else { none }
-  })
+  slid = store.change_home(shown, (it, _) => with_hours(it.or_reading(passed), machines, hours))
+  @passed_reading = if slid is some(now) and now.has_reached_reading() {
+    now.reading.map(units => (shown, units))
+  } else {
+    none
+  }
 }
 
 pub fn begin_drag() {
@@ -246,7 +204,7 @@ pub fn leave_control() {
 pub fn type_reading(reading: Reading?) {
   if @home.with_reading(reading).settled() == @home { return }
   continue_run(:reading)
-  save_home(it => it.with_reading(reading))
+  store.change_home(@who, (it, _) => it.with_reading(reading))
 }
 
 pub fn switch_appliance(id: Int, is_on: Bool) {
@@ -272,11 +230,8 @@ pub fn remove_appliance(id: Int) { change_home(it => it.with_removed(id)) }
 // This fails with a `months.Refusal`, which may come from what another tab has only just saved.
 pub fn keep_month(name: Name, may_replace: Bool) {
   _ = @home.with_kept(name, @tariff, may_replace)
-  shown = @who
   begin_step()
-  @store.change(book => if book.find_same(shown) is some(newest) {
-    book.put_household(newest.with_kept(name, book.tariff, may_replace))
-  })
+  store.change_home(@who, (it, newest_tariff) => it.with_kept(name, newest_tariff, may_replace))
 }
 
 pub fn remove_month(name: Name) { change_home(it => it.with_month_removed(name)) }

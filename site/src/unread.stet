@@ -1,6 +1,7 @@
 // The texts of workbooks that the browser holds, and that couldn't be read.
 import storage
 import ./desk
+import ./store
 import ./rules/backup
 
 live saved = storage.slot<Text>("workbook", "", from_text: as_it_is)
@@ -9,7 +10,7 @@ fn as_it_is(text: Str) -> Text? { text }
 
 // The one that's still in the workbook's place. A desk that has unsaved work doesn't notice when
 // another tab puts a good workbook there.
-pub live in_place: Text? = if desk.is_unreadable
+pub live in_place: Text? = if store.is_unreadable
     and @saved.found is some(text)
     and backup.book_in(text) is none {
   text
@@ -43,7 +44,7 @@ task follow_saves {
 // A text of over half the storage has no room for its copy, though it may fit beside the work. So
 // it's moved instead.
 task move_aside {
-  run while desk.is_unsaved
+  run while store.is_unsaved
   restart on desk.households, desk.tariff, @largest
 
   text = @in_place else return
@@ -55,10 +56,10 @@ task move_aside {
   }
 
   // The work takes the text's new place for a moment, which shows that there's room for both.
-  if not Storage.set(:local, key, backup.text_of(desk.newest_book())) { return }
+  if not Storage.set(:local, key, backup.text_of(store.newest_book())) { return }
   _ = Storage.set(:local, "workbook", none)
   if Storage.set(:local, key, text) {
-    desk.save_again()
+    store.save_again()
   } else {
     _ = Storage.set(:local, key, none)
     _ = Storage.set(:local, "workbook", text)

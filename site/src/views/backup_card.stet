@@ -4,6 +4,7 @@ import icons { Icon }
 import uploads
 import widgets/dialog { AlertDialog }
 import ../desk
+import ../store
 import ../unread
 import ../rules/backup
 import ../rules/workbook { Workbook }
@@ -62,7 +63,7 @@ pub view UnreadableAlert() {
   <p class="alert warning" role="alert">
     <span>
       "What was saved in this browser couldn't be read"
-      if desk.is_unsaved { ". " } else { ", so these are the examples. " }
+      if store.is_unsaved { ". " } else { ", so these are the examples. " }
       <button class="link screen-only" on.click={download_unread(text)}>
         "Download what was saved"
       </button>
@@ -76,7 +77,7 @@ pub fn download_unread(text: Str) {
 
 pub fn download_backup() {
   Files.download(
-    File([backup.text_of(desk.newest_book().as_backup())], "air-conditioner-backup.json")
+    File([backup.text_of(store.newest_book().as_backup())], "air-conditioner-backup.json")
   )
 }
 
@@ -84,7 +85,7 @@ view Question(book: Workbook, on.close) {
   // If another tab has only just changed the count, the question stays open with the new one.
   fn accept() {
     shown = desk.households.size
-    if desk.newest_book().households.size != shown { return }
+    if store.newest_book().households.size != shown { return }
     desk.open_backup(book)
     on.close()
   }

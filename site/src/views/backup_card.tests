@@ -1,7 +1,6 @@
 import json
 import test_tabs { BrowserTab, css, open_tab }
 import ../steps { choose_backup, download, names, open_backup, pick, set_charges, with_flat_8 }
-import ../rules/household { Household }
 import ../rules/workbook
 
 with test_tabs

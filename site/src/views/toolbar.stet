@@ -6,6 +6,7 @@ import icons { Icon }
 import widgets/dialog { Dialog }
 import widgets/menus { Menu, MenuItem }
 import ../desk
+import ../store
 import ../rules/curve { tone_at }
 import ../rules/household { Name, unused_name }
 import ../words
@@ -83,7 +84,7 @@ action ask_to_remove() {
   skip if running
 
   shown = desk.who
-  desk.catch_up()
+  store.catch_up()
   if desk.who != shown { return }
   named = desk.home
   kept = named.months.kept.size

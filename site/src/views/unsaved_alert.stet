@@ -3,17 +3,18 @@
 import router
 import widgets/dialog
 import ../desk
+import ../store
 import ../unread
 import ./backup_card { download_backup, download_unread }
 
 pub view UnsavedAlert() {
   task ask_while_unsaved {
-    run while desk.is_unsaved
+    run while store.is_unsaved
 
     await router.ask_before_leaving("Leave without saving?")
   }
 
-  if not desk.is_unsaved { return }
+  if not store.is_unsaved { return }
 
   <div class="alert danger screen-only" id="unsaved" role="alert">
     <p>
@@ -43,7 +44,7 @@ action ask_to_discard(text: Text) {
   )
   if not is_agreed { return }
   unread.discard(text)
-  desk.save_again()
+  store.save_again()
 }
 
 // Another tab has saved, or has discarded the text.

@@ -1,0 +1,66 @@
+// The workbook, which is saved in the browser. Another tab may have saved since this one last
+// heard, so an edit is worked out inside `change` or `change_home`, from the newest workbook.
+import storage
+import ./desk
+import ./rules/household { Household, Identity }
+import ./rules/tariff { Tariff }
+import ./rules/workbook { Workbook }
+
+pub const key = "workbook"
+
+// Undo would erase what another tab has saved, so that ends the history. The page has its own
+// warning of a failed save, since the slot's notice doesn't come back once it's dismissed.
+live slot = storage.slot(
+  key,
+  workbook.example(),
+  shows_notice: false,
+  on.outside_change: desk.forget_history(),
+)
+
+pub live book = @slot.value
+pub live is_unreadable = @slot.is_unreadable
+pub live is_unsaved = @slot.has_failed
+
+// Hears of any save that another tab has just made, before a decision that depends on what's saved.
+pub fn catch_up() { @slot.read_again() }
+
+pub fn newest_book() -> Workbook {
+  catch_up()
+  @book
+}
+
+pub fn change<R: Owned, E>(make_change: pure fn(edit Workbook) -> R fails E) -> R fails E {
+  @slot.change(make_change)
+}
+
+// Returns the changed household, which still has any reading that it has just reached. It does
+// nothing, and returns none, if another tab has removed or replaced the household.
+pub fn change_home<E>(
+  who: Identity,
+  make_change: pure fn(Household, Tariff) -> Household fails E,
+) -> ignorable Household? fails E {
+  change(newest => {
+    changed = make_change(try newest.find_same(who), newest.tariff)
+    newest.put_household(changed)
+    some(changed)
+  })
+}
+
+// Saves this workbook over whatever is there.
+pub fn overwrite(replacement: Workbook) {
+  if @is_unreadable and replacement == @book {
+    // The slot skips a save of what it's showing, which would leave the unreadable text in place.
+    change(it => _ = it.add_household(replacement.households[0]))
+  }
+
+  @slot.set(replacement)
+}
+
+// `change` won't save over another tab's work, and takes a text that has been discarded for that.
+pub fn save_again() {
+  if Storage.get(:local, key) is none {
+    @slot.set(@book)
+  } else {
+    change(_ => {})
+  }
+}
