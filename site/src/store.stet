@@ -1,7 +1,7 @@
 // The workbook, which is saved in the browser. Another tab may have saved since this one last
 // heard, so an edit is worked out inside `change` or `change_home`, from the newest workbook.
 import storage
-import ./desk
+import ./history
 import ./rules/household { Household, Identity }
 import ./rules/tariff { Tariff }
 import ./rules/workbook { Workbook }
@@ -10,12 +10,8 @@ pub const key = "workbook"
 
 // Undo would erase what another tab has saved, so that ends the history. The page has its own
 // warning of a failed save, since the slot's notice doesn't come back once it's dismissed.
-live slot = storage.slot(
-  key,
-  workbook.example(),
-  shows_notice: false,
-  on.outside_change: desk.forget_history(),
-)
+live slot =
+  storage.slot(key, workbook.example(), shows_notice: false, on.outside_change: history.forget())
 
 pub live book = @slot.value
 pub live is_unreadable = @slot.is_unreadable

@@ -1,6 +1,7 @@
 // The household's appliances, each with a switch and its daily hours.
 import icons { Icon }
 import ../desk
+import ../gesture
 import ../rules/household { Appliance, max_appliances }
 import ../words
 import ./appliance_form { AddDialog, EditDialog }
@@ -86,11 +87,8 @@ view ApplianceRow(appliance: Appliance, on.open) {
         inputmode="decimal"
         aria-label="Hours a day of {appliance.name}"
         value={appliance.hours}
-        on.change={
-          desk.slide_hours(:only(appliance.id), value)
-          desk.finish_slide()
-        }
-        on.blur={desk.leave_control()}
+        on.change={desk.enter_hours(appliance.id, value)}
+        on.blur={gesture.leave_control()}
       />
       "h"
     </label>

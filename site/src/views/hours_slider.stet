@@ -2,6 +2,7 @@
 import browser
 import ../desk
 import ../finger
+import ../gesture
 import ../rules/cooling { Machines }
 import ../rules/household { Hours }
 import ../words
@@ -14,7 +15,7 @@ pub view HoursSlider(label: Str, machines: Machines, hours: Hours) {
   live press = finger.watch(on.decide: begin_drag())
 
   fn begin_drag() {
-    desk.begin_drag()
+    gesture.begin_drag()
     if @held is some(to) { desk.slide_hours(machines, to) }
   }
 
@@ -37,7 +38,7 @@ pub view HoursSlider(label: Str, machines: Machines, hours: Hours) {
       aria-valuetext="{words.duration(hours)} a day"
       value={hours}
       on.input={slide(value, event.handle)}
-      on.change={desk.finish_slide()}
+      on.change={gesture.finish_edit()}
       on.touchstart={@press.touch_start(event.handle)}
       on.pointerdown={
         @held = none
@@ -45,13 +46,13 @@ pub view HoursSlider(label: Str, machines: Machines, hours: Hours) {
       }
       on.pointerup={
         @press.pointer_up(event)
-        desk.finish_slide()
+        gesture.finish_edit()
       }
       on.pointercancel={
         @press.pointer_cancel()
-        desk.finish_slide()
+        gesture.finish_edit()
       }
-      on.blur={desk.leave_control()}
+      on.blur={gesture.leave_control()}
     />
   </span>
 }

@@ -1,6 +1,7 @@
 // Compares the appliances with the units on a printed bill.
 import editing { Draft }
 import ../desk
+import ../gesture
 import ../rules/household { Reading, max_reading, unused_name }
 import ../rules/meter { missing_load }
 import ../words
@@ -25,7 +26,7 @@ pub view MeterCheck() {
   }
 
   fn end_entry() {
-    desk.leave_control()
+    gesture.leave_control()
     @earlier = desk.home.reading
   }
 

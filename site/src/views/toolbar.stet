@@ -6,6 +6,7 @@ import icons { Icon }
 import widgets/dialog { Dialog }
 import widgets/menus { Menu, MenuItem }
 import ../desk
+import ../history
 import ../store
 import ../rules/curve { tone_at }
 import ../rules/household { Name, unused_name }
@@ -48,8 +49,8 @@ pub view Toolbar() {
       class="ghost icon"
       aria-label="Undo"
       data-tip="Undo"
-      disabled={not desk.can_undo}
-      on.click={desk.undo_step()}
+      disabled={not history.can_undo}
+      on.click={history.undo_step()}
     >
       <Icon name={icons.undo_2}/>
     </button>
@@ -57,8 +58,8 @@ pub view Toolbar() {
       class="ghost icon"
       aria-label="Redo"
       data-tip="Redo"
-      disabled={not desk.can_redo}
-      on.click={desk.redo_step()}
+      disabled={not history.can_redo}
+      on.click={history.redo_step()}
     >
       <Icon name={icons.redo_2}/>
     </button>
