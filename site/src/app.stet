@@ -2,6 +2,7 @@
 import widgets/dialog
 import widgets/tooltips
 import ./desk
+import ./edits
 import ./unread
 import ./views/answer { Answer }
 import ./views/appliances { Appliances }
@@ -36,7 +37,7 @@ view Page() {
     <UnreadableAlert/>
     <div class="inputs">
       <Appliances key={desk.who}/>
-      <MeterCheck key={(desk.who, desk.times_brought_back)}/>
+      <MeterCheck key={(desk.who, edits.times_brought_back)}/>
       <KeptMonths key={desk.who}/>
       <TariffCard/>
       <BackupCard/>

@@ -3,10 +3,10 @@
 //
 // A view says what happened to its control, in this order:
 //
-//   A drag          begin_drag, desk.slide_hours at each move, and then finish_edit
-//   An arrow key    desk.slide_hours, and then finish_edit
-//   Typed hours     desk.enter_hours
-//   A reading       desk.type_reading at each key
+//   A drag          begin_drag, edits.slide_hours at each move, and then finish_edit
+//   An arrow key    edits.slide_hours, and then finish_edit
+//   Typed hours     edits.enter_hours
+//   A reading       edits.type_reading at each key
 //
 // Each calls leave_control when it's done with. Saying that, or finish_edit, twice does no harm.
 import ./rules/cooling { Machines }

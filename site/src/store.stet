@@ -1,5 +1,5 @@
 // The workbook, which is saved in the browser. Another tab may have saved since this one last
-// heard, so an edit is worked out inside `change` or `change_home`, from the newest workbook.
+// heard, so an edit is worked out inside `change` or `change_household`, from the newest workbook.
 import storage
 import ./history
 import ./rules/household { Household, Identity }
@@ -31,7 +31,7 @@ pub fn change<R: Owned, E>(make_change: pure fn(edit Workbook) -> R fails E) -> 
 
 // Returns the changed household, which still has any reading that it has just reached. It does
 // nothing, and returns none, if another tab has removed or replaced the household.
-pub fn change_home<E>(
+pub fn change_household<E>(
   who: Identity,
   make_change: pure fn(Household, Tariff) -> Household fails E,
 ) -> ignorable Household? fails E {

@@ -4,6 +4,7 @@ import editing { Draft }
 import form_state
 import widgets/dialog { AlertDialog }
 import ../desk
+import ../edits
 import ../rules/household { Appliance, unused_name }
 import ../rules/kinds { Kind }
 import ../words
@@ -20,7 +21,7 @@ pub view AddDialog(on.close) {
   }
 
   fn add(appliance: Appliance) {
-    if desk.add_appliance(appliance) { on.close() } else { @has_no_room = true }
+    if edits.add_appliance(appliance) { on.close() } else { @has_no_room = true }
   }
 
   <AlertDialog aria-labelledby="add-title" on.close={on.close()}>
@@ -56,7 +57,7 @@ pub view EditDialog(appliance: Appliance, on.close) {
     <ApplianceForm
       appliance={appliance}
       on.save={
-        desk.edit_appliance(appliance.id, value)
+        edits.edit_appliance(appliance.id, value)
         on.close()
       }
       on.cancel={on.close()}
@@ -65,7 +66,7 @@ pub view EditDialog(appliance: Appliance, on.close) {
         type="button"
         class="ghost danger"
         on.click={
-          desk.remove_appliance(appliance.id)
+          edits.remove_appliance(appliance.id)
           on.close()
         }
       >

@@ -1,6 +1,7 @@
 // The household's appliances, each with a switch and its daily hours.
 import icons { Icon }
 import ../desk
+import ../edits
 import ../gesture
 import ../rules/household { Appliance, max_appliances }
 import ../words
@@ -35,7 +36,7 @@ pub view Appliances() {
     }
     <label class="days">
       "Days in the month"
-      <select value={desk.home.days} on.change={desk.set_days(value)}>
+      <select value={desk.home.days} on.change={edits.set_days(value)}>
         for days in 28..=31 { <option value={days}>{days}</option> }
       </select>
     </label>
@@ -68,7 +69,7 @@ view ApplianceRow(appliance: Appliance, on.open) {
       role="switch"
       aria-label="{appliance.name} is on"
       checked={appliance.is_on}
-      on.change={desk.switch_appliance(appliance.id, checked)}
+      on.change={edits.switch_appliance(appliance.id, checked)}
     />
     <HoursSlider
       label="Slide the hours of {appliance.name}"
@@ -87,7 +88,7 @@ view ApplianceRow(appliance: Appliance, on.open) {
         inputmode="decimal"
         aria-label="Hours a day of {appliance.name}"
         value={appliance.hours}
-        on.change={desk.enter_hours(appliance.id, value)}
+        on.change={edits.enter_hours(appliance.id, value)}
         on.blur={gesture.leave_control()}
       />
       "h"

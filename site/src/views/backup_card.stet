@@ -4,6 +4,7 @@ import icons { Icon }
 import uploads
 import widgets/dialog { AlertDialog }
 import ../desk
+import ../edits
 import ../store
 import ../unread
 import ../rules/backup
@@ -86,7 +87,7 @@ view Question(book: Workbook, on.close) {
   fn accept() {
     shown = desk.households.size
     if store.newest_book().households.size != shown { return }
-    desk.open_backup(book)
+    edits.open_backup(book)
     on.close()
   }
 

@@ -1,6 +1,7 @@
 // A slider for the daily hours of some machines.
 import browser
 import ../desk
+import ../edits
 import ../finger
 import ../gesture
 import ../rules/cooling { Machines }
@@ -16,11 +17,11 @@ pub view HoursSlider(label: Str, machines: Machines, hours: Hours) {
 
   fn begin_drag() {
     gesture.begin_drag()
-    if @held is some(to) { desk.slide_hours(machines, to) }
+    if @held is some(to) { edits.slide_hours(machines, to) }
   }
 
   fn slide(to: Hours, handle: EventHandle) {
-    if not @press.may_be_scrolling { return desk.slide_hours(machines, to) }
+    if not @press.may_be_scrolling { return edits.slide_hours(machines, to) }
     @held = to
     if browser.event_of(handle)?.target?.as<HTMLInputElement>() is some(slider) {
       slider.value = "{hours}"

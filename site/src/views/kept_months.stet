@@ -4,6 +4,7 @@ import icons { Icon }
 import widgets/dialog { AlertDialog, Dialog }
 import ../comparing
 import ../desk
+import ../edits
 import ../rules/household { Name }
 import ../rules/months { Month, Refusal, max_months }
 import ../words
@@ -46,7 +47,7 @@ view MonthRow(month: Month) {
     <button
       class="small"
       aria-label="Bring back {month.name}"
-      on.click={desk.bring_back(month.name)}
+      on.click={edits.bring_back(month.name)}
     >
       "Bring back"
     </button>
@@ -54,7 +55,7 @@ view MonthRow(month: Month) {
       class="ghost icon small"
       aria-label="Remove {month.name}"
       data-tip="Remove"
-      on.click={desk.remove_month(month.name)}
+      on.click={edits.remove_month(month.name)}
     >
       <Icon name={icons.x}/>
     </button>
@@ -68,7 +69,7 @@ view KeepDialog(on.close) {
   var problem: Refusal? = none
 
   fn keep(entry: MonthEntry, may_replace: Bool) {
-    desk.keep_month(entry.name.trim(), may_replace) catch Refusal(refusal) {
+    edits.keep_month(entry.name.trim(), may_replace) catch Refusal(refusal) {
       @problem = refusal
       return
     }

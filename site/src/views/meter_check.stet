@@ -1,6 +1,7 @@
 // Compares the appliances with the units on a printed bill.
 import editing { Draft }
 import ../desk
+import ../edits
 import ../gesture
 import ../rules/household { Reading, max_reading, unused_name }
 import ../rules/meter { missing_load }
@@ -21,7 +22,7 @@ pub view MeterCheck() {
   // Each key is saved, so text that turns out not to be a reading takes back the keys before it.
   fn save() {
     is_mistyped = @typed.value() is none and not @typed.text().is_blank()
-    desk.type_reading(if is_mistyped { @earlier } else { @typed.value() })
+    edits.type_reading(if is_mistyped { @earlier } else { @typed.value() })
     @known = desk.home.reading
   }
 
@@ -99,7 +100,7 @@ view Verdict(reading: Reading) {
     if desk.home.is_full() {
       <p class="note">"The list is full, so raise an appliance's hours or watts."</p>
     } else {
-      <button on.click={desk.add_missing_load(@name)}>"Add them as “{@name}”"</button>
+      <button on.click={edits.add_missing_load(@name)}>"Add them as “{@name}”"</button>
     }
   }
 }

@@ -1,6 +1,7 @@
 // The daily hours of cooling that keep the home within each cutoff.
 import browser
 import ../desk
+import ../edits
 import ../rules/advice { Advice, Kind, Limit, Suggestion, advise, limits }
 import ../rules/cooling { Machines, average_hours, in_hours, quarters_a_day, units_at, with_hours }
 import ../rules/curve { tone_at }
@@ -62,7 +63,7 @@ view Timer() {
 
   <label class="timer">
     "Timer steps"
-    <select value={chosen} on.change={desk.set_timer_step(value)}>
+    <select value={chosen} on.change={edits.set_timer_step(value)}>
       for step in TimerStep.all { <option value={step.name}>{step.label}</option> }
     </select>
   </label>
@@ -166,7 +167,7 @@ action use_hours(machines: Machines, limit: Units, click: EventHandle) {
   }
 
   await next_draw()
-  if desk.who == shown { desk.use_hours_for(machines, limit) }
+  if desk.who == shown { edits.use_hours_for(machines, limit) }
 }
 
 // A slider, under a bar for the bill at each quarter of an hour.

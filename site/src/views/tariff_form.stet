@@ -4,6 +4,7 @@ import editing { Draft }
 import icons { Icon }
 import widgets/dialog { AlertDialog }
 import ../desk
+import ../edits
 import ../rules/tariff { Problem, delhi }
 import ../rules/tariff_entry { BandRow, StepRow, TariffEntry }
 import ../words
@@ -21,7 +22,7 @@ view TariffForm(saved: TariffEntry, on.close) {
   var problem: Problem? = none
 
   fn save(change: calls.Edit<TariffEntry>) {
-    desk.set_tariff(change) catch Problem(refusal) {
+    edits.set_tariff(change) catch Problem(refusal) {
       @problem = refusal
       return
     }

@@ -6,6 +6,7 @@ import icons { Icon }
 import widgets/dialog { Dialog }
 import widgets/menus { Menu, MenuItem }
 import ../desk
+import ../edits
 import ../history
 import ../store
 import ../rules/curve { tone_at }
@@ -100,7 +101,7 @@ action ask_to_remove() {
       accept: "Remove",
       is_destructive: true,
     )
-  if is_agreed { desk.remove_household(named) }
+  if is_agreed { edits.remove_household(named) }
 }
 
 // Another tab has removed, replaced or renamed the household.
@@ -127,9 +128,9 @@ view NameDialog(purpose: Naming, on.close) {
   fn save(change: calls.Edit<NameEntry>) {
     name = form_state.typed(change).name.trim()
     match purpose {
-      :new => desk.add_household(name)
-      :copy_of_this => desk.copy_household(name)
-      :rename => desk.rename_household(name)
+      :new => edits.add_household(name)
+      :copy_of_this => edits.copy_household(name)
+      :rename => edits.rename_household(name)
     }
 
     on.close()
