@@ -2,13 +2,12 @@
 import widgets/dialog
 import widgets/tooltips
 import ./desk
-import ./edits
 import ./unread
 import ./views/answer { Answer }
 import ./views/appliances { Appliances }
 import ./views/backup_card { BackupCard, UnreadableAlert }
 import ./views/kept_months { KeptMonths }
-import ./views/meter_check { MeterCheck }
+import ./views/meter_check { MeterCheck, ReadingField }
 import ./views/planner { Planner }
 import ./views/shares { Shares }
 import ./views/summary { Summary }
@@ -36,9 +35,7 @@ view Page() {
     <Toolbar/>
     <UnreadableAlert/>
     <div class="inputs">
-      <Appliances key={desk.who}/>
-      <MeterCheck key={(desk.who, edits.times_brought_back)}/>
-      <KeptMonths key={desk.who}/>
+      <HouseholdInputs key={desk.who}/>
       <TariffCard/>
       <BackupCard/>
     </div>
@@ -48,4 +45,13 @@ view Page() {
     <dialog.ConfirmDialog/>
     <tooltips.Tooltips/>
   </main>
+}
+
+// Bringing a month back also empties a closed reading, which only the meter's field holds.
+view HouseholdInputs() {
+  var field = ReadingField(desk.home.reading)
+
+  <Appliances/>
+  <MeterCheck field={edit @field}/>
+  <KeptMonths on.bring_back={@field = ReadingField(desk.home.reading)}/>
 }

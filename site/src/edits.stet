@@ -16,9 +16,6 @@ import ./rules/workbook { Workbook }
 
 type NoRoom {}
 
-// Bringing a month back also empties a closed reading, which only the meter's field holds.
-pub var times_brought_back = 0
-
 fn change_home<E>(change: pure fn(Household) -> Household fails E) fails E {
   if change(desk.home) == desk.home { return }
   history.begin_step()
@@ -128,7 +125,4 @@ pub fn keep_month(name: Name, may_replace: Bool) {
 
 pub fn remove_month(name: Name) { change_home(it => it.with_month_removed(name)) }
 
-pub fn bring_back(name: Name) {
-  change_home(it => it.with_brought_back(name))
-  @times_brought_back += 1
-}
+pub fn bring_back(name: Name) { change_home(it => it.with_brought_back(name)) }

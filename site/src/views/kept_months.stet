@@ -14,7 +14,7 @@ import ./meter_check { MeterLink }
 const why_not_now =
   "A month can't be kept while the list leaves out units that the printed bill shows."
 
-pub view KeptMonths() {
+pub view KeptMonths(on.bring_back) {
   var is_naming = false
 
   <section class="card screen-only" id="months" aria-labelledby="months-title">
@@ -23,7 +23,9 @@ pub view KeptMonths() {
       <p>"Each has the appliances, days and tariff as they stood."</p>
     </hgroup>
     <ul class="list" tabindex="-1">
-      for month in desk.home.months.kept { <MonthRow month={month}/> }
+      for month in desk.home.months.kept {
+        <MonthRow month={month} on.bring_back={on.bring_back()}/>
+      }
     </ul>
     <button disabled={desk.left_out is not none} on.click={@is_naming = true}>
       <Icon name={icons.calendar_plus}/> "Keep this month"
@@ -35,7 +37,7 @@ pub view KeptMonths() {
   </section>
 }
 
-view MonthRow(month: Month) {
+view MonthRow(month: Month, on.bring_back) {
   bill = month.bill()
 
   <li class="kept">
@@ -47,7 +49,10 @@ view MonthRow(month: Month) {
     <button
       class="small"
       aria-label="Bring back {month.name}"
-      on.click={edits.bring_back(month.name)}
+      on.click={
+        edits.bring_back(month.name)
+        on.bring_back()
+      }
     >
       "Bring back"
     </button>

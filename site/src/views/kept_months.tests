@@ -174,3 +174,12 @@ test "it empties the field even if the home is as the month was, which is no ste
   expect tab.value(reading) == "" and tab.is_disabled("Undo")
   expect steps.bill(tab) == "₹1,048.45 for 357 units"
 }
+
+test "the field that it empties isn't left marked as a mistake" {
+  tab = open_tab("/")
+  _ = tab.bounding_box(reading)  // Only a real browser marks a field.
+  tab.type(reading, each("300", "474", "many"))
+  tab.click("Bring back Last month")
+  expect tab.value(reading) == ""
+  expect tab.count(css("#meter :is(:user-invalid, [aria-invalid=true], [role=alert])")) == 0
+}

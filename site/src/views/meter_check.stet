@@ -7,38 +7,43 @@ import ../rules/household { Reading, max_reading, unused_name }
 import ../rules/meter { missing_load }
 import ../words
 
-fn draft_of(reading: Reading?) -> Draft<Reading> {
-  if reading is some(units) { Draft.of(units) } else { Draft<Reading>.blank() }
+pub type ReadingField {
+  // Only an open reading is saved, so this may be a number that the household doesn't have.
+  typed: Draft<Reading>,
+  // The open reading as the field last knew it, and as it was before this entry began.
+  known: Reading?,
+  earlier: Reading?,
 }
 
-pub view MeterCheck() {
-  // Only an open reading is saved, so the field may hold a number that the household doesn't.
-  var typed = draft_of(desk.home.reading)
+pub fn ReadingField.new(open: Reading?) -> ReadingField {
+  typed = if open is some(units) { Draft.of(units) } else { Draft<Reading>.blank() }
+  ReadingField { typed, known: open, earlier: open }
+}
 
-  // The open reading as the field last knew it, and as it was before this entry began.
-  var known = desk.home.reading
-  var earlier = desk.home.reading
-
+pub view MeterCheck(edit field: ReadingField) {
   // Each key is saved, so text that turns out not to be a reading takes back the keys before it.
   fn save() {
-    is_mistyped = @typed.value() is none and not @typed.text().is_blank()
-    edits.type_reading(if is_mistyped { @earlier } else { @typed.value() })
-    @known = desk.home.reading
+    is_mistyped = @field.typed.value() is none and not @field.typed.text().is_blank()
+    edits.type_reading(if is_mistyped { @field.earlier } else { @field.typed.value() })
+    @field.known = desk.home.reading
   }
 
   fn end_entry() {
     gesture.leave_control()
-    @earlier = desk.home.reading
+    @field.earlier = desk.home.reading
   }
 
   // Undo, another tab or an edit has changed the reading. One that was reached stays in the field.
   task follow_reading {
-    run while desk.home.reading != @known
+    run while desk.home.reading != @field.known
 
-    is_reached = desk.home.reading is none and @known is some(units) and units <= desk.bill.units
-    if not is_reached { @typed = draft_of(desk.home.reading) }
-    @known = desk.home.reading
-    @earlier = desk.home.reading
+    open = desk.home.reading
+    is_reached = open is none and @field.known is some(units) and units <= desk.bill.units
+    @field = if is_reached {
+      ReadingField { ..ReadingField(open), typed: @field.typed }
+    } else {
+      ReadingField(open)
+    }
   }
 
   <section class="card" id="meter" aria-labelledby="meter-title">
@@ -51,15 +56,15 @@ pub view MeterCheck() {
       <input
         id="reading"
         inputmode="numeric"
-        value={edit @typed}
+        value={edit @field.typed}
         on.input={save()}
         on.change={end_entry()}
         on.blur={end_entry()}
       />
     </label>
-    if @typed.value() is some(reading) {
+    if @field.typed.value() is some(reading) {
       <Verdict reading={reading}/>
-    } else if not @typed.text().is_blank() {
+    } else if not @field.typed.text().is_blank() {
       <p class="danger" role="alert">"Enter whole units, up to {words.grouped(max_reading)}."</p>
     }
   </section>
