@@ -5,7 +5,7 @@ import ./desk
 import ./unread
 import ./views/answer { Answer }
 import ./views/appliances { Appliances }
-import ./views/backup_card { BackupCard, UnreadableAlert }
+import ./views/backup_card { BackupCard }
 import ./views/kept_months { KeptMonths }
 import ./views/meter_check { MeterCheck, ReadingField }
 import ./views/planner { Planner }
@@ -13,6 +13,7 @@ import ./views/shares { Shares }
 import ./views/summary { Summary }
 import ./views/tariff_card { TariffCard }
 import ./views/toolbar { Toolbar }
+import ./views/unread_text { UnreadableAlert }
 import ./views/unsaved_alert { UnsavedAlert }
 import ./views/why_changed { WhyChanged }
 import ./views/why_fair { WhyFair }

@@ -120,7 +120,10 @@ pub fn remove_appliance(id: Int) { change_home(it => it.with_removed(id)) }
 pub fn keep_month(name: Name, may_replace: Bool) {
   _ = desk.home.with_kept(name, desk.tariff, may_replace)
   history.begin_step()
-  store.change_household(desk.who, (it, newest_tariff) => it.with_kept(name, newest_tariff, may_replace))
+  store.change_household(
+    desk.who,
+    (it, newest_tariff) => it.with_kept(name, newest_tariff, may_replace),
+  )
 }
 
 pub fn remove_month(name: Name) { change_home(it => it.with_month_removed(name)) }

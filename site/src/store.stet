@@ -42,21 +42,18 @@ pub fn change_household<E>(
   })
 }
 
-// Saves this workbook over whatever is there.
+// Saves this workbook over whatever is there, even if it's the one that's showing. This is the only
+// way to force a save.
 pub fn overwrite(replacement: Workbook) {
-  if @is_unreadable and replacement == @book {
-    // The slot skips a save of what it's showing, which would leave the unreadable text in place.
-    change(it => _ = it.add_household(replacement.households[0]))
-  }
-
+  // The slot would skip this save, and leave the unreadable text in place. Only a save of its own
+  // can set the text aside, or fail and be warned of, so it's first given a larger workbook.
+  is_skipped = @is_unreadable and not @is_unsaved and replacement == @book
+  if is_skipped { change(it => _ = it.add_household(replacement.households[0])) }
   @slot.set(replacement)
 }
 
-// `change` won't save over another tab's work, and takes a text that has been discarded for that.
+// Tries again to save the unsaved work, but never over another tab's. An ordinary change would take
+// an emptied place for that too.
 pub fn save_again() {
-  if Storage.get(:local, key) is none {
-    @slot.set(@book)
-  } else {
-    change(_ => {})
-  }
+  if Storage.get(:local, key) is none { overwrite(@book) } else { change(_ => {}) }
 }

@@ -1,4 +1,4 @@
-// Copies the whole workbook to a file and back, and hands over one that couldn't be read.
+// Copies the whole workbook to a file and back.
 import browser
 import icons { Icon }
 import uploads
@@ -6,9 +6,9 @@ import widgets/dialog { AlertDialog }
 import ../desk
 import ../edits
 import ../store
-import ../unread
 import ../rules/backup
 import ../rules/workbook { Workbook }
+import ./unread_text { SetAside }
 
 type Chosen = nothing | readable(Workbook) | refused(name: Text)
 
@@ -47,33 +47,8 @@ pub view BackupCard() {
         "“{name}” isn't a backup from this page, or it's damaged. Nothing was changed."
       </p>
     }
-    if not unread.set_aside.is_empty() {
-      <p class="note">"Something that was saved here couldn't be read, and was set aside."</p>
-    }
-    for at, text in unread.set_aside key at {
-      <button on.click={download_unread(text)}>
-        "Download what was set aside" if at > 0 { " ({at + 1})" }
-      </button>
-    }
+    <SetAside/>
   </section>
-}
-
-pub view UnreadableAlert() {
-  text = unread.in_place else return
-
-  <p class="alert warning" role="alert">
-    <span>
-      "What was saved in this browser couldn't be read"
-      if store.is_unsaved { ". " } else { ", so these are the examples. " }
-      <button class="link screen-only" on.click={download_unread(text)}>
-        "Download what was saved"
-      </button>
-    </span>
-  </p>
-}
-
-pub fn download_unread(text: Str) {
-  Files.download(File([text], "air-conditioner-unreadable.txt"))
 }
 
 pub fn download_backup() {

@@ -1,0 +1,2 @@
+.alert { overflow-wrap: anywhere }
+.no-room { margin: 0 }
