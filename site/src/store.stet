@@ -48,12 +48,19 @@ pub fn overwrite(replacement: Workbook) {
   // The slot would skip this save, and leave the unreadable text in place. Only a save of its own
   // can set the text aside, or fail and be warned of, so it's first given a larger workbook.
   is_skipped = @is_unreadable and not @is_unsaved and replacement == @book
-  if is_skipped { change(it => _ = it.add_household(replacement.households[0])) }
+  if is_skipped {
+    change(it => _ = it.add_household(replacement.households[0]))
+  }
+
   @slot.set(replacement)
 }
 
 // Tries again to save the unsaved work, but never over another tab's. An ordinary change would take
 // an emptied place for that too.
 pub fn save_again() {
-  if Storage.get(:local, key) is none { overwrite(@book) } else { change(_ => {}) }
+  if Storage.get(:local, key) is none {
+    overwrite(@book)
+  } else {
+    change(_ => {})
+  }
 }

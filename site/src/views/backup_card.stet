@@ -2,12 +2,12 @@
 import browser
 import icons { Icon }
 import uploads
-import widgets/dialog { AlertDialog }
 import ../desk
 import ../edits
 import ../store
 import ../rules/backup
 import ../rules/workbook { Workbook }
+import ./replace_dialog { ReplaceDialog }
 import ./unread_text { SetAside }
 
 type Chosen = nothing | readable(Workbook) | refused(name: Text)
@@ -66,16 +66,12 @@ view Question(book: Workbook, on.close) {
     on.close()
   }
 
-  <AlertDialog class="confirm" aria-labelledby="backup-question" on.close={on.close()}>
-    <h2 id="backup-question">
-      "Replace {households(desk.households.size)} with {households(book.households.size)} from the backup?"
-    </h2>
-    <p>"The tariff will be replaced too. Undo can take this back."</p>
-    <div class="confirm-buttons">
-      <button on.click={on.close()}>"Cancel"</button>
-      <button class="danger" on.click={accept()}>"Replace"</button>
-    </div>
-  </AlertDialog>
+  <ReplaceDialog
+    question="Replace {households(desk.households.size)} with {households(book.households.size)} from the backup?"
+    detail="The tariff will be replaced too."
+    on.replace={accept()}
+    on.close={on.close()}
+  />
 }
 
 fn households(count: Int) -> Text { count.with_noun("household", "households") }

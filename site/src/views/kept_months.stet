@@ -1,7 +1,7 @@
 // The household's kept months, and the form that keeps another.
 import editing { Draft }
 import icons { Icon }
-import widgets/dialog { AlertDialog, Dialog }
+import widgets/dialog { Dialog }
 import ../comparing
 import ../desk
 import ../edits
@@ -10,6 +10,7 @@ import ../rules/months { Month, Refusal, max_months }
 import ../words
 import ./leave_guard { LeaveGuard }
 import ./meter_check { MeterLink }
+import ./replace_dialog { ReplaceDialog }
 
 const why_not_now =
   "A month can't be kept while the list leaves out units that the printed bill shows."
@@ -107,15 +108,12 @@ view KeepDialog(on.close) {
     </form>
   </Dialog>
 
-  // It's drawn here, and not awaited, so that it goes with the form if the household does.
   if @problem is some(:name_taken(taken)) and @draft.value() is some(entry) {
-    <AlertDialog class="confirm" aria-labelledby="replace-question" on.close={@problem = none}>
-      <h2 id="replace-question">"Replace “{taken}”?"</h2>
-      <p>"A month is already kept under that name. Undo can take this back."</p>
-      <div class="confirm-buttons">
-        <button on.click={@problem = none}>"Cancel"</button>
-        <button class="danger" on.click={keep(entry, true)}>"Replace"</button>
-      </div>
-    </AlertDialog>
+    <ReplaceDialog
+      question="Replace “{taken}”?"
+      detail="A month is already kept under that name."
+      on.replace={keep(entry, true)}
+      on.close={@problem = none}
+    />
   }
 }

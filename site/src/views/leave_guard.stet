@@ -1,11 +1,12 @@
-// Has the browser ask before a reload, or a move to another page, loses what's in a form.
+// Has the browser ask before a reload, or a move to another page, loses unsaved work.
 import form_state
 import router
 
-pub view LeaveGuard(form_id: Str) {
-  task ask_while_unsaved {
-    run while form_state.is_dirty(form_id)
+// The browser asks for as long as this is drawn.
+pub view AskBeforeLeaving() {
+  task ask { await router.ask_before_leaving("Leave without saving?") }
+}
 
-    await router.ask_before_leaving("Leave without saving?")
-  }
+pub view LeaveGuard(form_id: Str) {
+  if form_state.is_dirty(form_id) { <AskBeforeLeaving/> }
 }

@@ -83,6 +83,17 @@ pub view MeterLink() {
   </button>
 }
 
+// Stands in for figures that an open reading holds back. `effect` follows "so".
+pub view LeftOutAlert(units: Int, effect: Str, ...p) {
+  <p class="alert warning" ...>
+    <span>
+      <b>"The list leaves out {words.units(units)}"</b>
+      " that the printed bill shows, so {effect} until that's put right. "
+      <MeterLink/>
+    </span>
+  </p>
+}
+
 view Verdict(reading: Reading) {
   live name = unused_name("Everything else", desk.home.appliances.map(appliance => appliance.name))
 

@@ -10,7 +10,7 @@ import ../rules/tariff { Units }
 import ../rules/timer { TimerStep }
 import ../words
 import ./hours_slider { HoursSlider }
-import ./meter_check { MeterLink }
+import ./meter_check { LeftOutAlert }
 
 pub view Planner() {
   var picked = Machines.all_cooling
@@ -25,13 +25,7 @@ pub view Planner() {
       <Timer/>
     </header>
     if desk.left_out is some(units) {
-      <p class="alert warning left-out">
-        <span>
-          <b>"The list leaves out {words.units(units)}"</b>
-          " that the printed bill shows, so no hours are suggested until that's put right. "
-          <MeterLink/>
-        </span>
-      </p>
+      <LeftOutAlert class="left-out" units={units} effect="no hours are suggested"/>
     }
     if @coolers.is_empty() {
       <p class="note">

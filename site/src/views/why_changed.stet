@@ -6,7 +6,7 @@ import ../rules/months { Month }
 import ../rules/pairing { Side }
 import ../words
 import ./change_lines { ChangeLines }
-import ./meter_check { MeterLink }
+import ./meter_check { LeftOutAlert }
 import ./two_bills { TwoBills }
 
 pub view WhyChanged() {
@@ -18,20 +18,15 @@ pub view WhyChanged() {
   >
     <h2 id="why-changed-title">"Why did the bill change?"</h2>
     if comparing.pair is some(pair) and comparing.from is some(from) and comparing.to is some(to) {
+      names = (words.side(pair.from), words.side(pair.to))
       <div class="sides screen-only">
         <Picker label="From" chosen={pair.from} on.pick={comparing.pick(pair.with_from(value))}/>
         <Picker label="To" chosen={pair.to} on.pick={comparing.pick(pair.with_to(value))}/>
       </div>
       if pair.has_now() and desk.left_out is some(units) {
-        <p class="alert warning">
-          <span>
-            <b>"The list leaves out {words.units(units)}"</b>
-            " that the printed bill shows, so {words.side(pair.from)} and {words.side(pair.to)} can't be compared until that's put right. "
-            <MeterLink/>
-          </span>
-        </p>
+        <LeftOutAlert units={units} effect="{names.0} and {names.1} can't be compared"/>
       } else {
-        <Figures from={from} to={to} names={(words.side(pair.from), words.side(pair.to))}/>
+        <Figures from={from} to={to} names={names}/>
       }
     } else {
       <p class="note">
