@@ -8,8 +8,8 @@ import ./tariff { Bill, Boundary, Paise, Tariff, Units, max_units }
 import ./tariff_spec { total_due }
 
 // The bill jumps where a subsidy is lost. After a price step only its slope changes.
-pub type Kind = passed | next_jump | later_jump | price_step
-pub data Limit { units: Units, kind: Kind }
+pub type LimitKind = passed | next_jump | later_jump | price_step
+pub data Limit { units: Units, kind: LimitKind }
 
 // `change` is what taking it would add to the bill, so it's negative for a saving.
 pub data Suggestion { hours: Hours, bill: Bill, change: Paise }

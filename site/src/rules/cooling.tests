@@ -31,14 +31,14 @@ test "a longer month leaves fewer hours" {
 }
 
 test "a machine that's switched off is planned as if it were on" {
-  expect most_hours(home().without(0), :only(1), 400) == some(7.25)
-  expect with_hours(home().without(0), :only(1), 7.25).units() == 393
+  expect most_hours(home().with_switched_off(0), :only(1), 400) == some(7.25)
+  expect with_hours(home().with_switched_off(0), :only(1), 7.25).units() == 393
 }
 
 test "an average is weighted by watts" {
   expect average_hours(home(), :only(2)) == 2
   expect average_hours(home(), :all_cooling) == 4.18  // 9,200 / 2,200.
-  expect average_hours(home().without(0), :only(1)) == 0
+  expect average_hours(home().with_switched_off(0), :only(1)) == 0
 }
 
 fn for_31_days(given: Household, limit: Units) -> LongMonth {

@@ -176,8 +176,7 @@ pub fn Household.find(self, id: Int) -> Appliance? {
   @appliances.first_where(appliance => appliance.id == id)
 }
 
-// The same home, with the appliance at this position switched off.
-pub fn Household.without(self, position: Size) -> Household {
+pub fn Household.with_switched_off(self, position: Size) -> Household {
   require position < @appliances.size
 
   var changed = self

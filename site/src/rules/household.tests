@@ -11,6 +11,6 @@ test "units are watts by count by hours by days, rounded up once for the whole h
 }
 
 test "an appliance that's switched off uses nothing" {
-  expect home(30).without(0).units() == 8
-  expect home(30).without(0).without(1).units() == 0
+  expect home(30).with_switched_off(0).units() == 8
+  expect home(30).with_switched_off(0).with_switched_off(1).units() == 0
 }

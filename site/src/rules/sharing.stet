@@ -98,7 +98,7 @@ fn saving(tariff: Tariff, home: Household, position: Size) -> Paise {
   claim result == saving_due(tariff, home, home.appliances[position])
   claim 0 <= result <= total_due(tariff, units_used(home))
 
-  units_without = home.without(position).units()
+  units_without = home.with_switched_off(position).units()
   proof tariff_spec.using_less_never_costs_more(tariff, units_without, home.units())
   proof tariff_spec.is_never_negative(tariff, units_without)
   tariff.bill(home.units()).total() - tariff.bill(units_without).total()

@@ -2,7 +2,7 @@
 import browser
 import ../desk
 import ../edits
-import ../rules/advice { Advice, Kind, Limit, Suggestion, advise, limits }
+import ../rules/advice { Advice, Limit, LimitKind, Suggestion, advise, limits }
 import ../rules/cooling { Machines, average_hours, in_hours, quarters_a_day, units_at, with_hours }
 import ../rules/curve { tone_at }
 import ../rules/household { Appliance }
@@ -89,7 +89,7 @@ view Picker(coolers: [Appliance], chosen: Machines, on.pick: Machines) {
   </div>
 }
 
-table standing(kind: Kind) -> Str {
+table standing(kind: LimitKind) -> Str {
   :passed     => "Passed"
   :next_jump  => "Next jump"
   :later_jump => "Later jump"
