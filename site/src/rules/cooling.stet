@@ -49,11 +49,7 @@ fn Machines.set(self, appliance: Appliance, hours: Hours) -> Appliance {
 pub fn with_hours(home: Household, machines: Machines, hours: Hours) -> Household {
   claim never panics
   claim terminates
-  claim result.identity() == home.identity()
-    and result.name == home.name
-    and result.days == home.days
-  claim result.reading == home.reading and result.months == home.months
-  claim result.timer_step == home.timer_step
+  claim result == home.with_appliances(result.appliances)
   claim result.appliances.size == home.appliances.size
   claim every at, was in home.appliances {
     result.appliances[at]

@@ -71,36 +71,44 @@ pub fn Household.new(id: Int, take name: Name, days: Days = 30) -> Household {
 
 pub fn Household.with_appliances(self, take appliances: Appliances) -> Household {
   proved require appliances.all_distinct(appliance => appliance.id)
+  claim result == Household { ..self, appliances: result.appliances }
+  claim result.appliances == appliances
 
   Household { ..self, appliances }
 }
 
-pub fn Household.with_id(self, id: Int) -> Household { Household { ..self, id } }
+pub fn Household.with_id(self, id: Int) -> Household {
+  claim result == Household { ..self, id: result.id }
+  claim result.id == id
+
+  Household { ..self, id }
+}
 
 pub fn Household.with_name(self, take name: Name) -> Household {
-  claim result.months == @months
-
   // A copy of a household is given its name here.
-  claim Household { ..result, name: @name } == self
+  claim result == Household { ..self, name: result.name }
+  claim result.name == name
 
   Household { ..self, name }
 }
 
 pub fn Household.with_days(self, days: Days) -> Household {
-  claim result.days == days and result.appliances == @appliances and result.months == @months
-  claim result.timer_step == @timer_step
+  claim result == Household { ..self, days: result.days }
+  claim result.days == days
 
   Household { ..self, days }
 }
 
 pub fn Household.with_reading(self, reading: Reading?) -> Household {
-  claim result.months == @months
+  claim result == Household { ..self, reading: result.reading }
+  claim result.reading == reading
 
   Household { ..self, reading }
 }
 
 pub fn Household.with_timer_step(self, timer_step: TimerStep) -> Household {
-  claim result.timer_step == timer_step and Household { ..result, timer_step: @timer_step } == self
+  claim result == Household { ..self, timer_step: result.timer_step }
+  claim result.timer_step == timer_step
 
   Household { ..self, timer_step }
 }
@@ -251,8 +259,13 @@ pub fn Household.with_month_removed(self, name: Str) -> Household {
 
 // The home with a kept month's appliances and days, if it still has that month.
 pub fn Household.with_brought_back(self, name: Str) -> Household {
-  claim result.identity() == @identity() and result.name == @name and result.months == @months
-  claim result.timer_step == @timer_step
+  claim result == Household {
+    ..self,
+    appliances: result.appliances,
+    days: result.days,
+    reading: result.reading,
+  }
+
   claim every month in @months.kept {
     if month.name == name {
       result.appliances == month.appliances and result.days == month.days and result.reading is none

@@ -136,15 +136,7 @@ pub fn Workbook.add_household(edit self, like: Household) -> Int {
   claim never panics
   claim terminates
   claim @tariff == old @tariff
-  claim @households.last() is some(added)
-    and @households == old @households + [added]
-    and added.id == result
-    and added.name == like.name
-    and added.days == like.days
-    and added.appliances == like.appliances
-    and added.months == like.months
-    and added.timer_step == like.timer_step
-    and added.reading == like.settled().reading
+  claim @households == old @households + [like.with_id(result).settled()]
 
   id = @unused_id()
   @households.push(like.with_id(id).settled())
