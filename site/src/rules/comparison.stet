@@ -2,6 +2,7 @@
 import ./changes { Change, changes_between }
 import ./changes_spec { is_real }
 import ./months { Month }
+import ./orders_proof
 import ./parts { fair_parts }
 import ./parts_spec { is_fair }
 import ./tariff { Bill, Paise }
@@ -40,7 +41,7 @@ pub fn Comparison.new(from: Month, to: Month) -> Comparison {
   }
 
   prove parts.sum(part => part.amount) == amounts.sum()
-  proof parts_spec.all_changes_lead_there(from, to, changes)
+  proof orders_proof.all_changes_lead_there(from, to, changes)
   Comparison { before: from.bill(), after: to.bill(), parts }
 }
 

@@ -2,7 +2,9 @@
 // average of those costs is known as the Shapley value.
 import ./bounds { max_cost, max_energy }
 import ./household { Energy, max_appliances, metered }
-import ./orders_spec { added_in_all_orders, cost_of, factorial, weighed }
+import ./orders_proof { weighed }
+import ./orders_spec { Stage, cost_of, factorial }
+import ./sharing_spec { added_by, steps_of }
 import ./tariff { Paise, Tariff }
 
 // How many orders this many things can be put in.
@@ -29,18 +31,21 @@ pub fn added_over_orders(tariff: Tariff, own: Energy, others: [Energy]) -> Int {
   proved require others.size < max_appliances and own + others.sum() <= max_energy
   claim never panics except ["deep recursion"]
   claim terminates
-  claim result == added_in_all_orders(tariff, own, 0, others)
+  claim result == added_by(tariff, own, others)
   claim result <= factorial(others.size + 1) * max_cost
 
   // Both totals, with the appliance and without it, are from 0 to 12! times the largest cost.
   // That's 93% of the largest Int.
   proof bounds.orders_fit(others.size + 1)
-  proof orders_spec.weighed_fits(tariff, own, others)
-  proof orders_spec.weighed_fits(tariff, 0, others)
-  proof orders_spec.weighed_is_never_negative(tariff, own, others, 0, 0)
-  proof orders_spec.weighed_is_never_negative(tariff, 0, others, 0, 0)
+  proof orders_proof.weighed_fits(tariff, Stage { energy: own }, steps_of(others))
+  proof orders_proof.weighed_fits(tariff, Stage { energy: 0 }, steps_of(others))
 
-  proof orders_spec.groups_cover_all_orders(tariff, own, 0, others)
+  proof orders_proof.groups_cover_all_orders(
+    :under(tariff),
+    :energy(own),
+    Stage { energy: 0 },
+    steps_of(others),
+  )
   cost_over_groups(tariff, own, others, 0, 0) - cost_over_groups(tariff, 0, others, 0, 0)
 }
 
@@ -54,14 +59,16 @@ fn cost_over_groups(
   before: Size,
   after: Size,
 ) -> Int {
+  spec total =
+    weighed(:under(tariff), Stage { energy: running }, steps_of(undecided), before, after)
   proved require before + after + undecided.size < max_appliances
   proved require running + undecided.sum() <= max_energy
 
   // No term is negative, so if the whole total fits in an Int, each part of it does.
-  proved require weighed(tariff, running, undecided, before, after) <= Int.max_value()
+  proved require total <= Int.max_value()
   claim never panics except ["deep recursion"]
   claim terminates
-  claim result == weighed(tariff, running, undecided, before, after)
+  claim result == total
 
   // Neither side has so many orders that their product overflows.
   proof bounds.orders_fit(before)
@@ -69,8 +76,6 @@ fn cost_over_groups(
   last = undecided.last()
     else return order_count(before) * order_count(after) * usage_cost(tariff, running)
   rest = undecided[..undecided.size - 1]
-  proof orders_spec.weighed_is_never_negative(tariff, running + last, rest, before + 1, after)
-  proof orders_spec.weighed_is_never_negative(tariff, running, rest, before, after + 1)
   cost_over_groups(tariff, running + last, rest, before + 1, after)
     + cost_over_groups(tariff, running, rest, before, after + 1)
 }

@@ -7,22 +7,20 @@ import ./household { metered }
 import ./months { Month }
 import ./months_spec { daily_total }
 import ./orders { order_count }
-import ./orders_spec { factorial }
-import ./parts_spec {
-  Stage, added_by_all, added_by_each, added_in_all_orders, cost_at, first_stage, is_fair, then,
-  weighed,
-}
+import ./orders_proof { added_by_each, weighed }
+import ./orders_spec { Stage, cost_at, then }
+import ./parts_spec { added_by, added_by_all, first_stage, is_fair, step_of }
 import ./tariff { Paise }
 
 // A month that's on the way from the first to the second.
 data Midway { daily: Int, has_new_days: Bool = false, has_new_tariff: Bool = false }
 
 spec fn Midway.stage(self) -> Stage {
-  Stage { daily: @daily, has_new_days: @has_new_days, has_new_tariff: @has_new_tariff }
+  Stage { energy: @daily, has_new_days: @has_new_days, has_new_tariff: @has_new_tariff }
 }
 
 fn Midway.after(self, change: Change) -> Midway {
-  claim result.stage() == then(@stage(), change)
+  claim result.stage() == then(@stage(), step_of(change))
 
   Midway {
     daily: @daily + change.shift(),
@@ -36,7 +34,7 @@ fn Midway.cost(self, from: Month, to: Month) -> Paise {
   require 0 <= @daily <= max_midway_daily
   claim never panics
   claim terminates
-  claim result == cost_at(from, to, @stage()) and 0 <= result <= max_midway_cost
+  claim result == cost_at(:between(from, to), @stage()) and 0 <= result <= max_midway_cost
 
   units = metered(@daily * if @has_new_days { to.days } else { from.days })
   if @has_new_tariff { to.tariff.bill(units).usage() } else { from.tariff.bill(units).usage() }
@@ -56,18 +54,24 @@ pub fn fair_parts(from: Month, to: Month, changes: [Change]) -> List<Paise> {
   var parts = List<Paise>(), carried = orders / 2
   for at, own in changes {
     invariant 0 <= carried < orders
-    invariant parts.sum() * orders + carried == orders / 2 + added_by_each(from, to, changes, at)
+    invariant parts.sum() * orders + carried
+      == orders / 2 + added_by_each(:between(from, to), first_stage(from), changes.map(step_of), at)
     invariant parts.size == at and every i, part in parts { is_fair(from, to, changes, i, part) }
 
     others = changes[..at] + changes[at + 1..]
     proof bounds.any_may_come_first(daily_total(from), changes, at)
-    proof parts_spec.added_follows_energy(from, to, own, first_stage(from), others)
+    proof orders_proof.added_follows_energy(
+      :between(from, to),
+      step_of(own),
+      first_stage(from),
+      others.map(step_of),
+    )
     due = carried + added_over_orders(from, to, own, others)
     parts.push(due.floor_div(orders))
     carried = due.floor_mod(orders)
   }
 
-  proof parts_spec.averages_add_up(from, to, changes)
+  proof orders_proof.parts_add_up(from, to, changes)
   parts
 }
 
@@ -78,10 +82,15 @@ fn added_over_orders(from: Month, to: Month, own: Change, others: [Change]) -> I
   proved require can_be_summed(own)
   claim never panics except ["deep recursion"]
   claim terminates
-  claim result == added_in_all_orders(from, to, own, first_stage(from), others)
+  claim result == added_by(from, to, own, others)
   claim result.abs() <= 512 * max_group_cost
 
-  proof parts_spec.groups_cover_all_orders(from, to, own, first_stage(from), others)
+  proof orders_proof.groups_cover_all_orders(
+    :between(from, to),
+    step_of(own),
+    first_stage(from),
+    others.map(step_of),
+  )
   start = Midway { daily: from.daily_energy() }
   cost_over_groups(from, to, start.after(own), others, 0, 0)
     - cost_over_groups(from, to, start, others, 0, 0)
@@ -104,7 +113,7 @@ fn cost_over_groups(
   proved require stays_in_range(made.daily, undecided)
   claim never panics except ["deep recursion"]
   claim terminates
-  claim result == weighed(from, to, made.stage(), undecided, before, after)
+  claim result == weighed(:between(from, to), made.stage(), undecided.map(step_of), before, after)
   claim 0 <= result <= pow2(undecided.size) * max_group_cost
 
   proof bounds.both_sides_fit(before, after)

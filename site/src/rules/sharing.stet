@@ -3,7 +3,9 @@ import ./bounds { max_cost, max_energy }
 import ./household { Appliance, Energy, Household, max_appliances }
 import ./household_spec { energies_used, energy_used, total_used, units_for, units_used }
 import ./orders { added_over_orders, order_count }
-import ./orders_spec { added_by_each, added_in_all_orders, cost_of, factorial }
+import ./orders_proof { added_by_each }
+import ./orders_spec { Stage, cost_of }
+import ./sharing_spec { is_fair, saving_due, steps_of }
 import ./tariff { Bill, Paise, Tariff }
 import ./tariff_spec { total_due }
 import ./timer { TimerStep }
@@ -46,24 +48,6 @@ pub fn Statement.new(tariff: Tariff, home: Household) -> Statement {
   Statement { bill: tariff.bill(home.units()), lines }
 }
 
-// A share is less than a paisa from the appliance's added cost, averaged over every order. It's
-// never negative, and it's nothing for an appliance that uses nothing.
-spec fn is_fair(tariff: Tariff, energies: [Int], at: Int, share: Int) -> Bool {
-  require 0 <= at < energies.size
-
-  orders = factorial(energies.size)
-  added = added_in_all_orders(tariff, energies[at], 0, energies.without(at))
-  (share - 1) * orders < added < (share + 1) * orders
-    and share >= 0
-    and if energies[at] == 0 { share == 0 }
-}
-
-// The whole bill, less the whole bill for what the home would use without this appliance.
-spec fn saving_due(tariff: Tariff, home: Household, appliance: Appliance) -> Int {
-  left = total_used(home) - energy_used(appliance, home.days)
-  total_due(tariff, units_used(home)) - total_due(tariff, units_for(left))
-}
-
 // Each share is rounded down, and the part of a paisa that's left is carried to the next.
 fn fair_shares(tariff: Tariff, energies: [Energy]) -> List<Paise> {
   proved require energies.size <= max_appliances and energies.sum() <= max_energy
@@ -77,17 +61,23 @@ fn fair_shares(tariff: Tariff, energies: [Energy]) -> List<Paise> {
   var shares = List<Paise>(), carried = 0
   for at, own in energies {
     invariant 0 <= carried < orders
-    invariant shares.sum() * orders + carried == added_by_each(tariff, energies, at)
+    invariant shares.sum() * orders + carried
+      == added_by_each(:under(tariff), Stage { energy: 0 }, steps_of(energies), at)
     invariant shares.size == at and every i, share in shares { is_fair(tariff, energies, i, share) }
 
     others = energies[..at] + energies[at + 1..]
-    proof orders_spec.added_is_never_negative(tariff, own, 0, others)
+    proof orders_proof.added_follows_energy(
+      :under(tariff),
+      :energy(own),
+      Stage { energy: 0 },
+      steps_of(others),
+    )
     due = carried + added_over_orders(tariff, own, others)
     shares.push(due / orders)
     carried = due % orders
   }
 
-  proof orders_spec.averages_add_up(tariff, energies)
+  proof orders_proof.shares_add_up(tariff, energies)
   shares
 }
 
