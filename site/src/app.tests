@@ -13,6 +13,20 @@ test "the first visit shows an example home that's just past the cutoff" {
     == ["At the 400-unit cutoff it would be ₹1,300. The 29 units past it added ₹1,045.05."]
 }
 
+test "the README's example works as shown" {
+  tab = open_tab("/")
+  expect steps.bill(tab) == "₹2,345.05 for 429 units"
+  expect tab.value("Hours a day of Air conditioner") == "7.00"
+  expect tab.texts(css(".answer dd"))[..2] == ["₹1,097.52", "₹2,345.05"]
+  expect tab.texts(css(".choice h3"))[1] == "Within 400 units Passed"
+  expect tab.texts(css(".choice .hours"))[1] == "6 h a day"
+  tab.click(css(".choice:nth-child(2) button", text: "Use these hours"))
+  expect tab.value("Hours a day of Air conditioner") == "6.00"
+  expect steps.bill(tab) == "₹1,259.05 for 393 units"
+  tab.click("Undo")
+  expect steps.bill(tab) == "₹2,345.05 for 429 units"
+}
+
 test "an hour less of the air conditioner brings the subsidy back, and is remembered" {
   tab = open_tab("/")
   tab.type("Slide the hours of Air conditioner", "6")
