@@ -8,7 +8,8 @@
 //   Typed hours     edits.enter_hours
 //   A reading       edits.type_reading at each key
 //
-// Each calls leave_control when it's done with. Saying that, or finish_edit, twice does no harm.
+// Each control calls leave_control when it loses the focus, and the reading's field does at Enter
+// too. Calling that or finish_edit again does no harm.
 import ./rules/cooling { Machines }
 import ./rules/household { Household, Identity, Reading }
 
